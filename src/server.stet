@@ -1,0 +1,58 @@
+// Receives datagrams, and answers each request once what it changed is on disk.
+import net
+import tasks
+import server/rules
+import ./center { Center }
+import ./protocol { Reply, Request }
+import ./state { database }
+
+const max_datagram_size = 512
+
+// Requests that are handled together share one write to disk. Beyond this many, they wait in the
+// socket's buffer or are dropped, and their jobs send them again.
+const max_requests_at_once = 256
+
+data Datagram { sender: net.Peer, bytes: List<u8> }
+
+fn carry_out(center: Center, request: Request) -> Reply {
+  database.change(rules.no_caller(), (state, tx) => {
+    Reply.answer(state.ask(center, tx.now.seconds(), request.job, request.report))
+  }) catch _ {
+    :unavailable
+  }  // The store has logged why.
+}
+
+// Only requests get a reply, or two servers could be made to answer each other forever.
+fn respond(center: Center, datagram: [u8]) -> Text? {
+  request = protocol.parse(datagram) catch e {
+    return match e {
+      :not_a_request => none
+      :invalid(field) => protocol.invalid_line(field)
+    }
+  }
+
+  protocol.reply_line(request, carry_out(center, request))
+}
+
+fn next_datagram(socket: net.Socket) -> tasks.Next<Datagram> {
+  var bytes = List<u8>()
+  match Udp.receive(socket, edit bytes, max_datagram_size) {
+    :ok(_, sender) => :ok(Datagram { sender, bytes })
+    :refused | :timed_out => :not_yet
+    :closed | :canceled | :malformed => :done
+  }
+}
+
+// Returns true if it was canceled, and false if the socket failed.
+pub fn serve(socket: net.Socket, center: Center) -> Bool {
+  tasks.workers<Datagram>(
+    max_tasks: max_requests_at_once,
+    limits: tasks.request_limits,
+    () => next_datagram(socket),
+    datagram => {
+      line = respond(center, datagram.bytes) else return
+      _ = Udp.reply(socket, datagram.sender, line)  // If it's lost, the job asks again.
+    },
+  )
+  tasks.is_canceled()
+}
