@@ -1,4 +1,5 @@
 // These tests run the real main on a simulated network, disk and clock.
+import tasks
 import server/scenarios {
   checkpoint, power_loss, send_sigterm, start, udp_connect_to, wait, write_bytes,
 }
@@ -35,12 +36,74 @@ test "saves share the bandwidth, and a job that doesn't fit is told when it shou
   })
 }
 
+test "a retransmission gets the same answer, and books nothing more" {
+  with_server(() => {
+    for _ in 0..3 { expect send("ask a 7 5 90000 50000") == "save a 7 500 135" }
+    expect send("ask b 1 5 90000 50000") == "save b 1 500 135"
+    expect send("ask a 6 5 90000 50000") == "stale a 6 7"
+    wait(137s)
+    expect send("ask a 7 5 90000 50000") == "stale a 7 7"
+    expect send("ask c 1 10 90000 100000") == "save c 1 1000 135"
+  })
+}
+
+test "a late copy of a question that was refused can't book a save that nobody hears of" {
+  with_server(() => {
+    expect send("ask a 1 10 90000 2000000") == "save a 1 1000 2510"
+    expect send("ask b 1 10 90000 100000") == "wait b 1 900 busy"
+    expect send("done a 1") == "ok a 1"
+    expect send("ask b 1 10 90000 100000") == "wait b 1 900 busy"
+    expect send("ask b 2 10 90000 100000") == "save b 2 1000 135"
+  })
+}
+
+test "a job's next question ends its save, and a late `done` doesn't end the next one" {
+  with_server(() => {
+    expect send("ask a 1 10 90000 2000000") == "save a 1 1000 2510"
+    expect send("ask a 2 10 90000 2000000") == "save a 2 1000 2510"
+    expect send("done a 1") == "ok a 1"
+    expect send("ask b 1 10 90000 100000") == "wait b 1 900 busy"
+    expect send("done a 2") == "ok a 2"
+    expect send("ask a 2 10 90000 2000000") == "stale a 2 2"
+  })
+}
+
+// Sends the requests at the same time, each from its own socket.
+fn send_together(requests: [Str]) -> List<Text> {
+  for i in 0..requests.size { udp_connect_to("client-{i}", 8090) }
+  tasks.map_index(requests.size, i => send(requests[i], "client-{i}"))
+}
+
+test "of three jobs that ask at once for half of the bandwidth, two get it" {
+  with_server(() => {
+    replies = simulate(only: [], () => send_together([
+      "ask a 1 5 90000 50000",
+      "ask b 1 5 90000 50000",
+      "ask c 1 5 90000 50000",
+    ]))
+    expect replies.count(reply => reply.ends_with(" 1 500 135")) == 2
+    expect replies.count(reply => reply.ends_with(" busy")) == 1
+  })
+}
+
+test "a question that races with its own copy books one save" {
+  with_server(() => {
+    replies = simulate(only: [], () => send_together([
+      "ask a 1 5 90000 50000",
+      "ask a 1 5 90000 50000",
+      "ask b 1 5 90000 50000",
+    ]))
+    expect replies == ["save a 1 500 135", "save a 1 500 135", "save b 1 500 135"]
+  })
+}
+
 test "an approved save is remembered after a power failure" {
   with_server(() => {
     expect send("ask a 1 10 90000 2000000") == "save a 1 1000 2510"
     power_loss()
     start([])
     expect send("ask b 1 10 90000 60000") == "wait b 1 900 busy"
+    expect send("ask a 1 10 90000 2000000") == "save a 1 1000 2510"
   })
 }
 

@@ -1,31 +1,36 @@
 // The text of requests and replies, which README.md describes.
-import ./policy { Answer }
+import ./state { Reply }
 import ./units { JobName, Megabytes, Nodes, Report, Seconds, Serial }
 
-pub data Request { job: JobName, serial: Serial, report: Report }
+pub type Command = ask(Report) | done
+pub data Request { job: JobName, serial: Serial, command: Command }
 
 pub type Field = fields | job | serial | nodes | unsaved | megabytes
 pub type ParseError = not_a_request | invalid(Field)
-
-pub type Reply = answer(Answer) | unavailable
 
 fn number(word: [u8], field: Field) -> Int fails ParseError {
   word.parse_digits(10) else fail :invalid(field)
 }
 
+fn parse_report(nodes: [u8], unsaved: [u8], megabytes: [u8]) -> Report fails ParseError {
+  Report {
+    nodes: Nodes.of(number(nodes, :nodes)) else fail :invalid(:nodes),
+    unsaved: Seconds.of(number(unsaved, :unsaved)) else fail :invalid(:unsaved),
+    megabytes: Megabytes.of(number(megabytes, :megabytes)) else fail :invalid(:megabytes),
+  }
+}
+
 pub fn parse(datagram: [u8]) -> Request fails ParseError {
   words = datagram.words().list()
-  if words.first() != "ask" { fail :not_a_request }
-  [_, job, serial, nodes, unsaved, megabytes] = words[..] else fail :invalid(:fields)
-  Request {
-    job: JobName.of(job.utf8_lossy()) else fail :invalid(:job),
-    serial: number(serial, :serial),
-    report: Report {
-      nodes: Nodes.of(number(nodes, :nodes)) else fail :invalid(:nodes),
-      unsaved: Seconds.of(number(unsaved, :unsaved)) else fail :invalid(:unsaved),
-      megabytes: Megabytes.of(number(megabytes, :megabytes)) else fail :invalid(:megabytes),
-    },
+  command: Command = match words[..] {
+    ["ask", _, _, nodes, unsaved, megabytes] => :ask(parse_report(nodes, unsaved, megabytes))
+    ["done", _, _] => :done
+    ["ask", ..] | ["done", ..] => fail :invalid(:fields)
+    else => fail :not_a_request
   }
+
+  job = JobName.of(words[1].utf8_lossy()) else fail :invalid(:job)
+  Request { job, serial: number(words[2], :serial), command }
 }
 
 pub fn reply_line(request: Request, reply: Reply) -> Text {
@@ -33,6 +38,8 @@ pub fn reply_line(request: Request, reply: Reply) -> Text {
   match reply {
     :answer(:save(rate, seconds)) => "save {id} {rate} {seconds}\n"
     :answer(:wait(seconds, reason)) => "wait {id} {seconds} {reason.name}\n"
+    :stale(latest) => "stale {id} {latest}\n"
+    :ok => "ok {id}\n"
     :unavailable => "error {id} unavailable\n"
   }
 }

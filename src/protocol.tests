@@ -2,7 +2,7 @@ test "a request's fields are read in order" {
   expect parse("ask lattice.7 12 64 3600 5000\n") == Request {
     job: "lattice.7",
     serial: 12,
-    report: Report { nodes: 64, unsaved: 3600, megabytes: 5000 },
+    command: :ask(Report { nodes: 64, unsaved: 3600, megabytes: 5000 }),
   }
 }
 
@@ -11,6 +11,8 @@ test "each field is checked" {
     ("ask", Field.fields),
     ("ask a 1 1 1", :fields),
     ("ask a 1 1 1 1 1 1", :fields),
+    ("done a", :fields),
+    ("done a x", :serial),
     ("ask a/b 1 1 1 1", :job),
     ("ask é 1 1 1 1", :job),
     ("ask a -1 1 1 1", :serial),

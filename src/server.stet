@@ -3,8 +3,8 @@ import net
 import tasks
 import server/rules
 import ./center { Center }
-import ./protocol { Reply, Request }
-import ./state { database }
+import ./protocol { Request }
+import ./state { Reply, database }
 
 const max_datagram_size = 512
 
@@ -15,8 +15,14 @@ const max_requests_at_once = 256
 data Datagram { sender: net.Peer, bytes: List<u8> }
 
 fn carry_out(center: Center, request: Request) -> Reply {
-  database.change(rules.no_caller(), (state, tx) => {
-    Reply.answer(state.ask(center, tx.now.seconds(), request.job, request.report))
+  Request { job, serial, command } = request
+  database.change(rules.no_caller(), (state, tx) => match command {
+    :ask(report) => state.ask(center, tx.now.seconds(), job, serial, report)
+    :done => {
+      tx.allow_when_full()
+      state.finish(job, serial)
+      Reply.ok
+    }
   }) catch _ {
     :unavailable
   }  // The store has logged why.

@@ -3,9 +3,17 @@ import server/saved_state
 import server/store
 import ./center { Center }
 import ./policy { Answer, Save, Situation }
-import ./units { JobName, Report }
+import ./units { JobName, Report, Serial }
 
-pub type State { saves: store.Table<JobName, Save> = store.Table() }
+// A job's latest question, which is kept so that a retransmission gets the same answer.
+data Question { serial: Serial, answer: Answer }
+
+pub type State {
+  questions: store.Table<JobName, Question> = store.Table(),
+  saves: store.Table<JobName, Save> = store.Table(),
+}
+
+pub type Reply = answer(Answer) | stale(latest: Serial) | ok | unavailable
 
 pub State is store.Tables
 
@@ -17,14 +25,60 @@ pub const database = saved_state.Database<State>.new()
 
 spec fn State.booked_rate(self) -> Int { @saves.entries().sum(row => row.1.rate) }
 
-pub fn State.ask(edit self, center: Center, now: Int, job: JobName, report: Report) -> Answer {
-  claim if result is :save(_, _) { @booked_rate() <= center.storage_mb_per_second }
+spec fn State.has_answered(self, job: JobName, serial: Serial) -> Bool {
+  @questions.row(job) is some(latest) and serial <= latest.serial
+}
 
-  for name, save in @saves.all().to_map() {
-    if save.expires < now { @saves.remove(name) }
+spec fn State.has_no_new_save(self, before: State) -> Bool {
+  every job: JobName {
+    @saves.row(job) is none or @saves.row(job) == before.saves.row(job)
+  }
+}
+
+pub fn State.ask(
+  edit self,
+  center: Center,
+  now: Int,
+  job: JobName,
+  serial: Serial,
+  report: Report,
+) -> Reply {
+  // **Bandwidth.** A request that adds a save leaves them all within the bandwidth.
+  claim @has_no_new_save(old self) or @booked_rate() <= center.storage_mb_per_second
+
+  // **Retransmissions.** A question is remembered, and asking it again books nothing.
+  claim @has_answered(job, serial)
+  claim if (old self).has_answered(job, serial) { @has_no_new_save(old self) }
+
+  @expire(now)
+  if @questions.get(job) is some(latest) and serial <= latest.serial {
+    // A permission that has ended isn't repeated, since its bandwidth may be another job's.
+    has_ended = latest.answer is :save(_, _) and not @saves.has(job)
+    if serial < latest.serial or has_ended { return :stale(latest.serial) }
+    return :answer(latest.answer)
   }
 
-  @saves.remove(job)  // A job that asks is at a pause, so its last save is over.
+  answer = @decide(center, now, job, report)
+  @questions.put(job, Question { serial, answer })
+  :answer(answer)
+}
+
+fn State.expire(edit self, now: Int) {
+  // A save is dropped exactly when its permission has run out.
+  claim every job: JobName {
+    @saves.row(job)
+      == if (old @saves).row(job) is some(save) and save.expires >= now { some(save) } else { none }
+  }
+
+  for job in @saves.all().keys() {
+    if @saves.get(job) is some(save) and save.expires < now { @saves.remove(job) }
+  }
+}
+
+fn State.decide(edit self, center: Center, now: Int, job: JobName, report: Report) -> Answer {
+  claim if result is :save(_, _) { @booked_rate() <= center.storage_mb_per_second }
+
+  @saves.remove(job)  // A job with a new question is at a pause, so its last save is over.
   saves = @saves.all().values()
   prove saves == @saves.entries().map(row => row.1)
   prove saves.sum(save => save.rate) == @booked_rate()
@@ -35,4 +89,13 @@ pub fn State.ask(edit self, center: Center, now: Int, job: JobName, report: Repo
   }
 
   answer
+}
+
+// Frees a save's bandwidth early. A late copy of this request can't end the job's next save.
+pub fn State.finish(edit self, job: JobName, serial: Serial) {
+  claim @has_no_new_save(old self) and @saves.differs_only_at(old @saves, job)
+  claim @saves.row(job)
+    == if @questions.row(job)?.serial == serial { none } else { (old @saves).row(job) }
+
+  if @questions.get(job)?.serial == serial { @saves.remove(job) }
 }
