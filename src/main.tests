@@ -6,8 +6,14 @@ import server/scenarios {
 
 with scenarios
 
-// Ten nodes can fill the storage.
-const center_json = `{"storage_mb_per_second": 1000, "node_mb_per_second": 100}`
+// Ten nodes can fill the storage, and a job of that size fails once a day.
+const center_json = """
+  \{
+    "storage_mb_per_second": 1000,
+    "node_mb_per_second": 100,
+    "failure_history": [\{"nodes": 100, "days": 10, "failures": 99}]
+  }
+  """
 
 fn with_server(scenario: fn()) {
   scenarios.run(
@@ -24,6 +30,16 @@ fn with_server(scenario: fn()) {
 // Returns the reply, which is empty if there wasn't one.
 fn send(request: Str, client: Str = "client") -> Text {
   write_bytes(client, request, 2s).bytes().utf8_lossy().trim_end()
+}
+
+test "a job is told to wait until its unsaved work is worth a save" {
+  with_server(() => {
+    // A save takes 48 s, so the interval is the root of 2 * 48 * 86,400, which is 2,880 s.
+    expect send("ask a 1 10 0 48000") == "wait a 1 900 early"
+    expect send("ask a 2 10 2800 48000") == "wait a 2 80 early"
+    expect send("ask a 3 10 2879 48000") == "wait a 3 1 early"
+    expect send("ask a 4 10 2880 48000") == "save a 4 1000 70"
+  })
 }
 
 test "saves share the bandwidth, and a job that doesn't fit is told when it should" {

@@ -5,7 +5,7 @@ import ./units { Megabytes, Rate, Report }
 const longest_wait = 900
 const shortest_busy_wait = 5
 
-pub type Reason = busy
+pub type Reason = early | busy
 
 pub type Answer = save(rate: Rate, seconds: Int) | wait(seconds: Int, reason: Reason)
 
@@ -47,11 +47,20 @@ fn Situation.seconds_until_free(self, center: Center, rate: Rate) -> Int {
   seconds
 }
 
+// Zero or less if a save is due now.
+fn seconds_until_due(center: Center, report: Report) -> Int {
+  needed = write_seconds(report.megabytes, center.full_rate(report.nodes))
+  center.save_interval(report.nodes, needed) - report.unsaved
+}
+
 pub fn decide(center: Center, situation: Situation, report: Report) -> Answer {
   claim if result is :save(rate, seconds) {
     rate + situation.saves.sum(save => save.rate) <= center.storage_mb_per_second
       and report.megabytes <= rate * seconds
   }
+
+  until_due = seconds_until_due(center, report)
+  if until_due > 0 { return :wait(min(until_due, longest_wait), :early) }
 
   full_rate = center.full_rate(report.nodes)
   rate = min(full_rate, situation.free_rate(center))
