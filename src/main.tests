@@ -1,7 +1,7 @@
 // These tests run the real main on a simulated network, disk and clock.
 import tasks
 import server/scenarios {
-  checkpoint, power_loss, send_sigterm, start, udp_connect_to, wait, write_bytes,
+  checkpoint, move_clock, power_loss, send_sigterm, start, udp_connect_to, wait, write_bytes,
 }
 
 with scenarios
@@ -120,6 +120,30 @@ test "an approved save is remembered after a power failure" {
     start([])
     expect send("ask b 1 10 90000 60000") == "wait b 1 900 busy"
     expect send("ask a 1 10 90000 2000000") == "save a 1 1000 2510"
+  })
+}
+
+test "setting the date forward or back doesn't change when a permission ends" {
+  with_server(() => {
+    expect send("ask a 1 10 90000 100000") == "save a 1 1000 135"
+    move_clock(each(5h, -5h))
+    wait(130s)
+    expect send("ask b 1 10 90000 100000") == "wait b 1 5 busy"
+    wait(7s)
+    expect send("ask b 2 10 90000 100000") == "save b 2 1000 135"
+  })
+}
+
+test "the server's clock carries on after a restart" {
+  with_server(() => {
+    wait(500s)
+    expect send("ask a 1 10 90000 100000") == "save a 1 1000 135"
+    power_loss()
+    start([])
+    wait(130s)
+    expect send("ask b 1 10 90000 100000") == "wait b 1 5 busy"
+    wait(7s)
+    expect send("ask b 2 10 90000 100000") == "save b 2 1000 135"
   })
 }
 

@@ -14,14 +14,23 @@ const max_requests_at_once = 256
 
 data Datagram { sender: net.Peer, bytes: List<u8> }
 
-fn carry_out(center: Center, request: Request) -> Reply {
+// Carries the saved clock on from where it stopped. Time that the server was down doesn't count,
+// which can only hold bandwidth for longer than it was needed.
+type ServerClock { saved: Int, started: MonotonicTime }
+
+fn ServerClock.now(self) -> Int { @saved + (Clock.monotonic() - @started).seconds() }
+
+fn carry_out(center: Center, clock: ServerClock, request: Request) -> Reply {
   Request { job, serial, command } = request
-  database.change(rules.no_caller(), (state, tx) => match command {
-    :ask(report) => state.ask(center, tx.now.seconds(), job, serial, report)
-    :done => {
-      tx.allow_when_full()
-      state.finish(job, serial)
-      Reply.ok
+  database.change(rules.no_caller(), (state, tx) => {
+    state.advance_to(clock.now())
+    match command {
+      :ask(report) => state.ask(center, job, serial, report)
+      :done => {
+        tx.allow_when_full()
+        state.finish(job, serial)
+        Reply.ok
+      }
     }
   }) catch _ {
     :unavailable
@@ -29,7 +38,7 @@ fn carry_out(center: Center, request: Request) -> Reply {
 }
 
 // Only requests get a reply, or two servers could be made to answer each other forever.
-fn respond(center: Center, datagram: [u8]) -> Text? {
+fn respond(center: Center, clock: ServerClock, datagram: [u8]) -> Text? {
   request = protocol.parse(datagram) catch e {
     return match e {
       :not_a_request => none
@@ -37,7 +46,7 @@ fn respond(center: Center, datagram: [u8]) -> Text? {
     }
   }
 
-  protocol.reply_line(request, carry_out(center, request))
+  protocol.reply_line(request, carry_out(center, clock, request))
 }
 
 fn next_datagram(socket: net.Socket) -> tasks.Next<Datagram> {
@@ -51,12 +60,13 @@ fn next_datagram(socket: net.Socket) -> tasks.Next<Datagram> {
 
 // Returns true if it was canceled, and false if the socket failed.
 pub fn serve(socket: net.Socket, center: Center) -> Bool {
+  clock = ServerClock { saved: database.state().now, started: Clock.monotonic() }
   tasks.workers<Datagram>(
     max_tasks: max_requests_at_once,
     limits: tasks.request_limits,
     () => next_datagram(socket),
     datagram => {
-      line = respond(center, datagram.bytes) else return
+      line = respond(center, clock, datagram.bytes) else return
       _ = Udp.reply(socket, datagram.sender, line)  // If it's lost, the job asks again.
     },
   )

@@ -9,6 +9,9 @@ import ./units { JobName, Report, Serial }
 data Question { serial: Serial, answer: Answer }
 
 pub type State {
+  // The server's clock, which counts the seconds that it has run. It ignores the date, so that
+  // setting the machine's clock forward can't free the bandwidth of a save that's under way.
+  pub readonly now: Int = 0,
   questions: store.Table<JobName, Question> = store.Table(),
   saves: store.Table<JobName, Save> = store.Table(),
 }
@@ -18,7 +21,9 @@ pub type Reply = answer(Answer) | stale(latest: Serial) | ok | unavailable
 pub State is store.Tables
 
 pub State is saved_state.Stored {
-  fn rules(_before: State, _after: State, edit _tx: saved_state.Tx) {}
+  fn rules(before: State, after: State, edit tx: saved_state.Tx) {
+    tx.guard_rule("the server's clock never goes back", after.now >= before.now)
+  }
 }
 
 pub const database = saved_state.Database<State>.new()
@@ -35,22 +40,36 @@ spec fn State.has_no_new_save(self, before: State) -> Bool {
   }
 }
 
-pub fn State.ask(
-  edit self,
-  center: Center,
-  now: Int,
-  job: JobName,
-  serial: Serial,
-  report: Report,
-) -> Reply {
+pub fn State.advance_to(edit self, now: Int) {
+  // A save is dropped exactly when its permission has run out.
+  claim @now == now
+  claim every job: JobName {
+    @saves.row(job)
+      == if (old @saves).row(job) is some(save) and save.expires >= now { some(save) } else { none }
+  }
+
+  @now = now
+  for job in @saves.all().keys() {
+    if @saves.get(job) is some(save) and save.expires < now { @saves.remove(job) }
+  }
+}
+
+pub fn State.ask(edit self, center: Center, job: JobName, serial: Serial, report: Report) -> Reply {
   // **Bandwidth.** A request that adds a save leaves them all within the bandwidth.
   claim @has_no_new_save(old self) or @booked_rate() <= center.storage_mb_per_second
+
+  // No job is told to save without a booking, and none loses its booking to another job.
+  claim if result is :answer(:save(_, _)) { @saves.row(job) is not none }
+  claim if result is :answer(:save(rate, seconds)) and not (old self).has_answered(job, serial) {
+    @saves.row(job) is some(save) and save.rate == rate and save.expires == @now + seconds
+  }
+
+  claim @saves.differs_only_at(old @saves, job)
 
   // **Retransmissions.** A question is remembered, and asking it again books nothing.
   claim @has_answered(job, serial)
   claim if (old self).has_answered(job, serial) { @has_no_new_save(old self) }
 
-  @expire(now)
   if @questions.get(job) is some(latest) and serial <= latest.serial {
     // A permission that has ended isn't repeated, since its bandwidth may be another job's.
     has_ended = latest.answer is :save(_, _) and not @saves.has(job)
@@ -58,34 +77,22 @@ pub fn State.ask(
     return :answer(latest.answer)
   }
 
-  answer = @decide(center, now, job, report)
+  answer = @decide(center, job, report)
   @questions.put(job, Question { serial, answer })
   :answer(answer)
 }
 
-fn State.expire(edit self, now: Int) {
-  // A save is dropped exactly when its permission has run out.
-  claim every job: JobName {
-    @saves.row(job)
-      == if (old @saves).row(job) is some(save) and save.expires >= now { some(save) } else { none }
-  }
-
-  for job in @saves.all().keys() {
-    if @saves.get(job) is some(save) and save.expires < now { @saves.remove(job) }
-  }
-}
-
-fn State.decide(edit self, center: Center, now: Int, job: JobName, report: Report) -> Answer {
+fn State.decide(edit self, center: Center, job: JobName, report: Report) -> Answer {
   claim if result is :save(_, _) { @booked_rate() <= center.storage_mb_per_second }
 
   @saves.remove(job)  // A job with a new question is at a pause, so its last save is over.
   saves = @saves.all().values()
   prove saves == @saves.entries().map(row => row.1)
   prove saves.sum(save => save.rate) == @booked_rate()
-  answer = policy.decide(center, Situation { now, saves }, report)
+  answer = policy.decide(center, Situation { now: @now, saves }, report)
   if answer is :save(rate, seconds) {
-    finishes = now + policy.write_seconds(report.megabytes, rate)
-    @saves.insert(job, Save { rate, finishes, expires: now + seconds })
+    finishes = @now + policy.write_seconds(report.megabytes, rate)
+    @saves.insert(job, Save { rate, finishes, expires: @now + seconds })
   }
 
   answer
