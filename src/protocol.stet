@@ -5,18 +5,20 @@ import ./units { JobName, Megabytes, Nodes, Report, Seconds, Serial }
 pub type Command = ask(Report) | done
 pub data Request { job: JobName, serial: Serial, command: Command }
 
-pub type Field = fields | job | serial | nodes | unsaved | megabytes
+pub type Field = fields | job | serial | nodes | unsaved | megabytes | next_pause
 pub type ParseError = not_a_request | invalid(Field)
 
 fn number(word: [u8], field: Field) -> Int fails ParseError {
   word.parse_digits(10) else fail :invalid(field)
 }
 
-fn parse_report(nodes: [u8], unsaved: [u8], megabytes: [u8]) -> Report fails ParseError {
+fn parse_report(nodes: [u8], unsaved: [u8], megabytes: [u8], next_pause: [u8] = "0") -> Report
+    fails ParseError {
   Report {
     nodes: Nodes.of(number(nodes, :nodes)) else fail :invalid(:nodes),
     unsaved: Seconds.of(number(unsaved, :unsaved)) else fail :invalid(:unsaved),
     megabytes: Megabytes.of(number(megabytes, :megabytes)) else fail :invalid(:megabytes),
+    next_pause: Seconds.of(number(next_pause, :next_pause)) else fail :invalid(:next_pause),
   }
 }
 
@@ -24,6 +26,8 @@ pub fn parse(datagram: [u8]) -> Request fails ParseError {
   words = datagram.words().list()
   command: Command = match words[..] {
     ["ask", _, _, nodes, unsaved, megabytes] => :ask(parse_report(nodes, unsaved, megabytes))
+    ["ask", _, _, nodes, unsaved, megabytes, next_pause] =>
+      :ask(parse_report(nodes, unsaved, megabytes, next_pause))
     ["done", _, _] => :done
     ["ask", ..] | ["done", ..] => fail :invalid(:fields)
     else => fail :not_a_request

@@ -1,8 +1,8 @@
 test "a request's fields are read in order" {
-  expect parse("ask lattice.7 12 64 3600 5000\n") == Request {
+  expect parse("ask lattice.7 12 64 3600 5000 20\n") == Request {
     job: "lattice.7",
     serial: 12,
-    command: :ask(Report { nodes: 64, unsaved: 3600, megabytes: 5000 }),
+    command: :ask(Report { nodes: 64, unsaved: 3600, megabytes: 5000, next_pause: 20 }),
   }
 }
 
@@ -10,7 +10,8 @@ test "each field is checked" {
   for (line, field) in [
     ("ask", Field.fields),
     ("ask a 1 1 1", :fields),
-    ("ask a 1 1 1 1 1 1", :fields),
+    ("ask a 1 1 1 1 1 1 1", :fields),
+    ("ask a 1 1 1 1 soon", :next_pause),
     ("done a", :fields),
     ("done a x", :serial),
     ("ask a/b 1 1 1 1", :job),

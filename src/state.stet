@@ -2,8 +2,11 @@
 import server/saved_state
 import server/store
 import ./center { Center }
-import ./policy { Answer, Save, Situation }
+import ./policy { Answer, Save, Situation, Waiter }
 import ./units { JobName, Report, Serial }
+
+// How late a waiter may be before it loses its place, so that a dead job can't idle the storage.
+const waiter_grace = 30
 
 // A job's latest question, which is kept so that a retransmission gets the same answer.
 data Question { serial: Serial, answer: Answer }
@@ -14,6 +17,7 @@ pub type State {
   pub readonly now: Int = 0,
   questions: store.Table<JobName, Question> = store.Table(),
   saves: store.Table<JobName, Save> = store.Table(),
+  waiters: store.Table<JobName, Waiter> = store.Table(),
 }
 
 pub type Reply = answer(Answer) | stale(latest: Serial) | ok | unavailable
@@ -52,6 +56,10 @@ pub fn State.advance_to(edit self, now: Int) {
   for job in @saves.all().keys() {
     if @saves.get(job) is some(save) and save.expires < now { @saves.remove(job) }
   }
+
+  for (job, waiter) in @waiters.all().to_list() {
+    if waiter.returns + waiter_grace < now { @waiters.remove(job) }
+  }
 }
 
 pub fn State.ask(edit self, center: Center, job: JobName, serial: Serial, report: Report) -> Reply {
@@ -86,23 +94,37 @@ fn State.decide(edit self, center: Center, job: JobName, report: Report) -> Answ
   claim if result is :save(_, _) { @booked_rate() <= center.storage_mb_per_second }
 
   @saves.remove(job)  // A job with a new question is at a pause, so its last save is over.
+  @waiters.remove(job)
   saves = @saves.all().values()
   prove saves == @saves.entries().map(row => row.1)
   prove saves.sum(save => save.rate) == @booked_rate()
-  answer = policy.decide(center, Situation { now: @now, saves }, report)
-  if answer is :save(rate, seconds) {
-    finishes = @now + policy.write_seconds(report.megabytes, rate)
-    @saves.insert(job, Save { rate, finishes, expires: @now + seconds })
+  situation = Situation { now: @now, saves, waiters: @waiters.all().values() }
+  answer = policy.decide(center, situation, report)
+  match answer {
+    :save(rate, seconds) => {
+      finishes = @now + policy.write_seconds(report.megabytes, rate)
+      @saves.insert(job, Save { rate, finishes, expires: @now + seconds })
+    }
+    :wait(seconds, :busy) => @waiters.insert(job, Waiter {
+      nodes: report.nodes,
+      saved_at: @now - report.unsaved,
+      returns: @now + policy.seconds_until_return(report, seconds),
+    })
+    :wait(_, :early) => {}
   }
 
   answer
 }
 
-// Frees a save's bandwidth early. A late copy of this request can't end the job's next save.
+// Frees a save's bandwidth early, or gives up a place in line. A late copy of this request can't
+// end the job's next save.
 pub fn State.finish(edit self, job: JobName, serial: Serial) {
   claim @has_no_new_save(old self) and @saves.differs_only_at(old @saves, job)
   claim @saves.row(job)
     == if @questions.row(job)?.serial == serial { none } else { (old @saves).row(job) }
 
-  if @questions.get(job)?.serial == serial { @saves.remove(job) }
+  if @questions.get(job)?.serial == serial {
+    @saves.remove(job)
+    @waiters.remove(job)
+  }
 }

@@ -20,4 +20,5 @@ pub data Report {
   nodes: Nodes,
   unsaved: Seconds,  // since its last complete save, or since it started
   megabytes: Megabytes,
+  next_pause: Seconds = 0,  // until it can next ask, or 0 if it can ask whenever it's told to
 }
