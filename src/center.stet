@@ -9,10 +9,13 @@ type Failures = Int where 0 <= it <= 1_000_000_000
 pub data Period { nodes: Nodes, days: Days, failures: Failures }
 type History = List<Period> where not it.is_empty(), "needs at least one period"
 
+pub data Shutdown { from: Moment, until: Moment } where from < until
+
 pub data Center is Json {
   storage_mb_per_second: Rate,  // what all saves together may write
   node_mb_per_second: Rate,     // what one node can write
   failure_history: History,
+  shutdowns: List<Shutdown> = [],  // in any order, and they may overlap
 }
 
 // The fastest that a job could write, if it had the storage to itself.
@@ -36,4 +39,23 @@ pub fn Center.seconds_between_failures(self, nodes: Nodes) -> F64 {
 pub fn Center.save_interval(self, nodes: Nodes, write_seconds: Int) -> Int {
   seconds = (2.0 * F64(write_seconds) * @seconds_between_failures(nodes)).sqrt().ceil()
   seconds.to_int() else panic("the root of a product of two bounded times fits in an Int")
+}
+
+// The whole seconds until the next shutdown, which is 0 during one.
+pub fn Center.seconds_until_shutdown(self, date: Moment) -> Size? {
+  // No shutdown is overlooked, and none is made up.
+  claim every shutdown in @shutdowns {
+    if date < shutdown.until {
+      result is some(left) and left * 1_000_000 <= max(shutdown.from.micros() - date.micros(), 0)
+    }
+  }
+
+  claim if result is some(left) {
+    any shutdown in @shutdowns {
+      date < shutdown.until and shutdown.from.micros() - date.micros() < (left + 1) * 1_000_000
+    }
+  }
+
+  next = try @shutdowns.filter(shutdown => date < shutdown.until).min_by(shutdown => shutdown.from)
+  max((next.from - date).seconds(), 0)
 }

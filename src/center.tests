@@ -40,3 +40,20 @@ test "a config needs a history" {
   text = `{"storage_mb_per_second": 1, "node_mb_per_second": 1, "failure_history": []}`
   expect json.decode<Center>(text) fails json.Error { path: "failure_history", .. }
 }
+
+test "the next shutdown is found among past, unsorted and overlapping ones" {
+  start = Moment.epoch()
+  center = Center {
+    ..center_with([Period { nodes: 1, days: 1, failures: 0 }]),
+    shutdowns: [
+      Shutdown { from: start + 900s, until: start + 950s },
+      Shutdown { from: start + 100s, until: start + 200s },
+      Shutdown { from: start + 150s, until: start + 300s },
+    ],
+  }
+
+  expect center.seconds_until_shutdown(start + 1ms) == 99
+  expect center.seconds_until_shutdown(start + 250s) == 0
+  expect center.seconds_until_shutdown(start + 300s) == 600
+  expect center.seconds_until_shutdown(start + 950s) is none
+}

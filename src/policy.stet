@@ -5,9 +5,13 @@ import ./units { Megabytes, Nodes, Rate, Report }
 const longest_wait = 900
 const shortest_busy_wait = 5
 
-pub type Reason = early | busy
+pub type Reason = early | busy | too_late
 
-pub type Answer = save(rate: Rate, seconds: Int) | wait(seconds: Int, reason: Reason)
+// A warning is a wait after which the job's save may not, or can't, finish before a shutdown.
+pub type Answer =
+  | save(rate: Rate, seconds: Int)
+  | wait(seconds: Int, reason: Reason)
+  | warn(seconds: Int, reason: Reason, until_shutdown: Size)
 
 // An approved save. Its times are in seconds on the server's clock.
 pub data Save {
@@ -21,16 +25,17 @@ pub data Waiter {
   nodes: Nodes,
   saved_at: Int,  // when its unsaved work began, so that its priority grows while it's away
   returns: Int,   // when it's expected to ask again
+  ready: Int,     // when it could begin, which is later if saves are in its way until then
 }
 
-// What the other jobs are doing.
-pub data Situation { now: Int, saves: List<Save>, waiters: List<Waiter> }
+// What the other jobs are doing, and how long they all have.
+pub data Situation { now: Int, until_shutdown: Size?, saves: List<Save>, waiters: List<Waiter> }
 
 // A job's priority is its work at risk, in node-seconds.
 fn priority(nodes: Nodes, unsaved: Int) -> Int { nodes * unsaved }
 
 // When a job that's told to wait will ask again, which is at its first pause after that.
-pub fn seconds_until_return(report: Report, wait: Int) -> Int {
+fn seconds_until_return(report: Report, wait: Int) -> Int {
   if report.next_pause == 0 { wait } else { wait.round_up(report.next_pause) }
 }
 
@@ -43,19 +48,42 @@ pub fn write_seconds(megabytes: Megabytes, rate: Rate) -> Int {
 // A permission lasts longer than its write, to allow for lost replies and a slow start.
 fn with_slack(seconds: Int) -> Int { seconds + seconds / 4 + 10 }
 
-// A save keeps its job from computing, so none is approved at under half of its full rate.
-fn slowest_rate(full_rate: Rate) -> Rate { full_rate.ceil_div(2) }
+// How long a job's save takes at its full rate.
+fn shortest_write(center: Center, report: Report) -> Int {
+  write_seconds(report.megabytes, center.full_rate(report.nodes))
+}
+
+// A save keeps its job from computing, so none is approved at under half of its full rate. Nor is
+// one that's too slow to finish before the shutdown.
+fn Situation.slowest_rate(self, center: Center, report: Report) -> Int {
+  half = center.full_rate(report.nodes).ceil_div(2)
+  if @until_shutdown is some(left) and left > 0 {
+    max(half, report.megabytes.ceil_div(left))
+  } else {
+    half
+  }
+}
+
+// The warning for a job that couldn't finish before the shutdown, even if it began now at `rate`.
+pub fn too_late_warning(until_shutdown: Size?, report: Report, rate: Rate) -> Answer? {
+  left = try until_shutdown
+  if write_seconds(report.megabytes, rate) > left {
+    :warn(longest_wait, :too_late, left)
+  } else {
+    none
+  }
+}
 
 fn Situation.free_rate(self, center: Center) -> Int {
   center.storage_mb_per_second - @saves.sum(save => save.rate)
 }
 
 // A waiter only holds up a job with less at risk, and only if that job's save could still be
-// running when it returns. Shorter saves use the storage meanwhile.
+// running when it's ready. Shorter saves use the storage meanwhile.
 fn Situation.is_ahead(self, center: Center, waiter: Waiter, report: Report) -> Bool {
-  longest_write = write_seconds(report.megabytes, slowest_rate(center.full_rate(report.nodes)))
+  longest_write = report.megabytes.ceil_div(@slowest_rate(center, report))
   priority(waiter.nodes, @now - waiter.saved_at) > priority(report.nodes, report.unsaved)
-    and waiter.returns < @now + longest_write
+    and waiter.ready < @now + longest_write
 }
 
 fn Situation.rate_held_for(self, center: Center, waiter: Waiter, report: Report) -> Int {
@@ -82,12 +110,10 @@ fn Situation.seconds_until_free(self, center: Center, rate: Int) -> Int {
 // When it's worth asking again for a job that found no room: once enough saves have finished, and
 // the waiters ahead of it either fit beside it or have begun to come back.
 fn Situation.seconds_until_turn(self, center: Center, report: Report) -> Int {
-  rate = slowest_rate(center.full_rate(report.nodes))
+  rate = @slowest_rate(center, report)
   var until_clear = @seconds_until_free(center, rate + @rate_held_ahead(center, report))
   for waiter in @waiters {
-    if @is_ahead(center, waiter, report) {
-      until_clear = min(until_clear, waiter.returns - @now + 1)
-    }
+    if @is_ahead(center, waiter, report) { until_clear = min(until_clear, waiter.ready - @now + 1) }
   }
 
   max(max(@seconds_until_free(center, rate), until_clear), shortest_busy_wait)
@@ -95,12 +121,38 @@ fn Situation.seconds_until_turn(self, center: Center, report: Report) -> Int {
 
 // Zero or less if a save is due now.
 fn seconds_until_due(center: Center, report: Report) -> Int {
-  needed = write_seconds(report.megabytes, center.full_rate(report.nodes))
-  center.save_interval(report.nodes, needed) - report.unsaved
+  center.save_interval(report.nodes, shortest_write(center, report)) - report.unsaved
+}
+
+// Whether the saves under way may still be in a job's way, at the last moment that it could begin.
+fn Situation.may_be_shut_out(self, center: Center, report: Report, last_start: Int) -> Bool {
+  in_the_way = @saves.sum(save => if save.expires >= @now + last_start { save.rate } else { 0 })
+  in_the_way + center.full_rate(report.nodes) > center.storage_mb_per_second
+}
+
+// Tells a job to wait, but calls it back in time for a shutdown, or else warns it.
+fn Situation.put_off(self, center: Center, report: Report, wanted: Int, reason: Reason) -> Answer {
+  left = @until_shutdown else return :wait(min(wanted, longest_wait), reason)
+  needed = shortest_write(center, report)
+  last_start = left - needed
+  latest = max(left - with_slack(needed), last_start.clamp(1, shortest_busy_wait))
+  seconds = min(min(wanted, longest_wait), latest)
+  if seconds_until_return(report, seconds) > last_start
+      or @may_be_shut_out(center, report, last_start) {
+    :warn(seconds, reason, left)
+  } else {
+    :wait(seconds, reason)
+  }
 }
 
 spec fn Situation.has_more_at_risk(self, waiter: Waiter, report: Report) -> Bool {
   waiter.nodes * (@now - waiter.saved_at) > report.nodes * report.unsaved
+}
+
+pub spec fn is_too_late(center: Center, until_shutdown: Int?, report: Report) -> Bool {
+  until_shutdown is some(left)
+    and (report.megabytes > left * center.storage_mb_per_second
+      or report.megabytes > left * (report.nodes * center.node_mb_per_second))
 }
 
 pub fn decide(center: Center, situation: Situation, report: Report) -> Answer {
@@ -109,24 +161,69 @@ pub fn decide(center: Center, situation: Situation, report: Report) -> Answer {
       and report.megabytes <= rate * seconds
   }
 
-  // A save that's due is approved if there's room and nobody with more at risk is waiting.
+  // **Shutdowns.** A job is told that it's too late exactly when it is. No permission runs into a
+  // shutdown, and a job that's told to wait with no warning can still finish if it comes back then.
+  claim (result is :warn(_, :too_late, _)) == is_too_late(center, situation.until_shutdown, report)
+  claim if situation.until_shutdown is some(left) {
+    match result {
+      :save(_, seconds) => seconds <= left
+      :wait(seconds, _) => not is_too_late(center, left - max(seconds, report.next_pause), report)
+      :warn(_, _, told) => told == left
+    }
+  }
+
+  // A save that's due is approved if there's room and time, and nobody with more at risk is
+  // waiting.
   claim if seconds_until_due(center, report) <= 0
+      and not is_too_late(center, situation.until_shutdown, report)
       and situation.saves.sum(save => save.rate) + center.full_rate(report.nodes)
         <= center.storage_mb_per_second
       and situation.waiters.all(waiter => not situation.has_more_at_risk(waiter, report)) {
     result is :save(rate, _) and rate == center.full_rate(report.nodes)
   }
 
-  until_due = seconds_until_due(center, report)
-  if until_due > 0 { return :wait(min(until_due, longest_wait), :early) }
-
   full_rate = center.full_rate(report.nodes)
-  rate = min(full_rate, situation.free_rate(center) - situation.rate_held_ahead(center, report))
-  if rate >= slowest_rate(full_rate) {
-    return :save(rate, with_slack(write_seconds(report.megabytes, rate)))
+  if too_late_warning(situation.until_shutdown, report, full_rate) is some(warning) {
+    return warning
   }
 
-  :wait(min(situation.seconds_until_turn(center, report), longest_wait), :busy)
+  until_due = seconds_until_due(center, report)
+  if until_due > 0 { return situation.put_off(center, report, until_due, :early) }
+
+  rate = min(full_rate, situation.free_rate(center) - situation.rate_held_ahead(center, report))
+  if rate < situation.slowest_rate(center, report) {
+    return situation.put_off(center, report, situation.seconds_until_turn(center, report), :busy)
+  }
+
+  seconds = with_slack(write_seconds(report.megabytes, rate))
+  :save(rate, if situation.until_shutdown is some(left) { min(seconds, left) } else { seconds })
+}
+
+// The place in line that goes with an answer. A job gets none if the saves under way leave it no
+// chance before the shutdown, since it would only hold up jobs that have one.
+pub fn place_in_line(
+  center: Center,
+  situation: Situation,
+  report: Report,
+  answer: Answer,
+) -> Waiter? {
+  until_return = match answer {
+    :wait(seconds, :busy) => seconds_until_return(report, seconds)
+    :warn(seconds, :busy, _) => seconds  // A job that's warned stays paused if it has to.
+    else => return none
+  }
+
+  until_room = situation.seconds_until_free(center, situation.slowest_rate(center, report))
+  if situation.until_shutdown is some(left) and until_room + shortest_write(center, report) > left {
+    return none
+  }
+
+  Waiter {
+    nodes: report.nodes,
+    saved_at: situation.now - report.unsaved,
+    returns: situation.now + until_return,
+    ready: situation.now + max(until_return, until_room),
+  }
 }
 
 // **Priority.** If a job may save, then with more unsaved work it still may, and no slower.

@@ -42,6 +42,7 @@ pub fn reply_line(request: Request, reply: Reply) -> Text {
   match reply {
     :answer(:save(rate, seconds)) => "save {id} {rate} {seconds}\n"
     :answer(:wait(seconds, reason)) => "wait {id} {seconds} {reason.name}\n"
+    :answer(:warn(seconds, reason, left)) => "warn {id} {seconds} {reason.name} {left}\n"
     :stale(latest) => "stale {id} {latest}\n"
     :ok => "ok {id}\n"
     :unavailable => "error {id} unavailable\n"

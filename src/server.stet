@@ -25,7 +25,7 @@ fn carry_out(center: Center, clock: ServerClock, request: Request) -> Reply {
   database.change(rules.no_caller(), (state, tx) => {
     state.advance_to(clock.now())
     match command {
-      :ask(report) => state.ask(center, job, serial, report)
+      :ask(report) => state.ask(center, tx.now, job, serial, report)
       :done => {
         tx.allow_when_full()
         state.finish(job, serial)

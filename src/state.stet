@@ -62,7 +62,14 @@ pub fn State.advance_to(edit self, now: Int) {
   }
 }
 
-pub fn State.ask(edit self, center: Center, job: JobName, serial: Serial, report: Report) -> Reply {
+pub fn State.ask(
+  edit self,
+  center: Center,
+  date: Moment,
+  job: JobName,
+  serial: Serial,
+  report: Report,
+) -> Reply {
   // **Bandwidth.** A request that adds a save leaves them all within the bandwidth.
   claim @has_no_new_save(old self) or @booked_rate() <= center.storage_mb_per_second
 
@@ -78,19 +85,38 @@ pub fn State.ask(edit self, center: Center, job: JobName, serial: Serial, report
   claim @has_answered(job, serial)
   claim if (old self).has_answered(job, serial) { @has_no_new_save(old self) }
 
+  // **Shutdowns.** These hold of a retransmission too, if the shutdown was announced meanwhile.
+  claim if result is :answer(answer)
+      and policy.is_too_late(center, center.seconds_until_shutdown(date), report) {
+    answer is :warn(_, :too_late, _)
+  }
+
+  claim if result is :answer(:save(rate, _)) and center.seconds_until_shutdown(date) is some(left) {
+    report.megabytes <= rate * left
+  }
+
+  until_shutdown = center.seconds_until_shutdown(date)
   if @questions.get(job) is some(latest) and serial <= latest.serial {
     // A permission that has ended isn't repeated, since its bandwidth may be another job's.
     has_ended = latest.answer is :save(_, _) and not @saves.has(job)
     if serial < latest.serial or has_ended { return :stale(latest.serial) }
-    return :answer(latest.answer)
+    full_rate = center.full_rate(report.nodes)
+    rate = if latest.answer is :save(booked, _) { min(booked, full_rate) } else { full_rate }
+    return :answer(policy.too_late_warning(until_shutdown, report, rate) else latest.answer)
   }
 
-  answer = @decide(center, job, report)
+  answer = @decide(center, until_shutdown, job, report)
   @questions.put(job, Question { serial, answer })
   :answer(answer)
 }
 
-fn State.decide(edit self, center: Center, job: JobName, report: Report) -> Answer {
+fn State.decide(
+  edit self,
+  center: Center,
+  until_shutdown: Size?,
+  job: JobName,
+  report: Report,
+) -> Answer {
   claim if result is :save(_, _) { @booked_rate() <= center.storage_mb_per_second }
 
   @saves.remove(job)  // A job with a new question is at a pause, so its last save is over.
@@ -98,19 +124,15 @@ fn State.decide(edit self, center: Center, job: JobName, report: Report) -> Answ
   saves = @saves.all().values()
   prove saves == @saves.entries().map(row => row.1)
   prove saves.sum(save => save.rate) == @booked_rate()
-  situation = Situation { now: @now, saves, waiters: @waiters.all().values() }
+  situation = Situation { now: @now, until_shutdown, saves, waiters: @waiters.all().values() }
   answer = policy.decide(center, situation, report)
-  match answer {
-    :save(rate, seconds) => {
-      finishes = @now + policy.write_seconds(report.megabytes, rate)
-      @saves.insert(job, Save { rate, finishes, expires: @now + seconds })
-    }
-    :wait(seconds, :busy) => @waiters.insert(job, Waiter {
-      nodes: report.nodes,
-      saved_at: @now - report.unsaved,
-      returns: @now + policy.seconds_until_return(report, seconds),
-    })
-    :wait(_, :early) => {}
+  if answer is :save(rate, seconds) {
+    finishes = @now + policy.write_seconds(report.megabytes, rate)
+    @saves.insert(job, Save { rate, finishes, expires: @now + seconds })
+  }
+
+  if policy.place_in_line(center, situation, report, answer) is some(waiter) {
+    @waiters.insert(job, waiter)
   }
 
   answer

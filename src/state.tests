@@ -1,4 +1,4 @@
-import ./center { Period }
+import ./center { Period, Shutdown }
 
 // Ten nodes can fill the storage, and a job of that size fails once a day.
 const small_center = Center {
@@ -7,11 +7,23 @@ const small_center = Center {
   failure_history: [Period { nodes: 100, days: 10, failures: 99 }],
 }
 
-// Asks a new question at a time on the server's clock.
-fn State.ask_at(edit self, now: Int, job: JobName, report: Report) -> Answer {
+fn center_closing_at(time: Int) -> Center {
+  from = Moment.from_seconds(time)
+  Center { ..small_center, shutdowns: [Shutdown { from, until: from + 8h }] }
+}
+
+// Asks a new question, with the server's clock and the date both at `now`.
+fn State.ask_at(
+  edit self,
+  now: Int,
+  job: JobName,
+  report: Report,
+  center: Center = small_center,
+) -> Answer {
   @advance_to(now)
   serial = (@questions.get(job)?.serial else 0) + 1
-  :answer(answer) = @ask(small_center, job, serial, report) else panic("a new question is answered")
+  :answer(answer) = @ask(center, Moment.from_seconds(now), job, serial, report)
+    else panic("a new question is answered")
   answer
 }
 
@@ -65,4 +77,47 @@ test "a waiter that's over 30 s late, or says it's done, loses its place" {
   state = state_with_waiter(urgent)
   state.finish("waiter", 1)
   expect state.ask_at(100, "other", routine) == :save(1000, 135)
+}
+
+test "a save is approved until its last possible second, and then the job is warned" {
+  var state = State {}
+  center = center_closing_at(1000)
+  expect state.ask_at(880, "a", routine, center) == :save(1000, 120)
+  expect state.ask_at(900, "a", routine, center) == :save(1000, 100)
+  expect state.ask_at(901, "a", routine, center) == :warn(900, :too_late, 99)
+  expect state.ask_at(5000, "a", routine, center) == :warn(900, :too_late, 0)
+  expect state.ask_at(1000 + 8 * 3600, "a", routine, center) == :save(1000, 135)
+}
+
+test "a job isn't given a rate that's too slow to finish in time" {
+  var state = State {}
+  center = center_closing_at(150)
+  expect state.ask_at(0, "a", Report { ..routine, nodes: 4, megabytes: 4000 }, center)
+    == :save(400, 22)
+  expect state.ask_at(0, "b", routine, center) == :wait(10, :busy)
+}
+
+test "a job is warned if its next pause would be too late" {
+  var state = State {}
+  center = center_closing_at(1000)
+  _ = state.ask_at(0, "a", routine, center)
+  expect state.ask_at(0, "b", Report { ..routine, next_pause: 900 }, center) == :wait(100, :busy)
+  expect state.ask_at(0, "b", Report { ..routine, next_pause: 901 }, center)
+    == :warn(100, :busy, 1000)
+}
+
+test "a job that other saves shut out is warned, and doesn't hold up one that can finish" {
+  var state = State {}
+  center = center_closing_at(110)
+  small = Report { nodes: 1, unsaved: 50_000, megabytes: 10_000 }
+  expect state.ask_at(0, "a", small, center) == :save(100, 110)
+  expect state.ask_at(0, "large", urgent, center) == :warn(5, :busy, 110)
+  expect state.ask_at(0, "b", small, center) == :save(100, 110)
+}
+
+test "a retransmission is warned of a shutdown that was announced meanwhile" {
+  var state = State {}
+  expect state.ask_at(0, "a", routine) == :save(1000, 135)
+  expect state.ask(center_closing_at(99), Moment.epoch(), "a", 1, routine)
+    == :answer(:warn(900, :too_late, 99))
 }
