@@ -1,6 +1,6 @@
 // What the operator says about the computing center, in the config file.
 import json { Json }
-import ./units { Nodes, Rate }
+import ./units { Nodes, Rate, Seconds }
 
 type Days = Int where 1 <= it <= 100_000
 type Failures = Int where 0 <= it <= 1_000_000_000
@@ -16,6 +16,7 @@ pub data Center is Json {
   node_mb_per_second: Rate,     // what one node can write
   failure_history: History,
   shutdowns: List<Shutdown> = [],  // in any order, and they may overlap
+  drain_seconds: Seconds = 1800,   // how long the storage needs to take a save from every job
 }
 
 // The fastest that a job could write, if it had the storage to itself.

@@ -50,6 +50,8 @@ fn with_slack(seconds: Int) -> Int { seconds + seconds / 4 + 10 }
 
 // How long a job's save takes at its full rate.
 fn shortest_write(center: Center, report: Report) -> Int {
+  claim not is_too_late(center, result, report) and is_too_late(center, result - 1, report)
+
   write_seconds(report.megabytes, center.full_rate(report.nodes))
 }
 
@@ -119,9 +121,28 @@ fn Situation.seconds_until_turn(self, center: Center, report: Report) -> Int {
   max(max(@seconds_until_free(center, rate), until_clear), shortest_busy_wait)
 }
 
+// A shutdown is a failure that's sure to come. Each job saves once as the center drains, while
+// there's still time for them all to queue, and again at its last safe pause if there's room.
+fn seconds_until_final_save(center: Center, left: Size, report: Report) -> Int {
+  needed = shortest_write(center, report)
+  until_drain = left - with_slack(needed) - center.drain_seconds
+  until_last_pause = left - with_slack(needed) - report.next_pause
+  has_saved_in_drain = report.unsaved <= -until_drain
+  until_wanted = if has_saved_in_drain {
+    until_last_pause
+  } else {
+    min(until_drain, until_last_pause)
+  }
+
+  // Without this, a job that had just saved could be told to save again at once.
+  max(until_wanted, needed - report.unsaved)
+}
+
 // Zero or less if a save is due now.
-fn seconds_until_due(center: Center, report: Report) -> Int {
-  center.save_interval(report.nodes, shortest_write(center, report)) - report.unsaved
+fn seconds_until_due(center: Center, until_shutdown: Size?, report: Report) -> Int {
+  routine = center.save_interval(report.nodes, shortest_write(center, report)) - report.unsaved
+  left = until_shutdown else return routine
+  min(routine, seconds_until_final_save(center, left, report))
 }
 
 // Whether the saves under way may still be in a job's way, at the last moment that it could begin.
@@ -132,6 +153,11 @@ fn Situation.may_be_shut_out(self, center: Center, report: Report, last_start: I
 
 // Tells a job to wait, but calls it back in time for a shutdown, or else warns it.
 fn Situation.put_off(self, center: Center, report: Report, wanted: Int, reason: Reason) -> Answer {
+  require wanted > 0
+  claim if result is :wait(seconds, _) and @until_shutdown is some(left) {
+    shortest_write(center, report) <= left - max(seconds, report.next_pause)
+  }
+
   left = @until_shutdown else return :wait(min(wanted, longest_wait), reason)
   needed = shortest_write(center, report)
   last_start = left - needed
@@ -174,7 +200,7 @@ pub fn decide(center: Center, situation: Situation, report: Report) -> Answer {
 
   // A save that's due is approved if there's room and time, and nobody with more at risk is
   // waiting.
-  claim if seconds_until_due(center, report) <= 0
+  claim if seconds_until_due(center, situation.until_shutdown, report) <= 0
       and not is_too_late(center, situation.until_shutdown, report)
       and situation.saves.sum(save => save.rate) + center.full_rate(report.nodes)
         <= center.storage_mb_per_second
@@ -187,7 +213,7 @@ pub fn decide(center: Center, situation: Situation, report: Report) -> Answer {
     return warning
   }
 
-  until_due = seconds_until_due(center, report)
+  until_due = seconds_until_due(center, situation.until_shutdown, report)
   if until_due > 0 { return situation.put_off(center, report, until_due, :early) }
 
   rate = min(full_rate, situation.free_rate(center) - situation.rate_held_ahead(center, report))

@@ -121,3 +121,23 @@ test "a retransmission is warned of a shutdown that was announced meanwhile" {
   expect state.ask(center_closing_at(99), Moment.epoch(), "a", 1, routine)
     == :answer(:warn(900, :too_late, 99))
 }
+
+// Its routine save isn't due for hours, and its permission would last 135 s.
+const steady = Report { nodes: 1, unsaved: 1000, megabytes: 10_000 }
+
+test "a job saves once as the center drains, and again at the last safe moment" {
+  var state = State {}
+  center = center_closing_at(2000)
+  expect state.ask_at(0, "a", steady, center) == :wait(65, :early)
+  expect state.ask_at(65, "a", Report { ..steady, unsaved: 1065 }, center) == :save(100, 135)
+  expect state.ask_at(1065, "a", Report { ..steady, unsaved: 900 }, center) == :wait(800, :early)
+  expect state.ask_at(1865, "a", Report { ..steady, unsaved: 1700 }, center) == :save(100, 135)
+}
+
+test "a job with long pauses saves at its last one, but only once" {
+  var state = State {}
+  center = center_closing_at(5000)
+  report = Report { ..steady, next_pause: 7200 }
+  expect state.ask_at(0, "a", report, center) == :save(100, 135)
+  expect state.ask_at(100, "a", Report { ..report, unsaved: 0 }, center) == :warn(100, :early, 4900)
+}
