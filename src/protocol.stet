@@ -45,6 +45,7 @@ pub fn reply_line(request: Request, reply: Reply) -> Text {
     :answer(:warn(seconds, reason, left)) => "warn {id} {seconds} {reason.name} {left}\n"
     :stale(latest) => "stale {id} {latest}\n"
     :ok => "ok {id}\n"
+    :full => "error {id} full\n"
     :unavailable => "error {id} unavailable\n"
   }
 }

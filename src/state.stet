@@ -8,19 +8,29 @@ import ./units { JobName, Report, Serial }
 // How late a waiter may be before it loses its place, so that a dead job can't idle the storage.
 const waiter_grace = 30
 
+// A job is forgotten once it has been silent for this long, and has no save under way. No network
+// delays a datagram for anything like a day.
+const memory_seconds = 86_400
+const max_jobs = 100_000
+
 // A job's latest question, which is kept so that a retransmission gets the same answer.
-data Question { serial: Serial, answer: Answer }
+data Question { serial: Serial, answer: Answer, last_heard: Int }
+data QuestionIndexes { last_heard: store.Index<Int> }
+
+QuestionIndexes is store.Indexes<JobName, Question> {
+  fn add_keys(edit self, _job: JobName, question: Question) { @last_heard.add(question.last_heard) }
+}
 
 pub type State {
   // The server's clock, which counts the seconds that it has run. It ignores the date, so that
   // setting the machine's clock forward can't free the bandwidth of a save that's under way.
   pub readonly now: Int = 0,
-  questions: store.Table<JobName, Question> = store.Table(),
+  questions: store.Table<JobName, Question, store.InMemory, QuestionIndexes> = store.Table(),
   saves: store.Table<JobName, Save> = store.Table(),
   waiters: store.Table<JobName, Waiter> = store.Table(),
 }
 
-pub type Reply = answer(Answer) | stale(latest: Serial) | ok | unavailable
+pub type Reply = answer(Answer) | stale(latest: Serial) | ok | full | unavailable
 
 pub State is store.Tables
 
@@ -52,6 +62,13 @@ pub fn State.advance_to(edit self, now: Int) {
       == if (old @saves).row(job) is some(save) and save.expires >= now { some(save) } else { none }
   }
 
+  // Only a job that has been silent for a day is forgotten.
+  claim every job: JobName {
+    if (old @questions).row(job) is some(question) and now - question.last_heard <= 86_400 {
+      @questions.row(job) == question
+    }
+  }
+
   @now = now
   for job in @saves.all().keys() {
     if @saves.get(job) is some(save) and save.expires < now { @saves.remove(job) }
@@ -59,6 +76,13 @@ pub fn State.advance_to(edit self, now: Int) {
 
   for (job, waiter) in @waiters.all().to_list() {
     if waiter.returns + waiter_grace < now { @waiters.remove(job) }
+  }
+
+  for job in @questions.all_by(it => it.last_heard).before(now - memory_seconds).keys() {
+    if not @saves.has(job) {
+      @questions.remove(job)
+      @waiters.remove(job)
+    }
   }
 }
 
@@ -82,8 +106,9 @@ pub fn State.ask(
   claim @saves.differs_only_at(old @saves, job)
 
   // **Retransmissions.** A question is remembered, and asking it again books nothing.
-  claim @has_answered(job, serial)
-  claim if (old self).has_answered(job, serial) { @has_no_new_save(old self) }
+  claim result is :full or (@has_answered(job, serial) and @questions.row(job)?.last_heard == @now)
+  claim @questions.differs_only_at(old @questions, job)
+  claim if (old self).has_answered(job, serial) or result is :full { @has_no_new_save(old self) }
 
   // **Shutdowns.** These hold of a retransmission too, if the shutdown was announced meanwhile.
   claim if result is :answer(answer)
@@ -97,6 +122,8 @@ pub fn State.ask(
 
   until_shutdown = center.seconds_until_shutdown(date)
   if @questions.get(job) is some(latest) and serial <= latest.serial {
+    @questions.put(job, Question { ..latest, last_heard: @now })
+
     // A permission that has ended isn't repeated, since its bandwidth may be another job's.
     has_ended = latest.answer is :save(_, _) and not @saves.has(job)
     if serial < latest.serial or has_ended { return :stale(latest.serial) }
@@ -105,8 +132,9 @@ pub fn State.ask(
     return :answer(policy.too_late_warning(until_shutdown, report, rate) else latest.answer)
   }
 
+  if @questions.size() >= max_jobs and not @questions.has(job) { return :full }
   answer = @decide(center, until_shutdown, job, report)
-  @questions.put(job, Question { serial, answer })
+  @questions.put(job, Question { serial, answer, last_heard: @now })
   :answer(answer)
 }
 

@@ -141,3 +141,27 @@ test "a job with long pauses saves at its last one, but only once" {
   expect state.ask_at(0, "a", report, center) == :save(100, 135)
   expect state.ask_at(100, "a", Report { ..report, unsaved: 0 }, center) == :warn(100, :early, 4900)
 }
+
+test "a job is remembered for a day after it was last heard, and for as long as it's saving" {
+  var state = State {}
+  _ = state.ask_at(0, "quiet", steady)
+  _ = state.ask_at(0, "repeating", steady)
+  expect state.ask_at(0, "saving", Report { ..urgent, unsaved: 900_000, megabytes: 100_000_000 })
+    is :save(_, _)
+  state.advance_to(86_400)
+  expect state.questions.size() == 3
+  _ = state.ask(small_center, Moment.epoch(), "repeating", 1, steady)
+  state.advance_to(86_401)
+  expect state.questions.all().keys() == ["repeating", "saving"]
+}
+
+test "a full server refuses new jobs, and still answers those that it knows" {
+  var state = State {}
+  for i in 0..max_jobs {
+    state.questions.put("job-{i}", Question { serial: 1, answer: :wait(1, :early), last_heard: 0 })
+  }
+
+  expect state.ask(small_center, Moment.epoch(), "new", 1, routine) == :full
+  expect state.ask_at(0, "job-7", routine) == :save(1000, 135)
+  expect state.ask_at(86_401, "new", routine) == :save(1000, 135)
+}
