@@ -19,6 +19,14 @@ pub data Center is Json {
   drain_seconds: Seconds = 1800,   // how long the storage needs to take a save from every job
 }
 
+// The latest good version of the config file.
+pub shared port Config = LoadedConfig { center, replace }
+pub data LoadedConfig { latest: Frozen<Center> }
+
+pub fn LoadedConfig.center(self) -> Frozen<Center> { @latest }
+
+pub fn LoadedConfig.replace(edit self, take center: Center) { @latest = Frozen.of(center) }
+
 // The fastest that a job could write, if it had the storage to itself.
 pub fn Center.full_rate(self, nodes: Nodes) -> Rate {
   claim result <= @storage_mb_per_second and result <= nodes * @node_mb_per_second

@@ -1,7 +1,8 @@
 // These tests run the real main on a simulated network, disk and clock.
 import tasks
 import server/scenarios {
-  checkpoint, move_clock, power_loss, send_sigterm, start, udp_connect_to, wait, write_bytes,
+  checkpoint, move_clock, power_loss, reload_config, send_sigterm, start, udp_connect_to, wait,
+  write_bytes,
 }
 
 with scenarios
@@ -144,6 +145,44 @@ test "the server's clock carries on after a restart" {
     expect send("ask b 1 10 90000 100000") == "wait b 1 5 busy"
     wait(7s)
     expect send("ask b 2 10 90000 100000") == "save b 2 1000 135"
+  })
+}
+
+// Edits the config file to plan an hour's shutdown.
+fn announce_shutdown(after: Duration) {
+  from = Clock.now() + after
+  shutdowns = `"shutdowns": [{"from": "FROM", "until": "UNTIL"}], "failure_history"`
+    .replace("FROM", "{from}")
+    .replace("UNTIL", "{from + 1h}")
+  reload_config([("center.json", center_json.replace(`"failure_history"`, shutdowns))])
+}
+
+test "a shutdown that's announced while the server runs brings final saves and warnings" {
+  with_server(() => {
+    expect send("ask a 1 10 2000 100000") == "wait a 1 900 early"
+    announce_shutdown(300.9s)
+    expect send("ask large 1 10 500 400000") == "warn large 1 900 too_late 300"
+    expect send("ask a 2 10 2000 100000") == "save a 2 1000 135"
+    expect send("ask b 1 10 2000 100000 250") == "warn b 1 100 busy 300"
+  })
+}
+
+test "a bad edit of the config file changes nothing" {
+  with_server(() => {
+    since = checkpoint()
+    reload_config([("center.json", center_json.replace("1000", "0"))])
+    expect since.was_logged("storage_mb_per_second")
+    expect send("ask a 1 10 90000 100000") == "save a 1 1000 135"
+  })
+}
+
+test "when the bandwidth is cut, nothing more is approved until the saves fit in it" {
+  with_server(() => {
+    expect send("ask a 1 6 90000 60000") == "save a 1 600 135"
+    reload_config([("center.json", center_json.replace("1000", "500"))])
+    expect send("ask b 1 1 90000 10000") == "wait b 1 100 busy"
+    expect send("done a 1") == "ok a 1"
+    expect send("ask c 1 10 90000 50000") == "save c 1 500 135"
   })
 }
 

@@ -2,7 +2,7 @@
 import net
 import tasks
 import server/rules
-import ./center { Center }
+import ./center { Config }
 import ./protocol { Request }
 import ./state { Reply, database }
 
@@ -20,8 +20,9 @@ type ServerClock { saved: Int, started: MonotonicTime }
 
 fn ServerClock.now(self) -> Int { @saved + (Clock.monotonic() - @started).seconds() }
 
-fn carry_out(center: Center, clock: ServerClock, request: Request) -> Reply {
+fn carry_out(clock: ServerClock, request: Request) -> Reply {
   Request { job, serial, command } = request
+  center = Config.center()
   database.change(rules.no_caller(), (state, tx) => {
     state.advance_to(clock.now())
     match command {
@@ -38,7 +39,7 @@ fn carry_out(center: Center, clock: ServerClock, request: Request) -> Reply {
 }
 
 // Only requests get a reply, or two servers could be made to answer each other forever.
-fn respond(center: Center, clock: ServerClock, datagram: [u8]) -> Text? {
+fn respond(clock: ServerClock, datagram: [u8]) -> Text? {
   request = protocol.parse(datagram) catch e {
     return match e {
       :not_a_request => none
@@ -46,7 +47,7 @@ fn respond(center: Center, clock: ServerClock, datagram: [u8]) -> Text? {
     }
   }
 
-  protocol.reply_line(request, carry_out(center, clock, request))
+  protocol.reply_line(request, carry_out(clock, request))
 }
 
 fn next_datagram(socket: net.Socket) -> tasks.Next<Datagram> {
@@ -59,14 +60,14 @@ fn next_datagram(socket: net.Socket) -> tasks.Next<Datagram> {
 }
 
 // Returns true if it was canceled, and false if the socket failed.
-pub fn serve(socket: net.Socket, center: Center) -> Bool {
+pub fn serve(socket: net.Socket) -> Bool {
   clock = ServerClock { saved: database.state().now, started: Clock.monotonic() }
   tasks.workers<Datagram>(
     max_tasks: max_requests_at_once,
     limits: tasks.request_limits,
     () => next_datagram(socket),
     datagram => {
-      line = respond(center, clock, datagram.bytes) else return
+      line = respond(clock, datagram.bytes) else return
       _ = Udp.reply(socket, datagram.sender, line)  // If it's lost, the job asks again.
     },
   )
