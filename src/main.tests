@@ -1,8 +1,8 @@
 // These tests run the real main on a simulated network, disk and clock.
 import tasks
 import server/scenarios {
-  checkpoint, move_clock, power_loss, reload_config, send_sigterm, start, udp_connect_to, wait,
-  write_bytes,
+  checkpoint, move_clock, power_loss, reload_config, send_sigterm, set_disk_fault, start,
+  udp_connect_to, wait, write_bytes,
 }
 
 with scenarios
@@ -183,6 +183,33 @@ test "when the bandwidth is cut, nothing more is approved until the saves fit in
     expect send("ask b 1 1 90000 10000") == "wait b 1 100 busy"
     expect send("done a 1") == "ok a 1"
     expect send("ask c 1 10 90000 50000") == "save c 1 500 135"
+  })
+}
+
+test "with a full disk, no save is approved, but a job that's too late is still warned" {
+  with_server(() => {
+    announce_shutdown(300.9s)
+    set_disk_fault(:full)
+    expect send("ask large 1 10 90000 400000") == "warn large 1 900 too_late 300"
+    expect send("ask a 1 10 90000 100000") == "error a 1 unavailable"
+    set_disk_fault(:ok)
+    expect send("ask a 1 10 90000 100000") == "save a 1 1000 135"
+  })
+}
+
+// This runs many times, with a crash, a power loss or a disk fault at each write in turn.
+test "whatever fails, only one of two jobs gets the whole bandwidth, and it keeps it" {
+  with_server(() => {
+    requests = ["ask a 1 10 90000 2000000", "ask b 1 10 90000 2000000"]
+    first_replies = simulate(() => send_together(requests))
+
+    // In the other order, so that a booking that was lost would go to the other job.
+    replies = [send(requests[1]), send(requests[0])].reversed()
+    expect replies.count(reply => reply.starts_with("save")) == 1
+    expect replies.count(reply => reply.ends_with("900 busy")) == 1
+    for i, reply in first_replies {
+      if reply.starts_with("save") { expect replies[i] == reply }
+    }
   })
 }
 

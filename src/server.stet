@@ -2,7 +2,8 @@
 import net
 import tasks
 import server/rules
-import ./center { Config }
+import ./center { Center, Config }
+import ./policy
 import ./protocol { Request }
 import ./state { Reply, database }
 
@@ -20,9 +21,8 @@ type ServerClock { saved: Int, started: MonotonicTime }
 
 fn ServerClock.now(self) -> Int { @saved + (Clock.monotonic() - @started).seconds() }
 
-fn carry_out(clock: ServerClock, request: Request) -> Reply {
+fn carry_out(center: Center, clock: ServerClock, request: Request) -> Reply {
   Request { job, serial, command } = request
-  center = Config.center()
   database.change(rules.no_caller(), (state, tx) => {
     state.advance_to(clock.now())
     match command {
@@ -38,6 +38,19 @@ fn carry_out(clock: ServerClock, request: Request) -> Reply {
   }  // The store has logged why.
 }
 
+// That it's too late needs nothing saved, so a job is warned even if its question can't be.
+fn reply_to(clock: ServerClock, request: Request) -> Reply {
+  center = Config.center()
+  reply = carry_out(center, clock, request)
+  if reply is :full | :unavailable and request.command is :ask(report) {
+    until_shutdown = center.seconds_until_shutdown(Clock.now())
+    warning = policy.too_late_warning(until_shutdown, report, center.full_rate(report.nodes))
+    if warning is some(answer) { return :answer(answer) }
+  }
+
+  reply
+}
+
 // Only requests get a reply, or two servers could be made to answer each other forever.
 fn respond(clock: ServerClock, datagram: [u8]) -> Text? {
   request = protocol.parse(datagram) catch e {
@@ -47,7 +60,7 @@ fn respond(clock: ServerClock, datagram: [u8]) -> Text? {
     }
   }
 
-  protocol.reply_line(request, carry_out(clock, request))
+  protocol.reply_line(request, reply_to(clock, request))
 }
 
 fn next_datagram(socket: net.Socket) -> tasks.Next<Datagram> {
