@@ -1,6 +1,6 @@
 // Decides whether a job should save now. Nothing here changes the state or reads a clock.
 import ./center { Center }
-import ./units { Megabytes, Nodes, Rate, Report }
+import ./units { Megabytes, Nodes, Rate, Report, Time }
 
 const longest_wait = 900
 const shortest_busy_wait = 5
@@ -23,13 +23,13 @@ pub data Save {
 // A job whose save is due, and that was told to wait.
 pub data Waiter {
   nodes: Nodes,
-  saved_at: Int,  // when its unsaved work began, so that its priority grows while it's away
-  returns: Int,   // when it's expected to ask again
-  ready: Int,     // when it could begin, which is later if saves are in its way until then
+  saved_at: Time,  // when its unsaved work began, so that its priority grows while it's away
+  returns: Int,    // when it's expected to ask again
+  ready: Int,      // when it could begin, which is later if saves are in its way until then
 }
 
 // What the other jobs are doing, and how long they all have.
-pub data Situation { now: Int, until_shutdown: Size?, saves: List<Save>, waiters: List<Waiter> }
+pub data Situation { now: Time, until_shutdown: Size?, saves: List<Save>, waiters: List<Waiter> }
 
 // A job's priority is its work at risk, in node-seconds.
 fn priority(nodes: Nodes, unsaved: Int) -> Int { nodes * unsaved }
@@ -80,20 +80,37 @@ fn Situation.free_rate(self, center: Center) -> Int {
   center.storage_mb_per_second - @saves.sum(save => save.rate)
 }
 
-// A waiter only holds up a job with less at risk, and only if that job's save could still be
-// running when it's ready. Shorter saves use the storage meanwhile.
-fn Situation.is_ahead(self, center: Center, waiter: Waiter, report: Report) -> Bool {
-  longest_write = report.megabytes.ceil_div(@slowest_rate(center, report))
+// A waiter only holds up a job with less at risk, and only if that job's save at `rate` would still
+// be running when the waiter is ready. Shorter saves use the storage meanwhile.
+fn Situation.is_ahead(self, waiter: Waiter, report: Report, rate: Int) -> Bool {
   priority(waiter.nodes, @now - waiter.saved_at) > priority(report.nodes, report.unsaved)
-    and waiter.ready < @now + longest_write
+    and waiter.ready < @now + report.megabytes.ceil_div(rate)
 }
 
-fn Situation.rate_held_for(self, center: Center, waiter: Waiter, report: Report) -> Int {
-  if @is_ahead(center, waiter, report) { center.full_rate(waiter.nodes) } else { 0 }
+fn Situation.rate_held_for(self, center: Center, waiter: Waiter, report: Report, rate: Int) -> Int {
+  if @is_ahead(waiter, report, rate) { center.full_rate(waiter.nodes) } else { 0 }
 }
 
-fn Situation.rate_held_ahead(self, center: Center, report: Report) -> Int {
-  @waiters.sum(waiter => @rate_held_for(center, waiter, report))
+fn Situation.rate_held_ahead(self, center: Center, report: Report, rate: Int) -> Int {
+  @waiters.sum(waiter => @rate_held_for(center, waiter, report, rate))
+}
+
+// The rate that a job could have now, if there's one that's fast enough.
+fn Situation.offer(self, center: Center, report: Report) -> Rate? {
+  claim if @waiters.all(waiter => not @has_more_at_risk(waiter, report))
+      and @saves.sum(save => save.rate) + center.full_rate(report.nodes)
+        <= center.storage_mb_per_second {
+    result == center.full_rate(report.nodes)
+  }
+
+  free = @free_rate(center)
+  full_rate = center.full_rate(report.nodes)
+  if free - @rate_held_ahead(center, report, full_rate) >= full_rate { return full_rate }
+
+  // A slower save lasts longer, so it has to leave room for more of the waiters.
+  slowest = @slowest_rate(center, report)
+  rate = min(full_rate, free - @rate_held_ahead(center, report, slowest))
+  if rate >= slowest { rate } else { none }
 }
 
 // How long until enough of the saves under way should have finished to leave `rate` free.
@@ -113,9 +130,9 @@ fn Situation.seconds_until_free(self, center: Center, rate: Int) -> Int {
 // the waiters ahead of it either fit beside it or have begun to come back.
 fn Situation.seconds_until_turn(self, center: Center, report: Report) -> Int {
   rate = @slowest_rate(center, report)
-  var until_clear = @seconds_until_free(center, rate + @rate_held_ahead(center, report))
+  var until_clear = @seconds_until_free(center, rate + @rate_held_ahead(center, report, rate))
   for waiter in @waiters {
-    if @is_ahead(center, waiter, report) { until_clear = min(until_clear, waiter.ready - @now + 1) }
+    if @is_ahead(waiter, report, rate) { until_clear = min(until_clear, waiter.ready - @now + 1) }
   }
 
   max(max(@seconds_until_free(center, rate), until_clear), shortest_busy_wait)
@@ -216,10 +233,12 @@ pub fn decide(center: Center, situation: Situation, report: Report) -> Answer {
   until_due = seconds_until_due(center, situation.until_shutdown, report)
   if until_due > 0 { return situation.put_off(center, report, until_due, :early) }
 
-  rate = min(full_rate, situation.free_rate(center) - situation.rate_held_ahead(center, report))
-  if rate < situation.slowest_rate(center, report) {
-    return situation.put_off(center, report, situation.seconds_until_turn(center, report), :busy)
-  }
+  rate = situation.offer(center, report) else return situation.put_off(
+    center,
+    report,
+    situation.seconds_until_turn(center, report),
+    :busy,
+  )
 
   seconds = with_slack(write_seconds(report.megabytes, rate))
   :save(rate, if situation.until_shutdown is some(left) { min(seconds, left) } else { seconds })
@@ -268,9 +287,25 @@ pub proof fn more_unsaved_work_never_hurts(
     }
   }
 
+  holds_no_more(center, situation, less, more, center.full_rate(less.nodes))
+  holds_no_more(center, situation, less, more, situation.slowest_rate(center, less))
+}
+
+proof fn holds_no_more(
+  center: Center,
+  situation: Situation,
+  less: Report,
+  more: Report,
+  rate: Int,
+) {
+  require rate > 0
+  require more == Report { ..less, unsaved: more.unsaved } and more.unsaved >= less.unsaved
+  claim situation.waiters.sum(waiter => situation.rate_held_for(center, waiter, more, rate))
+    <= situation.waiters.sum(waiter => situation.rate_held_for(center, waiter, less, rate))
+
   sum_le(
     situation.waiters,
-    waiter => situation.rate_held_for(center, waiter, more),
-    waiter => situation.rate_held_for(center, waiter, less),
+    waiter => situation.rate_held_for(center, waiter, more, rate),
+    waiter => situation.rate_held_for(center, waiter, less, rate),
   )
 }

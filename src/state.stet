@@ -3,7 +3,7 @@ import server/saved_state
 import server/store
 import ./center { Center }
 import ./policy { Answer, Save, Situation, Waiter }
-import ./units { JobName, Report, Serial }
+import ./units { JobName, Report, Serial, Time }
 
 // How late a waiter may be before it loses its place, so that a dead job can't idle the storage.
 const waiter_grace = 30
@@ -24,7 +24,7 @@ QuestionIndexes is store.Indexes<JobName, Question> {
 pub type State {
   // The server's clock, which counts the seconds that it has run. It ignores the date, so that
   // setting the machine's clock forward can't free the bandwidth of a save that's under way.
-  pub readonly now: Int = 0,
+  pub readonly now: Time = 0,
   questions: store.Table<JobName, Question, store.InMemory, QuestionIndexes> = store.Table(),
   saves: store.Table<JobName, Save> = store.Table(),
   waiters: store.Table<JobName, Waiter> = store.Table(),
@@ -54,7 +54,7 @@ spec fn State.has_no_new_save(self, before: State) -> Bool {
   }
 }
 
-pub fn State.advance_to(edit self, now: Int) {
+pub fn State.advance_to(edit self, now: Time) {
   // A save is dropped exactly when its permission has run out.
   claim @now == now
   claim every job: JobName {

@@ -1,3 +1,5 @@
+import random
+import ./units { Megabytes, Nodes, Rate, Seconds }
 import ./center { Period, Shutdown }
 
 // Ten nodes can fill the storage, and a job of that size fails once a day.
@@ -66,7 +68,9 @@ test "a small waiter holds only what it can use" {
 test "a save that's sure to end before a waiter's next pause goes ahead" {
   var state = state_with_waiter(Report { ..urgent, next_pause: 600 })
   expect state.ask_at(100, "short", routine) == :save(1000, 135)
-  expect state.ask_at(500, "overlapping", routine) == :wait(101, :busy)
+  expect state.ask_at(500, "just-fits", routine) == :save(1000, 135)
+  state.finish("just-fits", 1)
+  expect state.ask_at(501, "overlapping", routine) == :wait(100, :busy)
 }
 
 test "a waiter that's over 30 s late, or says it's done, loses its place" {
@@ -164,4 +168,125 @@ test "a full server refuses new jobs, and still answers those that it knows" {
   expect state.ask(small_center, Moment.epoch(), "new", 1, routine) == :full
   expect state.ask_at(0, "job-7", routine) == :save(1000, 135)
   expect state.ask_at(86_401, "new", routine) == :save(1000, 135)
+}
+
+// ## What the jobs see, when datagrams are repeated and reordered
+
+table Sender | nodes: Nodes | megabytes: Megabytes {
+  small      | 2            | 20_000
+  medium     | 6            | 30_000
+  large      | 40           | 90_000
+}
+
+type Event = ask(Sender, unsaved: u16) | resend(u8) | done(u8) | pass(seconds: u8)
+data Sent { sender: Sender, serial: Serial, report: Report }
+data Permission { serial: Serial, rate: Rate, ends: Int }
+
+test "the permissions that jobs hold fit the bandwidth, and each is given once" (
+  events: List<Event>,
+  shutdown: u16,
+) {
+  center = center_closing_at(shutdown)
+  var state = State {}, now = 0, sent = List<Sent>(), held = Map<Sender, Permission>()
+  for event in events {
+    match event {
+      :pass(seconds) => {
+        now += seconds
+        state.advance_to(now)
+        held.retain((_, permission) => permission.ends >= now)
+      }
+      :ask(sender, unsaved) => {
+        report = Report { nodes: sender.nodes, unsaved, megabytes: sender.megabytes }
+        serial = sent.size
+        sent.push(Sent { sender, serial, report })
+        held.swap_remove(sender)
+        reply = state.ask(center, Moment.from_seconds(now), sender.name, serial, report)
+        if reply is :answer(:save(rate, seconds)) {
+          held[sender] = Permission { serial, rate, ends: now + seconds }
+          expect now + seconds <= shutdown or now >= shutdown + 8 * 3600
+        }
+      }
+      :resend(index) => if sent.get(sent.size - 1 - index % 8) is some(earlier) {
+        Sent { sender, serial, report } = earlier
+        reply = state.ask(center, Moment.from_seconds(now), sender.name, serial, report)
+        if reply is :answer(:save(rate, _)) {
+          expect held.get(sender) is some(first) and first.serial == serial and first.rate == rate
+        }
+      }
+      :done(index) => if sent.get(sent.size - 1 - index % 8) is some(earlier) {
+        state.finish(earlier.sender.name, earlier.serial)
+        if held.get(earlier.sender)?.serial == earlier.serial { held.swap_remove(earlier.sender) }
+      }
+    }
+
+    booked = held.values().sum(permission => permission.rate)
+    expect booked <= 1000 and booked == state.saves.all().values().sum(save => save.rate)
+  }
+}
+
+// ## A whole center, whose jobs do as they're told
+
+type Job {
+  name: JobName,
+  nodes: Nodes,
+  megabytes: Megabytes,
+  pause: Seconds,
+  saved_at: Int,
+  acts_at: Int,
+  is_saving: Bool = false,
+}
+
+fn Job.act(edit self, edit state: State, center: Center) {
+  now = @acts_at
+  if @is_saving {
+    state.finish(@name, state.questions.get(@name)?.serial else panic("it has asked"))
+    @is_saving = false
+    @saved_at = now
+    @acts_at = now + @pause
+    return
+  }
+
+  report = Report {
+    nodes: @nodes,
+    unsaved: now - @saved_at,
+    megabytes: @megabytes,
+    next_pause: @pause,
+  }
+
+  answer = state.ask_at(now, @name, report, center)
+  @is_saving = answer is :save(_, _)
+  @acts_at += match answer {
+    :save(rate, _) => @megabytes.ceil_div(rate)
+    :warn(seconds, :busy, _) => seconds
+    :wait(seconds, _) | :warn(seconds, _, _) => seconds.round_up(@pause)
+  }
+}
+
+test "in a crowded center, every job saves during the drain" {
+  var rng = random.new(each(1, 2, 3, 4, 5))
+  shutdown = 4 * 3600
+  center = center_closing_at(shutdown)
+
+  // One save from each takes about half of the drain's 30 minutes.
+  var state = State {}, jobs = List<Job>()
+  for i in 0..40 {
+    nodes = 1 + rng.below(14)
+    jobs.push(Job {
+      name: "job-{i}",
+      nodes,
+      megabytes: nodes * (1000 + rng.below(4000)),
+      pause: 10 + rng.below(120),
+      saved_at: -rng.below(5000),
+      acts_at: rng.below(100),
+    })
+  }
+
+  while jobs.find_min_by(job => job.acts_at) is some(next) and jobs[next].acts_at <= shutdown {
+    jobs[next].act(edit state, center)
+  }
+
+  for job in jobs {
+    expect not job.is_saving
+    expect shutdown - job.saved_at <= center.drain_seconds + 100
+  }
 }

@@ -15,6 +15,9 @@ pub type Seconds = Int where 0 <= it <= 1_000_000_000
 // In megabytes a second.
 pub type Rate = Int where 1 <= it <= 1_000_000_000
 
+// Seconds on the server's clock. A job's work may have begun before that started.
+pub type Time = Int where -100_000_000_000 <= it <= 100_000_000_000
+
 // What a job says about itself at a pause.
 pub data Report {
   nodes: Nodes,
