@@ -97,6 +97,15 @@ fn Situation.rate_held_ahead(self, center: Center, report: Report, rate: Int) ->
 
 // The rate that a job could have now, if there's one that's fast enough.
 fn Situation.offer(self, center: Center, report: Report) -> Rate? {
+  // Nobody jumps the queue: a save leaves room for every waiter with more at risk that will be
+  // ready before it's written.
+  claim if result is some(rate) {
+    rate
+        + @saves.sum(save => save.rate)
+        + @waiters.sum(waiter => @owed_to(center, waiter, report, rate))
+      <= center.storage_mb_per_second
+  }
+
   claim if @waiters.all(waiter => not @has_more_at_risk(waiter, report))
       and @saves.sum(save => save.rate) + center.full_rate(report.nodes)
         <= center.storage_mb_per_second {
@@ -105,12 +114,17 @@ fn Situation.offer(self, center: Center, report: Report) -> Rate? {
 
   free = @free_rate(center)
   full_rate = center.full_rate(report.nodes)
-  if free - @rate_held_ahead(center, report, full_rate) >= full_rate { return full_rate }
+  if free - @rate_held_ahead(center, report, full_rate) >= full_rate {
+    proof holds_what_is_owed(center, self, report, full_rate, full_rate)
+    return full_rate
+  }
 
   // A slower save lasts longer, so it has to leave room for more of the waiters.
   slowest = @slowest_rate(center, report)
   rate = min(full_rate, free - @rate_held_ahead(center, report, slowest))
-  if rate >= slowest { rate } else { none }
+  if rate < slowest { return none }
+  proof holds_what_is_owed(center, self, report, slowest, rate)
+  rate
 }
 
 // How long until enough of the saves under way should have finished to leave `rate` free.
@@ -190,6 +204,15 @@ fn Situation.put_off(self, center: Center, report: Report, wanted: Int, reason: 
 
 spec fn Situation.has_more_at_risk(self, waiter: Waiter, report: Report) -> Bool {
   waiter.nodes * (@now - waiter.saved_at) > report.nodes * report.unsaved
+}
+
+spec fn Situation.owed_to(self, center: Center, waiter: Waiter, report: Report, rate: Int) -> Int {
+  is_still_writing = (waiter.ready - @now) * rate < report.megabytes
+  if @has_more_at_risk(waiter, report) and is_still_writing {
+    center.full_rate(waiter.nodes)
+  } else {
+    0
+  }
 }
 
 pub spec fn is_too_late(center: Center, until_shutdown: Int?, report: Report) -> Bool {
@@ -307,5 +330,23 @@ proof fn holds_no_more(
     situation.waiters,
     waiter => situation.rate_held_for(center, waiter, more, rate),
     waiter => situation.rate_held_for(center, waiter, less, rate),
+  )
+}
+
+proof fn holds_what_is_owed(
+  center: Center,
+  situation: Situation,
+  report: Report,
+  slowest: Int,
+  rate: Int,
+) {
+  require 0 < slowest <= rate
+  claim situation.waiters.sum(waiter => situation.owed_to(center, waiter, report, rate))
+    <= situation.waiters.sum(waiter => situation.rate_held_for(center, waiter, report, slowest))
+
+  sum_le(
+    situation.waiters,
+    waiter => situation.owed_to(center, waiter, report, rate),
+    waiter => situation.rate_held_for(center, waiter, report, slowest),
   )
 }
