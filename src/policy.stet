@@ -34,6 +34,8 @@ pub data Situation { now: Time, until_shutdown: Size?, saves: List<Save>, waiter
 // A job's priority is its work at risk, in node-seconds.
 fn priority(nodes: Nodes, unsaved: Int) -> Int { nodes * unsaved }
 
+pub fn Waiter.priority_at(self, now: Time) -> Int { priority(@nodes, now - @saved_at) }
+
 // When a job that's told to wait will ask again, which is at its first pause after that.
 fn seconds_until_return(report: Report, wait: Int) -> Int {
   if report.next_pause == 0 { wait } else { wait.round_up(report.next_pause) }
@@ -83,7 +85,7 @@ fn Situation.free_rate(self, center: Center) -> Int {
 // A waiter only holds up a job with less at risk, and only if that job's save at `rate` would still
 // be running when the waiter is ready. Shorter saves use the storage meanwhile.
 fn Situation.is_ahead(self, waiter: Waiter, report: Report, rate: Int) -> Bool {
-  priority(waiter.nodes, @now - waiter.saved_at) > priority(report.nodes, report.unsaved)
+  waiter.priority_at(@now) > priority(report.nodes, report.unsaved)
     and waiter.ready < @now + report.megabytes.ceil_div(rate)
 }
 

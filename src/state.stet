@@ -13,6 +13,10 @@ const waiter_grace = 30
 const memory_seconds = 86_400
 const max_jobs = 100_000
 
+// Every request looks at the whole line. A job that doesn't fit in it still waits for those that
+// do, and joins them once it has more at risk than the last.
+const max_waiters = 1000
+
 // A job's latest question, which is kept so that a retransmission gets the same answer.
 data Question { serial: Serial, answer: Answer, last_heard: Int }
 data QuestionIndexes { last_heard: store.Index<Int> }
@@ -21,13 +25,25 @@ QuestionIndexes is store.Indexes<JobName, Question> {
   fn add_keys(edit self, _job: JobName, question: Question) { @last_heard.add(question.last_heard) }
 }
 
+data SaveIndexes { expires: store.Index<Int> }
+
+SaveIndexes is store.Indexes<JobName, Save> {
+  fn add_keys(edit self, _job: JobName, save: Save) { @expires.add(save.expires) }
+}
+
+data WaiterIndexes { returns: store.Index<Int> }
+
+WaiterIndexes is store.Indexes<JobName, Waiter> {
+  fn add_keys(edit self, _job: JobName, waiter: Waiter) { @returns.add(waiter.returns) }
+}
+
 pub type State {
   // The server's clock, which counts the seconds that it has run. It ignores the date, so that
   // setting the machine's clock forward can't free the bandwidth of a save that's under way.
   pub readonly now: Time = 0,
   questions: store.Table<JobName, Question, store.InMemory, QuestionIndexes> = store.Table(),
-  saves: store.Table<JobName, Save> = store.Table(),
-  waiters: store.Table<JobName, Waiter> = store.Table(),
+  saves: store.Table<JobName, Save, store.InMemory, SaveIndexes> = store.Table(),
+  waiters: store.Table<JobName, Waiter, store.InMemory, WaiterIndexes> = store.Table(),
 }
 
 pub type Reply = answer(Answer) | stale(latest: Serial) | ok | full | unavailable
@@ -70,13 +86,21 @@ pub fn State.advance_to(edit self, now: Time) {
   }
 
   @now = now
-  for job in @saves.all().keys() {
-    if @saves.get(job) is some(save) and save.expires < now { @saves.remove(job) }
+  expired = @saves.all_by(it => it.expires).before(now).keys()
+  prove every job in expired { @saves.row(job) is some(save) and save.expires < now }
+  prove every job: JobName {
+    if @saves.row(job) is some(save) and save.expires < now { expired.has(job) }
   }
 
-  for (job, waiter) in @waiters.all().to_list() {
-    if waiter.returns + waiter_grace < now { @waiters.remove(job) }
+  for done, job in expired {
+    invariant every other: JobName {
+      @saves.row(other) == if expired[..done].has(other) { none } else { (old @saves).row(other) }
+    }
+
+    @saves.remove(job)
   }
+
+  _ = @waiters.remove_range_by(it => it.returns, :before(now - waiter_grace))
 
   for job in @questions.all_by(it => it.last_heard).before(now - memory_seconds).keys() {
     if not @saves.has(job) {
@@ -160,10 +184,25 @@ fn State.decide(
   }
 
   if policy.place_in_line(center, situation, report, answer) is some(waiter) {
-    @waiters.insert(job, waiter)
+    @join_line(job, waiter)
   }
 
   answer
+}
+
+fn State.join_line(edit self, job: JobName, waiter: Waiter) {
+  if @waiters.size() >= max_waiters {
+    var last_job = job, lowest = waiter.priority_at(@now)
+    for row in @waiters.all() {
+      priority = row.value().priority_at(@now)
+      if priority < lowest { (last_job, lowest) = (row.key(), priority) }
+    }
+
+    if last_job == job { return }
+    @waiters.remove(last_job)
+  }
+
+  @waiters.insert(job, waiter)
 }
 
 // Frees a save's bandwidth early, or gives up a place in line. A late copy of this request can't

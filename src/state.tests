@@ -83,6 +83,21 @@ test "a waiter that's over 30 s late, or says it's done, loses its place" {
   expect state.ask_at(100, "other", routine) == :save(1000, 135)
 }
 
+test "a full line keeps the jobs with the most at risk" {
+  var state = state_with_waiter(routine)
+  _ = state.ask_at(0, "saving", Report { ..routine, unsaved: 90_000 })
+  for i in 1..max_waiters {
+    waiter = Waiter { nodes: 10, saved_at: -20_000, returns: 100, ready: 100 }
+    state.waiters.put("job-{i}", waiter)
+  }
+
+  expect state.ask_at(0, "less", Report { ..routine, unsaved: 9999 }) == :wait(101, :busy)
+  expect state.waiters.has("waiter") and not state.waiters.has("less")
+  expect state.ask_at(0, "more", Report { ..routine, unsaved: 10_001 }) == :wait(101, :busy)
+  expect state.waiters.has("more") and not state.waiters.has("waiter")
+  expect state.waiters.size() == max_waiters
+}
+
 test "a save is approved until its last possible second, and then the job is warned" {
   var state = State {}
   center = center_closing_at(1000)
