@@ -213,6 +213,16 @@ test "whatever fails, only one of two jobs gets the whole bandwidth, and it keep
   })
 }
 
+test "the log says who holds the bandwidth, so that the operator can end a dead job's save" {
+  with_server(() => {
+    since = checkpoint()
+    expect send("ask dead 41 10 90000 2000000") == "save dead 41 1000 2510"
+    expect since.was_logged(`approved dead 41: 1000 MB/s for 2510 s`)
+    expect send("done dead 41") == "ok dead 41"
+    expect send("ask b 1 10 90000 100000") == "save b 1 1000 135"
+  })
+}
+
 test "a bad request is told which field is wrong, and anything else gets no reply" {
   with_server(() => {
     expect send("ask a 1 0 90000 60000") == "invalid nodes"

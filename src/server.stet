@@ -42,6 +42,10 @@ fn carry_out(center: Center, clock: ServerClock, request: Request) -> Reply {
 fn reply_to(clock: ServerClock, request: Request) -> Reply {
   center = Config.center()
   reply = carry_out(center, clock, request)
+  if reply is :answer(:save(rate, seconds)) {
+    Log.line("approved {request.job} {request.serial}: {rate} MB/s for {seconds} s")
+  }
+
   if reply is :full | :unavailable and request.command is :ask(report) {
     until_shutdown = center.seconds_until_shutdown(Clock.now())
     warning = policy.too_late_warning(until_shutdown, report, center.full_rate(report.nodes))
