@@ -3,6 +3,8 @@
 ## Open questions
 - **Who may ask?** SPEC.md has no sign-in, so there is none. Anyone who can reach the port can use any job's name, or overstate its work to go first. It belongs on the center's own network.
 - **Who holds a job to its permission?** The server can't see the storage. It trusts a job to write no faster, and for no longer, than it was told.
+- **What if the config changes under a running save?** The server only answers, and never takes a permission back. If the bandwidth is cut, the saves under way may exceed the new figure, and nothing more is approved until they fit. A job hears of a new shutdown when it next asks, so announce one well ahead.
+- **What is a job's priority?** SPEC.md doesn't say. It's the work at risk, nodes × unsaved time, so when the storage is overloaded, small jobs wait longest and may miss a final save.
 
 ## Rules that must always hold
 1. The saves that are approved at any moment never add up to more than the storage's bandwidth, even across a crash.
@@ -10,3 +12,21 @@
 3. Having more unsaved work never puts my job further back.
 4. If my save can no longer finish before a shutdown, I'm told so, and I'm never told to start one that can't.
 5. If my save is due, and there's room and time for it, and nobody with more at risk is waiting, I may save.
+
+## Other rules
+- A job's full rate is what its nodes can write, up to the whole bandwidth. It may be given as little as half of that, if it can still finish before a shutdown.
+- A permission lasts for the write, plus a quarter, plus 10 s, but ends by the next shutdown.
+- The failure rate pools all the periods, and counts one more failure than they list.
+- A wait is 1 to 900 s.
+- A job that's told `busy` gets a place in line, unless the saves under way leave it no chance before a shutdown. It loses the place if it's over 30 s later than expected. The line holds the 1,000 jobs with the most at risk.
+- A waiter's priority grows while it's away. On a tie, the job that's asking goes first.
+- A job with less at risk may go before a waiter if its save will be written before the waiter is ready.
+- A job isn't called for a final save while its unsaved time is shorter than the write would take.
+- During a shutdown, every new question is answered `too_late`, with 0 seconds left.
+- A retransmission gets its first answer, unless that's a permission that has ended (`stale`), or the save can no longer finish (`too_late`). The serial alone makes it a retransmission.
+- A job that's too late is warned even when the server is full or can't write to its disk.
+- Time that the server is down doesn't count toward a booking, so after a restart bandwidth may be held for longer than needed.
+- The server knows up to 100,000 jobs, and forgets one that has been silent for a day and has no save under way.
+- A job has 1 to 10^7 nodes and 1 to 10^12 MB to write, and its times are at most 10^9 s.
+- A datagram that's over 512 bytes, or doesn't begin with `ask` or `done`, gets no reply.
+- Each approval is logged with its job and serial, so the operator can end a dead job's save with `done`.
