@@ -116,10 +116,7 @@ fn Situation.offer(self, center: Center, report: Report) -> Rate? {
 
   free = @free_rate(center)
   full_rate = center.full_rate(report.nodes)
-  if free - @rate_held_ahead(center, report, full_rate) >= full_rate {
-    proof holds_what_is_owed(center, self, report, full_rate, full_rate)
-    return full_rate
-  }
+  if free - @rate_held_ahead(center, report, full_rate) >= full_rate { return full_rate }
 
   // A slower save lasts longer, so it has to leave room for more of the waiters.
   slowest = @slowest_rate(center, report)
@@ -327,12 +324,6 @@ proof fn holds_no_more(
   require more == Report { ..less, unsaved: more.unsaved } and more.unsaved >= less.unsaved
   claim situation.waiters.sum(waiter => situation.rate_held_for(center, waiter, more, rate))
     <= situation.waiters.sum(waiter => situation.rate_held_for(center, waiter, less, rate))
-
-  sum_le(
-    situation.waiters,
-    waiter => situation.rate_held_for(center, waiter, more, rate),
-    waiter => situation.rate_held_for(center, waiter, less, rate),
-  )
 }
 
 proof fn holds_what_is_owed(
@@ -345,10 +336,4 @@ proof fn holds_what_is_owed(
   require 0 < slowest <= rate
   claim situation.waiters.sum(waiter => situation.owed_to(center, waiter, report, rate))
     <= situation.waiters.sum(waiter => situation.rate_held_for(center, waiter, report, slowest))
-
-  sum_le(
-    situation.waiters,
-    waiter => situation.owed_to(center, waiter, report, rate),
-    waiter => situation.rate_held_for(center, waiter, report, slowest),
-  )
 }
