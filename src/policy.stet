@@ -223,6 +223,7 @@ pub spec fn is_too_late(center: Center, until_shutdown: Int?, report: Report) ->
 pub fn decide(center: Center, situation: Situation, report: Report) -> Answer {
   claim if result is :save(rate, seconds) {
     rate + situation.saves.sum(save => save.rate) <= center.storage_mb_per_second
+      and situation.offer(center, report) == rate
       and report.megabytes <= rate * seconds
   }
 

@@ -134,6 +134,18 @@ pub fn State.ask(
   claim @questions.differs_only_at(old @questions, job)
   claim if (old self).has_answered(job, serial) or result is :full { @has_no_new_save(old self) }
 
+  // A late copy doesn't end its job's save, or make the server forget a newer question.
+  claim if (old @questions).row(job) is some(latest) {
+    @has_answered(job, latest.serial)
+      and (serial > latest.serial or @saves.row(job) == (old @saves).row(job))
+  }
+
+  claim if result is :answer(answer) and not (old self).has_answered(job, serial) {
+    left = center.seconds_until_shutdown(date)
+    (answer is :warn(_, :too_late, _)) == policy.is_too_late(center, left, report)
+      and if answer is :save(_, seconds) and left is some(limit) { seconds <= limit } else { true }
+  }
+
   // **Shutdowns.** These hold of a retransmission too, if the shutdown was announced meanwhile.
   claim if result is :answer(answer)
       and policy.is_too_late(center, center.seconds_until_shutdown(date), report) {
@@ -208,6 +220,7 @@ fn State.join_line(edit self, job: JobName, waiter: Waiter) {
 // Frees a save's bandwidth early, or gives up a place in line. A late copy of this request can't
 // end the job's next save.
 pub fn State.finish(edit self, job: JobName, serial: Serial) {
+  claim identical(@questions, old @questions)
   claim @has_no_new_save(old self) and @saves.differs_only_at(old @saves, job)
   claim @saves.row(job)
     == if @questions.row(job)?.serial == serial { none } else { (old @saves).row(job) }
