@@ -38,6 +38,12 @@ pub fn Waiter.priority_at(self, now: Time) -> Int { priority(@nodes, now - @save
 
 // When a job that's told to wait will ask again, which is at its first pause after that.
 fn seconds_until_return(report: Report, wait: Int) -> Int {
+  claim if report.next_pause == 0 {
+    result == wait
+  } else {
+    result % report.next_pause == 0 and wait <= result < wait + report.next_pause
+  }
+
   if report.next_pause == 0 { wait } else { wait.round_up(report.next_pause) }
 }
 
@@ -60,6 +66,12 @@ fn shortest_write(center: Center, report: Report) -> Int {
 // A save keeps its job from computing, so none is approved at under half of its full rate. Nor is
 // one that's too slow to finish before the shutdown.
 fn Situation.slowest_rate(self, center: Center, report: Report) -> Int {
+  claim if not is_too_late(center, @until_shutdown, report) {
+    every rate: Int {
+      (rate >= result) == is_fast_enough(center, @until_shutdown, report, rate)
+    }
+  }
+
   half = center.full_rate(report.nodes).ceil_div(2)
   if @until_shutdown is some(left) and left > 0 {
     max(half, report.megabytes.ceil_div(left))
@@ -108,10 +120,12 @@ fn Situation.offer(self, center: Center, report: Report) -> Rate? {
       <= center.storage_mb_per_second
   }
 
-  claim if @waiters.all(waiter => not @has_more_at_risk(waiter, report))
-      and @saves.sum(save => save.rate) + center.full_rate(report.nodes)
-        <= center.storage_mb_per_second {
-    result == center.full_rate(report.nodes)
+  claim if not is_too_late(center, @until_shutdown, report)
+      and @waiters.all(waiter => not @has_more_at_risk(waiter, report)) {
+    room = room_for(center, @saves.sum(save => save.rate), report)
+    if is_fast_enough(center, @until_shutdown, report, room) {
+      result is some(rate) and rate == room
+    }
   }
 
   free = @free_rate(center)
@@ -170,6 +184,8 @@ fn seconds_until_final_save(center: Center, left: Size, report: Report) -> Int {
 
 // Zero or less if a save is due now.
 fn seconds_until_due(center: Center, until_shutdown: Size?, report: Report) -> Int {
+  claim (result <= 0) == is_due(center, until_shutdown, report)
+
   routine = center.save_interval(report.nodes, shortest_write(center, report)) - report.unsaved
   left = until_shutdown else return routine
   min(routine, seconds_until_final_save(center, left, report))
@@ -185,7 +201,7 @@ fn Situation.may_be_shut_out(self, center: Center, report: Report, last_start: I
 fn Situation.put_off(self, center: Center, report: Report, wanted: Int, reason: Reason) -> Answer {
   require wanted > 0
   claim if result is :wait(seconds, _) and @until_shutdown is some(left) {
-    shortest_write(center, report) <= left - max(seconds, report.next_pause)
+    shortest_write(center, report) <= left - seconds_until_return(report, seconds)
   }
 
   left = @until_shutdown else return :wait(min(wanted, longest_wait), reason)
@@ -220,32 +236,78 @@ pub spec fn is_too_late(center: Center, until_shutdown: Int?, report: Report) ->
       or report.megabytes > left * (report.nodes * center.node_mb_per_second))
 }
 
+// A save is due at Young's interval. Before a shutdown it's also due at the job's last safe pause,
+// and once in the drain, unless the write would take longer than the work that it saves.
+pub spec fn is_due(center: Center, until_shutdown: Int?, report: Report) -> Bool {
+  write = report.megabytes.ceil_div(center.full_rate(report.nodes))
+  if report.unsaved >= center.save_interval(report.nodes, write) { return true }
+  left = until_shutdown else return false
+  spare = left - (write + write / 4 + 10)
+  time_in_drain = center.drain_seconds - spare
+  report.unsaved >= write and (spare <= report.next_pause or 0 <= time_in_drain < report.unsaved)
+}
+
+// The most that a job could write beside saves that take up `booked`.
+pub spec fn room_for(center: Center, booked: Int, report: Report) -> Int {
+  min(report.nodes * center.node_mb_per_second, center.storage_mb_per_second - booked)
+}
+
+pub spec fn is_fast_enough(
+  center: Center,
+  until_shutdown: Int?,
+  report: Report,
+  rate: Int,
+) -> Bool {
+  2 * rate >= center.full_rate(report.nodes)
+    and if until_shutdown is some(left) { report.megabytes <= rate * left } else { true }
+}
+
+// Whether a job that does as it's told can finish its save, or else has been warned.
+pub spec fn can_be_trusted(
+  center: Center,
+  until_shutdown: Int?,
+  report: Report,
+  answer: Answer,
+) -> Bool {
+  match answer {
+    :save(rate, seconds) => rate <= center.full_rate(report.nodes) <= 2 * rate
+      and report.megabytes <= rate * seconds
+      and if until_shutdown is some(left) { seconds <= left } else { true }
+    :wait(seconds, reason) => 1 <= seconds <= 900
+      and reason != :too_late
+      and if until_shutdown is some(left) {
+        not is_too_late(center, left - seconds_until_return(report, seconds), report)
+      } else {
+        true
+      }
+    :warn(seconds, _, told) => 1 <= seconds <= 900 and until_shutdown is some(left) and told == left
+  }
+}
+
 pub fn decide(center: Center, situation: Situation, report: Report) -> Answer {
-  claim if result is :save(rate, seconds) {
+  claim if result is :save(rate, _) {
     rate + situation.saves.sum(save => save.rate) <= center.storage_mb_per_second
       and situation.offer(center, report) == rate
-      and report.megabytes <= rate * seconds
   }
 
-  // **Shutdowns.** A job is told that it's too late exactly when it is. No permission runs into a
-  // shutdown, and a job that's told to wait with no warning can still finish if it comes back then.
+  // **Shutdowns.** A job is told that it's too late exactly when it is.
   claim (result is :warn(_, :too_late, _)) == is_too_late(center, situation.until_shutdown, report)
-  claim if situation.until_shutdown is some(left) {
-    match result {
-      :save(_, seconds) => seconds <= left
-      :wait(seconds, _) => not is_too_late(center, left - max(seconds, report.next_pause), report)
-      :warn(_, _, told) => told == left
-    }
+  claim can_be_trusted(center, situation.until_shutdown, report, result)
+
+  // Otherwise it's told that it's early exactly when its save isn't due.
+  claim if not is_too_late(center, situation.until_shutdown, report) {
+    (result is :wait(_, :early) | :warn(_, :early, _))
+      == not is_due(center, situation.until_shutdown, report)
   }
 
-  // A save that's due is approved if there's room and time, and nobody with more at risk is
-  // waiting.
-  claim if seconds_until_due(center, situation.until_shutdown, report) <= 0
-      and not is_too_late(center, situation.until_shutdown, report)
-      and situation.saves.sum(save => save.rate) + center.full_rate(report.nodes)
-        <= center.storage_mb_per_second
+  // A save that's due gets all the room that it can use, if that's fast enough and nobody with more
+  // at risk is waiting.
+  claim if is_due(center, situation.until_shutdown, report)
       and situation.waiters.all(waiter => not situation.has_more_at_risk(waiter, report)) {
-    result is :save(rate, _) and rate == center.full_rate(report.nodes)
+    room = room_for(center, situation.saves.sum(save => save.rate), report)
+    if is_fast_enough(center, situation.until_shutdown, report, room) {
+      result is :save(rate, _) and rate == room
+    }
   }
 
   full_rate = center.full_rate(report.nodes)
