@@ -140,29 +140,39 @@ fn Situation.offer(self, center: Center, report: Report) -> Rate? {
   rate
 }
 
-// How long until enough of the saves under way should have finished to leave `rate` free.
-fn Situation.seconds_until_free(self, center: Center, rate: Int) -> Int {
-  if rate > center.storage_mb_per_second { return longest_wait }
-  var free = @free_rate(center), seconds = 0
-  for save in @saves.sorted_by(save => save.finishes) {
-    if free >= rate { break }
-    free += save.rate
-    seconds = save.finishes - @now
+// Bandwidth that a job can't have for some seconds yet.
+data Hold { rate: Int, seconds: Int }
+
+// How long until the holds that remain add up to no more than `limit`.
+fn seconds_until_within(take holds: List<Hold>, limit: Int) -> Int {
+  holds.sort_by_int(hold => hold.seconds)
+  var held = 0
+  for hold in reverse holds {
+    held += hold.rate
+    if held > limit { return max(hold.seconds, 0) }
   }
 
-  seconds
+  0
 }
 
-// When it's worth asking again for a job that found no room: once enough saves have finished, and
-// the waiters ahead of it either fit beside it or have begun to come back.
+fn Situation.holds_of_saves(self) -> List<Hold> {
+  @saves.map(save => Hold { rate: save.rate, seconds: save.finishes - @now })
+}
+
+// How long until enough of the saves under way should have finished to leave `rate` free.
+fn Situation.seconds_until_free(self, center: Center, rate: Int) -> Int {
+  seconds_until_within(@holds_of_saves(), center.storage_mb_per_second - rate)
+}
+
+// When it's worth asking again for a job that found no room: once it would fit beside the saves
+// that are still running, and the waiters ahead of it that haven't yet come back.
 fn Situation.seconds_until_turn(self, center: Center, report: Report) -> Int {
   rate = @slowest_rate(center, report)
-  var until_clear = @seconds_until_free(center, rate + @rate_held_ahead(center, report, rate))
-  for waiter in @waiters {
-    if @is_ahead(waiter, report, rate) { until_clear = min(until_clear, waiter.ready - @now + 1) }
-  }
-
-  max(max(@seconds_until_free(center, rate), until_clear), shortest_busy_wait)
+  holds_of_waiters = @waiters
+    .filter(waiter => @is_ahead(waiter, report, rate))
+    .map(waiter => Hold { rate: center.full_rate(waiter.nodes), seconds: waiter.ready - @now + 1 })
+  holds = @holds_of_saves() + holds_of_waiters
+  max(seconds_until_within(holds, center.storage_mb_per_second - rate), shortest_busy_wait)
 }
 
 // A shutdown is a failure that's sure to come. Each job saves once as the center drains, while

@@ -73,6 +73,16 @@ test "a save that's sure to end before a waiter's next pause goes ahead" {
   expect state.ask_at(501, "overlapping", routine) == :wait(100, :busy)
 }
 
+test "more unsaved work doesn't make a job's wait longer" {
+  var state = State {}
+  state.waiters.put("soon", Waiter { nodes: 10, saved_at: -20_000, returns: 10, ready: 10 })
+  state.waiters.put("later", Waiter { nodes: 10, saved_at: -50_000, returns: 90, ready: 90 })
+
+  // With either amount it has to let "later" go first, and with the lesser, "soon" too.
+  report = Report { ..routine, unsaved: each(19_000, 21_000) }
+  expect state.ask_at(0, "a", report) == :wait(91, :busy)
+}
+
 test "a waiter that's over 30 s late, or says it's done, loses its place" {
   var state = state_with_waiter(urgent)
   expect state.ask_at(130, "other", routine) == :wait(5, :busy)
