@@ -1,4 +1,6 @@
 // Decides whether a job should save now. Nothing here changes the state or reads a clock.
+part proofs/policy
+
 import ./center { Center }
 import ./units { Megabytes, Nodes, Rate, Report, Time }
 
@@ -140,23 +142,66 @@ fn Situation.offer(self, center: Center, report: Report) -> Rate? {
   rate
 }
 
+type NotNegative = Int where it >= 0
+
 // Bandwidth that a job can't have for some seconds yet.
-data Hold { rate: Int, seconds: Int }
+data Hold { rate: Rate, seconds: Int }
+
+spec fn held_after(holds: [Hold], seconds: Int) -> Int {
+  holds.sum(hold => if hold.seconds > seconds { hold.rate } else { 0 })
+}
 
 // How long until the holds that remain add up to no more than `limit`.
 fn seconds_until_within(take holds: List<Hold>, limit: Int) -> Int {
-  holds.sort_by_int(hold => hold.seconds)
-  var held = 0
-  for hold in reverse holds {
-    held += hold.rate
-    if held > limit { return max(hold.seconds, 0) }
+  claim result >= 0
+  claim if limit >= 0 {
+    every seconds: NotNegative {
+      (result <= seconds) == (held_after(old holds, seconds) <= limit)
+    }
   }
+
+  holds.sort_by_int(hold => hold.seconds)
+  prove every seconds: NotNegative { held_after(holds, seconds) == held_after(old holds, seconds) }
+  var held = 0
+  for at, hold in reverse holds {
+    invariant held == holds[at..].sum(each => each.rate) and (limit < 0 or held <= limit)
+
+    held += hold.rate
+    if held > limit {
+      prove every seconds: NotNegative {
+        if seconds < hold.seconds {
+          held_after(holds, seconds) >= held
+        } else {
+          held_after(holds, seconds) <= held - hold.rate
+        }
+      } by {
+        later_holds_remain(holds, at, seconds)
+      }
+
+      return max(hold.seconds, 0)
+    }
+  }
+
+  prove every seconds: NotNegative { held_after(holds, seconds) <= held }
 
   0
 }
 
 fn Situation.holds_of_saves(self) -> List<Hold> {
+  claim every seconds: NotNegative { held_after(result, seconds) == @rate_in_use_after(seconds) }
+
   @saves.map(save => Hold { rate: save.rate, seconds: save.finishes - @now })
+}
+
+fn Situation.holds_of_waiters(self, center: Center, report: Report, rate: Int) -> List<Hold> {
+  require rate > 0
+  claim every seconds: NotNegative {
+    held_after(result, seconds) == @rate_awaited_after(center, report, rate, seconds)
+  }
+
+  @waiters
+    .filter(waiter => @is_ahead(waiter, report, rate))
+    .map(waiter => Hold { rate: center.full_rate(waiter.nodes), seconds: waiter.ready - @now + 1 })
 }
 
 // How long until enough of the saves under way should have finished to leave `rate` free.
@@ -167,11 +212,21 @@ fn Situation.seconds_until_free(self, center: Center, rate: Int) -> Int {
 // When it's worth asking again for a job that found no room: once it would fit beside the saves
 // that are still running, and the waiters ahead of it that haven't yet come back.
 fn Situation.seconds_until_turn(self, center: Center, report: Report) -> Int {
+  claim result >= shortest_busy_wait
+  claim if not is_too_late(center, @until_shutdown, report) {
+    every seconds: Int {
+      (result <= seconds)
+        == (seconds >= shortest_busy_wait and @has_room_after(center, report, seconds))
+    }
+  }
+
   rate = @slowest_rate(center, report)
-  holds_of_waiters = @waiters
-    .filter(waiter => @is_ahead(waiter, report, rate))
-    .map(waiter => Hold { rate: center.full_rate(waiter.nodes), seconds: waiter.ready - @now + 1 })
-  holds = @holds_of_saves() + holds_of_waiters
+  holds = @holds_of_saves() + @holds_of_waiters(center, report, rate)
+  prove every seconds: NotNegative {
+    held_after(holds, seconds)
+      == @rate_in_use_after(seconds) + @rate_awaited_after(center, report, rate, seconds)
+  }
+
   max(seconds_until_within(holds, center.storage_mb_per_second - rate), shortest_busy_wait)
 }
 
@@ -240,6 +295,30 @@ spec fn Situation.owed_to(self, center: Center, waiter: Waiter, report: Report, 
   }
 }
 
+spec fn Situation.rate_in_use_after(self, seconds: Int) -> Int {
+  @saves.sum(save => if save.finishes - @now > seconds { save.rate } else { 0 })
+}
+
+spec fn Situation.rate_awaited_after(
+  self,
+  center: Center,
+  report: Report,
+  rate: Int,
+  seconds: Int,
+) -> Int {
+  @waiters.sum(waiter => if waiter.ready - @now >= seconds {
+    @owed_to(center, waiter, report, rate)
+  } else {
+    0
+  })
+}
+
+spec fn Situation.has_room_after(self, center: Center, report: Report, seconds: Int) -> Bool {
+  rate = @slowest_rate(center, report)
+  @rate_in_use_after(seconds) + @rate_awaited_after(center, report, rate, seconds) + rate
+    <= center.storage_mb_per_second
+}
+
 pub spec fn is_too_late(center: Center, until_shutdown: Int?, report: Report) -> Bool {
   until_shutdown is some(left)
     and (report.megabytes > left * center.storage_mb_per_second
@@ -292,6 +371,12 @@ pub spec fn can_be_trusted(
       }
     :warn(seconds, _, told) => 1 <= seconds <= 900 and until_shutdown is some(left) and told == left
   }
+}
+
+spec fn Situation.leaves_no_chance(self, center: Center, report: Report) -> Bool {
+  left = @until_shutdown else return false
+  in_use = @rate_in_use_after(left - report.megabytes.ceil_div(center.full_rate(report.nodes)))
+  not is_fast_enough(center, left, report, center.storage_mb_per_second - in_use)
 }
 
 pub fn decide(center: Center, situation: Situation, report: Report) -> Answer {
@@ -347,6 +432,36 @@ pub fn place_in_line(
   report: Report,
   answer: Answer,
 ) -> Waiter? {
+  // A job that's told `busy` gets a place, unless it would have no room at its last moment to
+  // begin.
+  claim if result is not none { answer is :wait(_, :busy) | :warn(_, :busy, _) }
+  claim if answer is :wait(_, :busy) | :warn(_, :busy, _)
+      and not is_too_late(center, situation.until_shutdown, report) {
+    (result is none) == situation.leaves_no_chance(center, report)
+  }
+
+  claim if result is some(waiter) {
+    waiter.nodes == report.nodes and situation.now - waiter.saved_at == report.unsaved
+  }
+
+  // It's ready as soon as it's back and the saves under way have left it room.
+  claim if result is some(waiter) and not is_too_late(center, situation.until_shutdown, report) {
+    every seconds: NotNegative {
+      room = center.storage_mb_per_second - situation.rate_in_use_after(seconds)
+      (waiter.ready <= situation.now + seconds)
+        == (waiter.returns <= situation.now + seconds
+          and room >= situation.slowest_rate(center, report))
+    }
+  }
+
+  claim if result is some(waiter) {
+    match answer {
+      :wait(seconds, _) => waiter.returns == situation.now + seconds_until_return(report, seconds)
+      :warn(seconds, _, _) => waiter.returns == situation.now + seconds
+      :save(_, _) => false
+    }
+  }
+
   until_return = match answer {
     :wait(seconds, :busy) => seconds_until_return(report, seconds)
     :warn(seconds, :busy, _) => seconds  // A job that's warned stays paused if it has to.
@@ -386,27 +501,38 @@ pub proof fn more_unsaved_work_never_hurts(
   holds_no_more(center, situation, less, more, situation.slowest_rate(center, less))
 }
 
-proof fn holds_no_more(
+// If a job gets a place in line, then with more unsaved work it may save or gets a place too. That
+// place has no less at risk, and is ready no later, so it holds up every job that the first did.
+pub proof fn more_unsaved_work_keeps_its_place(
   center: Center,
   situation: Situation,
   less: Report,
   more: Report,
-  rate: Int,
 ) {
-  require rate > 0
   require more == Report { ..less, unsaved: more.unsaved } and more.unsaved >= less.unsaved
-  claim situation.waiters.sum(waiter => situation.rate_held_for(center, waiter, more, rate))
-    <= situation.waiters.sum(waiter => situation.rate_held_for(center, waiter, less, rate))
+
+  claim if decide(center, situation, less) returns with_less {
+    if decide(center, situation, more) returns with_more {
+      if place_in_line(center, situation, less, with_less) returns some(place) {
+        if place_in_line(center, situation, more, with_more) returns new_place {
+          with_more is :save(_, _) or (new_place is some(new) and new.is_as_good_as(place))
+        }
+      }
+    }
+  }
+
+  if decide(center, situation, less) returns (:wait(longer, :busy) | :warn(longer, :busy, _)) {
+    if decide(center, situation, more) returns (:wait(shorter, :busy) | :warn(shorter, :busy, _)) {
+      waits_no_longer(center, situation, less, more)
+      prove shorter <= longer
+      returns_no_later(less, more, longer, shorter)
+    }
+  }
 }
 
-proof fn holds_what_is_owed(
-  center: Center,
-  situation: Situation,
-  report: Report,
-  slowest: Int,
-  rate: Int,
-) {
-  require 0 < slowest <= rate
-  claim situation.waiters.sum(waiter => situation.owed_to(center, waiter, report, rate))
-    <= situation.waiters.sum(waiter => situation.rate_held_for(center, waiter, report, slowest))
+pub spec fn Waiter.is_as_good_as(self, other: Waiter) -> Bool {
+  @nodes == other.nodes
+    and @saved_at <= other.saved_at
+    and @returns <= other.returns
+    and @ready <= other.ready
 }

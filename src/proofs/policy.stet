@@ -1,0 +1,91 @@
+// Lemmas for the claims in policy.stet.
+part of policy
+
+proof fn holds_no_more(
+  center: Center,
+  situation: Situation,
+  less: Report,
+  more: Report,
+  rate: Int,
+) {
+  require rate > 0
+  require more == Report { ..less, unsaved: more.unsaved } and more.unsaved >= less.unsaved
+  claim situation.waiters.sum(waiter => situation.rate_held_for(center, waiter, more, rate))
+    <= situation.waiters.sum(waiter => situation.rate_held_for(center, waiter, less, rate))
+}
+
+proof fn holds_what_is_owed(
+  center: Center,
+  situation: Situation,
+  report: Report,
+  slowest: Int,
+  rate: Int,
+) {
+  require 0 < slowest <= rate
+  claim situation.waiters.sum(waiter => situation.owed_to(center, waiter, report, rate))
+    <= situation.waiters.sum(waiter => situation.rate_held_for(center, waiter, report, slowest))
+}
+
+proof fn waits_no_longer(center: Center, situation: Situation, less: Report, more: Report) {
+  require more == Report { ..less, unsaved: more.unsaved } and more.unsaved >= less.unsaved
+  require not is_too_late(center, situation.until_shutdown, less)
+  claim if situation.seconds_until_turn(center, less) returns with_less {
+    if situation.seconds_until_turn(center, more) returns with_more { with_more <= with_less }
+  }
+
+  if situation.seconds_until_turn(center, less) returns with_less {
+    if situation.seconds_until_turn(center, more) returns with_more {
+      rate = situation.slowest_rate(center, less)
+      prove situation.slowest_rate(center, more) == rate
+      prove not is_too_late(center, situation.until_shutdown, more)
+      prove situation.has_room_after(center, less, with_less)
+      awaits_no_more(center, situation, less, more, rate, with_less)
+      prove situation.has_room_after(center, more, with_less)
+      prove with_more <= with_less
+    }
+  }
+}
+
+proof fn awaits_no_more(
+  center: Center,
+  situation: Situation,
+  less: Report,
+  more: Report,
+  rate: Int,
+  seconds: Int,
+) {
+  require more == Report { ..less, unsaved: more.unsaved } and more.unsaved >= less.unsaved
+  claim situation.rate_awaited_after(center, more, rate, seconds)
+    <= situation.rate_awaited_after(center, less, rate, seconds)
+}
+
+proof fn later_holds_remain(holds: [Hold], at: Int, seconds: Int) {
+  require 0 <= at < holds.size and holds.sorted((a, b) => a.seconds < b.seconds)
+  claim if seconds < holds[at].seconds {
+    held_after(holds, seconds) >= holds[at..].sum(hold => hold.rate)
+  } else {
+    held_after(holds, seconds) <= holds[at + 1..].sum(hold => hold.rate)
+  }
+
+  if seconds < holds[at].seconds {
+    prove every hold in holds[at..] { hold.seconds > seconds }
+    prove held_after(holds[at..], seconds) == holds[at..].sum(hold => hold.rate)
+    prove held_after(holds, seconds)
+      == held_after(holds[..at], seconds) + held_after(holds[at..], seconds)
+  } else {
+    prove every hold in holds[..at + 1] { hold.seconds <= seconds }
+    prove held_after(holds[..at + 1], seconds) == 0
+    prove held_after(holds, seconds)
+      == held_after(holds[..at + 1], seconds) + held_after(holds[at + 1..], seconds)
+  }
+}
+
+// A job that's told to wait until one of its pauses, or less, is back by then.
+proof fn returns_no_later(a: Report, b: Report, wait_a: Int, wait_b: Int) {
+  require a.next_pause == b.next_pause
+  claim if seconds_until_return(a, wait_a) returns return_a {
+    if seconds_until_return(b, wait_b) returns return_b {
+      (wait_a > return_b or return_a <= return_b) and (wait_b > return_a or return_b <= return_a)
+    }
+  }
+}
