@@ -220,12 +220,21 @@ fn State.join_line(edit self, job: JobName, waiter: Waiter) {
 // Frees a save's bandwidth early, or gives up a place in line. A late copy of this request can't
 // end the job's next save.
 pub fn State.finish(edit self, job: JobName, serial: Serial) {
-  claim identical(@questions, old @questions)
+  claim @questions.differs_only_at(old @questions, job)
+  claim @questions.row(job)
+    == if (old @questions).row(job) is some(latest) {
+      some(Question { ..latest, last_heard: @now })
+    } else {
+      none
+    }
+
   claim @has_no_new_save(old self) and @saves.differs_only_at(old @saves, job)
   claim @saves.row(job)
     == if @questions.row(job)?.serial == serial { none } else { (old @saves).row(job) }
 
-  if @questions.get(job)?.serial == serial {
+  latest = @questions.get(job) else return
+  @questions.put(job, Question { ..latest, last_heard: @now })
+  if latest.serial == serial {
     @saves.remove(job)
     @waiters.remove(job)
   }

@@ -184,6 +184,16 @@ test "a job is remembered for a day after it was last heard, and for as long as 
   expect state.questions.all().keys() == ["repeating", "saving"]
 }
 
+test "a job that says `done` hasn't been silent, so a copy of its question still books nothing" {
+  var state = State {}
+  huge = Report { ..urgent, unsaved: 900_000, megabytes: 100_000_000 }
+  expect state.ask_at(0, "a", huge) == :save(1000, 125_010)
+  state.advance_to(100_000)
+  state.finish("a", 1)
+  state.advance_to(100_001)
+  expect state.ask(small_center, Moment.epoch(), "a", 1, huge) == :stale(1)
+}
+
 test "a full server refuses new jobs, and still answers those that it knows" {
   var state = State {}
   for i in 0..max_jobs {
