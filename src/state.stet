@@ -53,6 +53,9 @@ pub State is store.Tables
 pub State is saved_state.Stored {
   fn rules(before: State, after: State, edit tx: saved_state.Tx) {
     tx.guard_rule("the server's clock never goes back", after.now >= before.now)
+    if not tx.skips_proof {
+      proved require if before.is_valid() { after.is_valid() }
+    }
   }
 }
 
@@ -70,6 +73,22 @@ spec fn State.has_no_new_save(self, before: State) -> Bool {
   }
 }
 
+// Each booking is for its job's latest question, at the rate that the job was told.
+spec fn State.is_valid(self) -> Bool {
+  every job: JobName {
+    if @saves.row(job) is some(save) {
+      @questions.row(job) is some(latest) and latest.answer is :save(rate, _) and rate == save.rate
+    }
+  }
+}
+
+pub proof fn new_state_is_valid() { claim State {}.is_valid() }
+
+spec fn can_no_longer_finish(center: Center, left: Size, report: Report, first: Answer) -> Bool {
+  policy.is_too_late(center, left, report)
+    or (first is :save(rate, _) and report.megabytes > rate * left)
+}
+
 pub fn State.advance_to(edit self, now: Time) {
   // A save is dropped exactly when its permission has run out.
   claim @now == now
@@ -84,6 +103,8 @@ pub fn State.advance_to(edit self, now: Time) {
       @questions.row(job) == question
     }
   }
+
+  claim if (old self).is_valid() { @is_valid() }
 
   @now = now
   expired = @saves.all_by(it => it.expires).before(now).keys()
@@ -118,42 +139,69 @@ pub fn State.ask(
   serial: Serial,
   report: Report,
 ) -> Reply {
+  spec is_new = not (old self).has_answered(job, serial)
+  spec left = center.seconds_until_shutdown(date)
+
   // **Bandwidth.** A request that adds a save leaves them all within the bandwidth.
   claim @has_no_new_save(old self) or @booked_rate() <= center.storage_mb_per_second
 
-  // No job is told to save without a booking, and none loses its booking to another job.
-  claim if result is :answer(:save(_, _)) { @saves.row(job) is not none }
-  claim if result is :answer(:save(rate, seconds)) and not (old self).has_answered(job, serial) {
-    @saves.row(job) is some(save) and save.rate == rate and save.expires == @now + seconds
+  // No job is told to save without a booking at that rate, and none loses its booking to another.
+  claim if (old self).is_valid() { @is_valid() }
+  claim if result is :answer(:save(rate, _)) {
+    @saves.row(job) is some(save) and (save.rate == rate or not (old self).is_valid())
   }
 
   claim @saves.differs_only_at(old @saves, job)
 
-  // **Retransmissions.** A question is remembered, and asking it again books nothing.
-  claim result is :full or (@has_answered(job, serial) and @questions.row(job)?.last_heard == @now)
+  // **New questions.** One is refused only if the server has no room for another job. Otherwise its
+  // answer is remembered, and a save is booked exactly if that's a permission.
+  claim (result is :full)
+    == ((old @questions).row(job) is none and (old @questions).size() >= 100_000)
+  claim if result is :full { identical(self, old self) }
+  claim if is_new and result is not :full {
+    result is :answer(answer)
+      and @questions.row(job) == Question { serial, answer, last_heard: @now }
+      and if answer is :save(rate, seconds) {
+        @saves.row(job) is some(save) and save.rate == rate and save.expires == @now + seconds
+      } else {
+        @saves.row(job) is none
+      }
+  }
+
   claim @questions.differs_only_at(old @questions, job)
-  claim if (old self).has_answered(job, serial) or result is :full { @has_no_new_save(old self) }
 
-  // A late copy doesn't end its job's save, or make the server forget a newer question.
-  claim if (old @questions).row(job) is some(latest) {
-    @has_answered(job, latest.serial)
-      and (serial > latest.serial or @saves.row(job) == (old @saves).row(job))
+  // **Retransmissions.** A copy of a question, however late, changes only when its job was heard.
+  claim if (old @questions).row(job) is some(latest) and not is_new {
+    identical(@saves, old @saves)
+      and identical(@waiters, old @waiters)
+      and @questions.row(job) == Question { ..latest, last_heard: @now }
   }
 
-  claim if result is :answer(answer) and not (old self).has_answered(job, serial) {
-    left = center.seconds_until_shutdown(date)
+  // It gets its first answer, unless that no longer holds.
+  claim if (old @questions).row(job) is some(latest) and not is_new {
+    if serial < latest.serial or (latest.answer is :save(_, _) and @saves.row(job) is none) {
+      result == :stale(latest.serial)
+    } else if left is some(seconds)
+        and can_no_longer_finish(center, seconds, report, latest.answer) {
+      result is :answer(:warn(_, :too_late, told)) and told == seconds
+    } else {
+      result == :answer(latest.answer)
+    }
+  }
+
+  // **Shutdowns.** A new question is told that it's too late exactly when it is.
+  claim if result is :answer(answer) and is_new {
     (answer is :warn(_, :too_late, _)) == policy.is_too_late(center, left, report)
-      and if answer is :save(_, seconds) and left is some(limit) { seconds <= limit } else { true }
+      and policy.can_be_trusted(center, left, report, answer)
   }
 
-  // **Shutdowns.** These hold of a retransmission too, if the shutdown was announced meanwhile.
-  claim if result is :answer(answer)
-      and policy.is_too_late(center, center.seconds_until_shutdown(date), report) {
+  // These hold of a retransmission too, if the shutdown was announced meanwhile.
+  claim if result is :answer(answer) and policy.is_too_late(center, left, report) {
     answer is :warn(_, :too_late, _)
   }
 
-  claim if result is :answer(:save(rate, _)) and center.seconds_until_shutdown(date) is some(left) {
-    report.megabytes <= rate * left
+  claim if result is :answer(:save(rate, _)) and left is some(seconds) {
+    report.megabytes <= rate * seconds
   }
 
   until_shutdown = center.seconds_until_shutdown(date)
@@ -182,6 +230,8 @@ fn State.decide(
   report: Report,
 ) -> Answer {
   claim if result is :save(_, _) { @booked_rate() <= center.storage_mb_per_second }
+  claim (result is :warn(_, :too_late, _)) == policy.is_too_late(center, until_shutdown, report)
+  claim policy.can_be_trusted(center, until_shutdown, report, result)
 
   @saves.remove(job)  // A job with a new question is at a pause, so its last save is over.
   @waiters.remove(job)
