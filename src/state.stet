@@ -41,6 +41,8 @@ pub type State {
   // The server's clock, which counts the seconds that it has run. It ignores the date, so that
   // setting the machine's clock forward can't free the bandwidth of a save that's under way.
   pub readonly now: Time = 0,
+  // What the config allowed when a save was last approved, for the rules below.
+  bandwidth: Size = 0,
   questions: store.Table<JobName, Question, store.InMemory, QuestionIndexes> = store.Table(),
   saves: store.Table<JobName, Save, store.InMemory, SaveIndexes> = store.Table(),
   waiters: store.Table<JobName, Waiter, store.InMemory, WaiterIndexes> = store.Table(),
@@ -53,6 +55,30 @@ pub State is store.Tables
 pub State is saved_state.Stored {
   fn rules(before: State, after: State, edit tx: saved_state.Tx) {
     tx.guard_rule("the server's clock never goes back", after.now >= before.now)
+
+    fits = after.saves.all_changes(before.saves, (_, _, save) => save is none)
+      or after.saves.all().values().sum(save => save.rate) <= after.bandwidth
+    kept_fits = tx.keeps_rule("a new save leaves them all within the bandwidth", fits)
+    proved require kept_fits
+
+    approved = after.saves.all_changes(
+      before.saves,
+      (job, _, save) => save is none or after.has_just_approved(before, job),
+    )
+    kept_approved = tx.keeps_rule("a save is booked as a new question was answered", approved)
+    proved require kept_approved
+
+    held = after.saves.all_changes(before.saves, (job, save, _) => after.may_end(job, save))
+    kept_held = tx.keeps_rule("a save ends early only if its job is heard from", held)
+    proved require kept_held
+
+    remembered = after.questions.all_changes(
+      before.questions,
+      (_, earlier, later) => keeps_answer(earlier, later, after.now),
+    )
+    kept_remembered = tx.keeps_rule("an answer is kept for a day, or until the next", remembered)
+    proved require kept_remembered
+
     if not tx.skips_proof {
       proved require if before.is_valid() { after.is_valid() }
     }
@@ -60,6 +86,30 @@ pub State is saved_state.Stored {
 }
 
 pub const database = saved_state.Database<State>.new()
+
+fn State.may_end(self, job: JobName, booking: Save?) -> Bool {
+  save = booking else return true
+  save.expires < @now or @questions.get(job)?.last_heard == @now
+}
+
+fn State.has_just_approved(self, before: State, job: JobName) -> Bool {
+  save = @saves.get(job) else return false
+  Question { serial, answer, .. } = @questions.get(job) else return false
+  is_copy = before.questions.get(job) is some(earlier)
+    and serial <= earlier.serial
+    and @now - earlier.last_heard <= memory_seconds
+  not is_copy
+    and answer is :save(rate, seconds)
+    and save.rate == rate
+    and save.expires == @now + seconds
+}
+
+fn keeps_answer(earlier: Question?, later: Question?, now: Time) -> Bool {
+  first = earlier else return true
+  if now - first.last_heard > memory_seconds { return true }
+  latest = later else return false
+  latest.serial > first.serial or latest == Question { ..first, last_heard: now }
+}
 
 spec fn State.booked_rate(self) -> Int { @saves.entries().sum(row => row.1.rate) }
 
@@ -143,7 +193,7 @@ pub fn State.ask(
   spec left = center.seconds_until_shutdown(date)
 
   // **Bandwidth.** A request that adds a save leaves them all within the bandwidth.
-  claim @has_no_new_save(old self) or @booked_rate() <= center.storage_mb_per_second
+  claim @has_no_new_save(old self) or @booked_rate() <= @bandwidth == center.storage_mb_per_second
 
   // No job is told to save without a booking at that rate, and none loses its booking to another.
   claim if (old self).is_valid() { @is_valid() }
@@ -229,7 +279,7 @@ fn State.decide(
   job: JobName,
   report: Report,
 ) -> Answer {
-  claim if result is :save(_, _) { @booked_rate() <= center.storage_mb_per_second }
+  claim if result is :save(_, _) { @booked_rate() <= @bandwidth == center.storage_mb_per_second }
   claim (result is :warn(_, :too_late, _)) == policy.is_too_late(center, until_shutdown, report)
   claim policy.can_be_trusted(center, until_shutdown, report, result)
 
@@ -242,6 +292,7 @@ fn State.decide(
   answer = policy.decide(center, situation, report)
   if answer is :save(rate, seconds) {
     finishes = @now + policy.write_seconds(report.megabytes, rate)
+    @bandwidth = center.storage_mb_per_second
     @saves.insert(job, Save { rate, finishes, expires: @now + seconds })
   }
 

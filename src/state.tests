@@ -205,6 +205,68 @@ test "a full server refuses new jobs, and still answers those that it knows" {
   expect state.ask_at(86_401, "new", routine) == :save(1000, 135)
 }
 
+// ## The rules for every change, each broken on purpose
+
+// The rule that's broken by a change to a state in which "a" has 600 MB/s until 135 s.
+fn broken_rule(change: fn(edit State)) -> Text? {
+  var before = State {}
+  expect before.ask_at(0, "a", Report { ..urgent, nodes: 6, megabytes: 60_000 }) == :save(600, 135)
+  var after = copy before, tx = saved_state.fake_tx("", Moment.epoch())
+  change(edit after)
+  saved_state.run_rules(before, after, edit tx)
+  tx.broken_rule.map(rule => "{rule.text()}")
+}
+
+fn State.book(edit self, job: JobName, serial: Serial, rate: Rate, told: Rate) {
+  @questions.put(job, Question { serial, answer: :save(told, 50), last_heard: @now })
+  @saves.put(job, Save { rate, finishes: @now + 40, expires: @now + 50 })
+}
+
+test "no change turns the clock back" {
+  expect broken_rule((edit state) => state.now = -1) == "the server's clock never goes back"
+}
+
+test "no change books more than the bandwidth" {
+  expect broken_rule((edit state) => state.book("b", 1, 400, told: 400)) is none
+  expect broken_rule((edit state) => state.book("b", 1, 401, told: 401))
+    == "a new save leaves them all within the bandwidth"
+}
+
+test "no change books an old question, or a rate that its job wasn't told" {
+  rule = "a save is booked as a new question was answered"
+  expect broken_rule((edit state) => state.book("a", 2, 400, told: 400)) is none
+  expect broken_rule((edit state) => state.book("a", 1, 400, told: 400)) == rule
+  expect broken_rule((edit state) => state.book("a", 2, 400, told: 500)) == rule
+}
+
+test "no change takes a permission away" {
+  expect broken_rule((edit state) => {
+    state.now = 136
+    state.saves.remove("a")
+  }) is none
+
+  expect broken_rule((edit state) => {
+    state.now = 135
+    state.saves.remove("a")
+  }) == "a save ends early only if its job is heard from"
+}
+
+test "no change forgets an answer within a day, or alters it" {
+  rule = "an answer is kept for a day, or until the next"
+  expect broken_rule((edit state) => {
+    state.now = 86_401
+    state.questions.remove("a")
+  }) is none
+
+  expect broken_rule((edit state) => {
+    state.now = 86_400
+    state.questions.remove("a")
+  }) == rule
+
+  altered = Question { serial: each(0, 1), answer: :wait(1, :early), last_heard: 0 }
+  expect broken_rule((edit state) => state.questions.put("a", altered)) == rule
+}
+
 // ## What the jobs see, when datagrams are repeated and reordered
 
 table Sender | nodes: Nodes | megabytes: Megabytes {
