@@ -118,12 +118,12 @@ fn Situation.offer(self, center: Center, report: Report) -> Rate? {
   claim if result is some(rate) {
     rate
         + @saves.sum(save => save.rate)
-        + @waiters.sum(waiter => @owed_to(center, waiter, report, rate))
+        + @waiters.sum(waiter => waiter.rate_owed(center, @now, report, rate))
       <= center.storage_mb_per_second
   }
 
   claim if not is_too_late(center, @until_shutdown, report)
-      and @waiters.all(waiter => not @has_more_at_risk(waiter, report)) {
+      and @waiters.all(waiter => not waiter.has_more_at_risk(@now, report)) {
     room = room_for(center, @saves.sum(save => save.rate), report)
     if is_fast_enough(center, @until_shutdown, report, room) {
       result is some(rate) and rate == room
@@ -282,17 +282,16 @@ fn Situation.put_off(self, center: Center, report: Report, wanted: Int, reason: 
   }
 }
 
-spec fn Situation.has_more_at_risk(self, waiter: Waiter, report: Report) -> Bool {
-  waiter.nodes * (@now - waiter.saved_at) > report.nodes * report.unsaved
+pub spec fn Waiter.at_risk(self, now: Time) -> Int { @nodes * (now - @saved_at) }
+
+pub spec fn Waiter.has_more_at_risk(self, now: Time, report: Report) -> Bool {
+  @at_risk(now) > report.nodes * report.unsaved
 }
 
-spec fn Situation.owed_to(self, center: Center, waiter: Waiter, report: Report, rate: Int) -> Int {
-  is_still_writing = (waiter.ready - @now) * rate < report.megabytes
-  if @has_more_at_risk(waiter, report) and is_still_writing {
-    center.full_rate(waiter.nodes)
-  } else {
-    0
-  }
+// The bandwidth that another job's save at `rate` has to leave for this waiter.
+pub spec fn Waiter.rate_owed(self, center: Center, now: Time, report: Report, rate: Int) -> Int {
+  is_still_writing = (@ready - now) * rate < report.megabytes
+  if @has_more_at_risk(now, report) and is_still_writing { center.full_rate(@nodes) } else { 0 }
 }
 
 spec fn Situation.rate_in_use_after(self, seconds: Int) -> Int {
@@ -307,7 +306,7 @@ spec fn Situation.rate_awaited_after(
   seconds: Int,
 ) -> Int {
   @waiters.sum(waiter => if waiter.ready - @now >= seconds {
-    @owed_to(center, waiter, report, rate)
+    waiter.rate_owed(center, @now, report, rate)
   } else {
     0
   })
@@ -398,7 +397,7 @@ pub fn decide(center: Center, situation: Situation, report: Report) -> Answer {
   // A save that's due gets all the room that it can use, if that's fast enough and nobody with more
   // at risk is waiting.
   claim if is_due(center, situation.until_shutdown, report)
-      and situation.waiters.all(waiter => not situation.has_more_at_risk(waiter, report)) {
+      and situation.waiters.all(waiter => not waiter.has_more_at_risk(situation.now, report)) {
     room = room_for(center, situation.saves.sum(save => save.rate), report)
     if is_fast_enough(center, situation.until_shutdown, report, room) {
       result is :save(rate, _) and rate == room

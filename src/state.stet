@@ -154,6 +154,19 @@ pub fn State.advance_to(edit self, now: Time) {
     }
   }
 
+  // A waiter keeps its place until it's over 30 s late, or its job is forgotten.
+  claim every job: JobName {
+    is_forgotten = (old @questions).row(job) is not none and @questions.row(job) is none
+    @waiters.row(job)
+      == if (old @waiters).row(job) is some(waiter)
+          and now - waiter.returns <= 30
+          and not is_forgotten {
+            some(waiter)
+          } else {
+            none
+          }
+  }
+
   claim if (old self).is_valid() { @is_valid() }
 
   @now = now
@@ -171,7 +184,22 @@ pub fn State.advance_to(edit self, now: Time) {
     @saves.remove(job)
   }
 
-  _ = @waiters.remove_range_by(it => it.returns, :before(now - waiter_grace))
+  late = @waiters.all_by(it => it.returns).before(now - waiter_grace).keys()
+  prove every job in late {
+    @waiters.row(job) is some(waiter) and waiter.returns < now - 30
+  }
+
+  prove every job: JobName {
+    if @waiters.row(job) is some(waiter) and waiter.returns < now - 30 { late.has(job) }
+  }
+
+  for done, job in late {
+    invariant every other: JobName {
+      @waiters.row(other) == if late[..done].has(other) { none } else { (old @waiters).row(other) }
+    }
+
+    @waiters.remove(job)
+  }
 
   for job in @questions.all_by(it => it.last_heard).before(now - memory_seconds).keys() {
     if not @saves.has(job) {
@@ -303,10 +331,52 @@ fn State.decide(
   answer
 }
 
+spec fn State.all_wait_with(self, at_risk: Int) -> Bool {
+  every job: JobName {
+    if @waiters.row(job) is some(waiter) { waiter.at_risk(@now) >= at_risk }
+  }
+}
+
+spec fn State.has_place_for(self, waiter: Waiter) -> Bool {
+  @waiters.size() < 1000 or not @all_wait_with(waiter.at_risk(@now))
+}
+
+// Whether the only waiters to have lost their places were the last in a full line.
+spec fn State.keeps_line(self, before: State, job: JobName) -> Bool {
+  every other: JobName {
+    if other != job and @waiters.row(other) != before.waiters.row(other) {
+      @waiters.row(other) is none
+        and @waiters.size() >= 1000
+        and before.waiters.row(other) is some(dropped)
+        and @waiters.row(job) is some(joined)
+        and dropped.at_risk(@now) < joined.at_risk(@now)
+        and @all_wait_with(dropped.at_risk(@now))
+    }
+  }
+}
+
 fn State.join_line(edit self, job: JobName, waiter: Waiter) {
+  proved require @waiters.row(job) is none
+  claim @waiters.row(job) == if (old self).has_place_for(waiter) { some(waiter) } else { none }
+  claim @keeps_line(old self, job)
+  claim @waiters.size() <= max((old @waiters).size(), 1000)
+
   if @waiters.size() >= max_waiters {
     var last_job = job, lowest = waiter.priority_at(@now)
     for row in @waiters.all() {
+      invariant lowest <= waiter.at_risk(@now)
+      invariant if last_job == job {
+        lowest == waiter.at_risk(@now)
+      } else {
+        @waiters.row(last_job) is some(last) and last.at_risk(@now) == lowest < waiter.at_risk(@now)
+      }
+
+      invariant every other: JobName {
+        if @waiters.row(other) is some(seen) and seen.at_risk(@now) < lowest {
+          _rest.rows_left().has(other)
+        }
+      }
+
       priority = row.value().priority_at(@now)
       if priority < lowest { (last_job, lowest) = (row.key(), priority) }
     }
@@ -330,6 +400,9 @@ pub fn State.finish(edit self, job: JobName, serial: Serial) {
     }
 
   claim @has_no_new_save(old self) and @saves.differs_only_at(old @saves, job)
+  claim @waiters.differs_only_at(old @waiters, job)
+  claim @waiters.row(job)
+    == if @questions.row(job)?.serial == serial { none } else { (old @waiters).row(job) }
   claim @saves.row(job)
     == if @questions.row(job)?.serial == serial { none } else { (old @saves).row(job) }
 
