@@ -372,7 +372,7 @@ pub spec fn can_be_trusted(
   }
 }
 
-spec fn Situation.leaves_no_chance(self, center: Center, report: Report) -> Bool {
+pub spec fn Situation.leaves_no_chance(self, center: Center, report: Report) -> Bool {
   left = @until_shutdown else return false
   in_use = @rate_in_use_after(left - report.megabytes.ceil_div(center.full_rate(report.nodes)))
   not is_fast_enough(center, left, report, center.storage_mb_per_second - in_use)
@@ -382,6 +382,11 @@ pub fn decide(center: Center, situation: Situation, report: Report) -> Answer {
   claim if result is :save(rate, _) {
     rate + situation.saves.sum(save => save.rate) <= center.storage_mb_per_second
       and situation.offer(center, report) == rate
+  }
+
+  claim if result is :save(rate, _) {
+    owed = situation.waiters.sum(waiter => waiter.rate_owed(center, situation.now, report, rate))
+    rate + situation.saves.sum(save => save.rate) + owed <= center.storage_mb_per_second
   }
 
   // **Shutdowns.** A job is told that it's too late exactly when it is.

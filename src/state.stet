@@ -1,9 +1,11 @@
 // What the server remembers. It's on disk before a job is answered, so a restart forgets no save.
+part state_claims
+
 import server/saved_state
 import server/store
 import ./center { Center }
 import ./policy { Answer, Save, Situation, Waiter }
-import ./units { JobName, Report, Serial, Time }
+import ./units { JobName, Rate, Report, Serial, Time }
 
 // How late a waiter may be before it loses its place, so that a dead job can't idle the storage.
 const waiter_grace = 30
@@ -111,34 +113,6 @@ fn keeps_answer(earlier: Question?, later: Question?, now: Time) -> Bool {
   latest.serial > first.serial or latest == Question { ..first, last_heard: now }
 }
 
-spec fn State.booked_rate(self) -> Int { @saves.entries().sum(row => row.1.rate) }
-
-spec fn State.has_answered(self, job: JobName, serial: Serial) -> Bool {
-  @questions.row(job) is some(latest) and serial <= latest.serial
-}
-
-spec fn State.has_no_new_save(self, before: State) -> Bool {
-  every job: JobName {
-    @saves.row(job) is none or @saves.row(job) == before.saves.row(job)
-  }
-}
-
-// Each booking is for its job's latest question, at the rate that the job was told.
-spec fn State.is_valid(self) -> Bool {
-  every job: JobName {
-    if @saves.row(job) is some(save) {
-      @questions.row(job) is some(latest) and latest.answer is :save(rate, _) and rate == save.rate
-    }
-  }
-}
-
-pub proof fn new_state_is_valid() { claim State {}.is_valid() }
-
-spec fn can_no_longer_finish(center: Center, left: Size, report: Report, first: Answer) -> Bool {
-  policy.is_too_late(center, left, report)
-    or (first is :save(rate, _) and report.megabytes > rate * left)
-}
-
 pub fn State.advance_to(edit self, now: Time) {
   // A save is dropped exactly when its permission has run out.
   claim @now == now
@@ -240,13 +214,16 @@ pub fn State.ask(
     result is :answer(answer)
       and @questions.row(job) == Question { serial, answer, last_heard: @now }
       and if answer is :save(rate, seconds) {
-        @saves.row(job) is some(save) and save.rate == rate and save.expires == @now + seconds
+        @saves.row(job) is some(save)
+          and save.rate == rate
+          and save.expires == @now + seconds
+          and save.finishes == @now + report.megabytes.ceil_div(rate)
       } else {
         @saves.row(job) is none
       }
   }
 
-  claim @questions.differs_only_at(old @questions, job)
+  claim @questions.differs_only_at(old @questions, job) and @now == old @now
 
   // **Retransmissions.** A copy of a question, however late, changes only when its job was heard.
   claim if (old @questions).row(job) is some(latest) and not is_new {
@@ -266,6 +243,22 @@ pub fn State.ask(
       result == :answer(latest.answer)
     }
   }
+
+  // **Turns.** Nobody jumps the line, and a job whose turn it is gets all the room that it can use.
+  claim if result is :answer(:save(rate, _)) and is_new {
+    @leaves_room_for_line(center, report, rate)
+  }
+
+  claim if is_new and result is not :full and (old self).is_turn_of(center, left, job, report) {
+    result is :answer(:save(rate, _)) and rate == (old self).room_for(center, job, report)
+  }
+
+  // **The line.** It's joined as the policy decides from the other jobs' saves and places.
+  claim if result is :answer(answer) and is_new {
+    @follows_policy((old self).without(job), center, left, job, report, answer)
+  }
+
+  claim @keeps_line(old self, job) and @waiters.size() <= max((old @waiters).size(), 1000)
 
   // **Shutdowns.** A new question is told that it's too late exactly when it is.
   claim if result is :answer(answer) and is_new {
@@ -310,13 +303,18 @@ fn State.decide(
   claim if result is :save(_, _) { @booked_rate() <= @bandwidth == center.storage_mb_per_second }
   claim (result is :warn(_, :too_late, _)) == policy.is_too_late(center, until_shutdown, report)
   claim policy.can_be_trusted(center, until_shutdown, report, result)
+  claim if result is :save(rate, _) { @leaves_room_for_line(center, report, rate) }
+  claim if (old self).is_turn_of(center, until_shutdown, job, report) {
+    result is :save(rate, _) and rate == (old self).room_for(center, job, report)
+  }
 
-  @saves.remove(job)  // A job with a new question is at a pause, so its last save is over.
-  @waiters.remove(job)
-  saves = @saves.all().values()
-  prove saves == @saves.entries().map(row => row.1)
-  prove saves.sum(save => save.rate) == @booked_rate()
-  situation = Situation { now: @now, until_shutdown, saves, waiters: @waiters.all().values() }
+  claim @follows_policy((old self).without(job), center, until_shutdown, job, report, result)
+  claim @keeps_line(old self, job) and @waiters.size() <= max((old @waiters).size(), 1000)
+
+  @withdraw(job)  // A job with a new question is at a pause, so its last save is over.
+  situation = @situation(until_shutdown)
+  prove situation.saves.sum(save => save.rate) == @booked_rate()
+  prove @booked_rate() == (old self).booked_rate() - ((old @saves).row(job)?.rate else 0)
   answer = policy.decide(center, situation, report)
   if answer is :save(rate, seconds) {
     finishes = @now + policy.write_seconds(report.megabytes, rate)
@@ -329,30 +327,6 @@ fn State.decide(
   }
 
   answer
-}
-
-spec fn State.all_wait_with(self, at_risk: Int) -> Bool {
-  every job: JobName {
-    if @waiters.row(job) is some(waiter) { waiter.at_risk(@now) >= at_risk }
-  }
-}
-
-spec fn State.has_place_for(self, waiter: Waiter) -> Bool {
-  @waiters.size() < 1000 or not @all_wait_with(waiter.at_risk(@now))
-}
-
-// Whether the only waiters to have lost their places were the last in a full line.
-spec fn State.keeps_line(self, before: State, job: JobName) -> Bool {
-  every other: JobName {
-    if other != job and @waiters.row(other) != before.waiters.row(other) {
-      @waiters.row(other) is none
-        and @waiters.size() >= 1000
-        and before.waiters.row(other) is some(dropped)
-        and @waiters.row(job) is some(joined)
-        and dropped.at_risk(@now) < joined.at_risk(@now)
-        and @all_wait_with(dropped.at_risk(@now))
-    }
-  }
 }
 
 fn State.join_line(edit self, job: JobName, waiter: Waiter) {
@@ -391,7 +365,7 @@ fn State.join_line(edit self, job: JobName, waiter: Waiter) {
 // Frees a save's bandwidth early, or gives up a place in line. A late copy of this request can't
 // end the job's next save.
 pub fn State.finish(edit self, job: JobName, serial: Serial) {
-  claim @questions.differs_only_at(old @questions, job)
+  claim @questions.differs_only_at(old @questions, job) and @now == old @now
   claim @questions.row(job)
     == if (old @questions).row(job) is some(latest) {
       some(Question { ..latest, last_heard: @now })
@@ -408,8 +382,23 @@ pub fn State.finish(edit self, job: JobName, serial: Serial) {
 
   latest = @questions.get(job) else return
   @questions.put(job, Question { ..latest, last_heard: @now })
-  if latest.serial == serial {
-    @saves.remove(job)
-    @waiters.remove(job)
+  if latest.serial == serial { @withdraw(job) }
+}
+
+fn State.withdraw(edit self, job: JobName) {
+  @saves.remove(job)
+  @waiters.remove(job)
+}
+
+fn State.situation(self, until_shutdown: Size?) -> Situation {
+  claim result.now == @now and result.until_shutdown == until_shutdown
+  claim result.saves == @saves.entries().map(row => row.1)
+  claim result.waiters == @waiters.entries().map(row => row.1)
+
+  Situation {
+    now: @now,
+    until_shutdown,
+    saves: @saves.all().values(),
+    waiters: @waiters.all().values(),
   }
 }
