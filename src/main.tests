@@ -124,6 +124,17 @@ test "an approved save is remembered after a power failure" {
   })
 }
 
+test "neither a question nor its copy is approved before the booking is on disk" {
+  with_server(() => {
+    set_disk_fault(:slow(10s))
+    for _ in 0..2 { expect send("ask a 1 10 90000 100000") == "" }
+    power_loss()
+    set_disk_fault(:ok)
+    start([])
+    expect send("ask b 1 10 90000 100000") == "save b 1 1000 135"
+  })
+}
+
 test "setting the date forward or back doesn't change when a permission ends" {
   with_server(() => {
     expect send("ask a 1 10 90000 100000") == "save a 1 1000 135"
@@ -228,6 +239,13 @@ test "a bad request is told which field is wrong, and anything else gets no repl
     expect send("ask a 1 0 90000 60000") == "invalid nodes"
     expect send("invalid nodes") == ""
     expect send("save a 1 600 135") == ""
+  })
+}
+
+test "a datagram of over 512 bytes gets no reply, and books nothing" {
+  with_server(() => {
+    expect send("ask a 1 10 90000 100000".pad_end(513)) == ""
+    expect send("ask b 1 10 90000 100000".pad_end(512)) == "save b 1 1000 135"
   })
 }
 

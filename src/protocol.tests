@@ -6,12 +6,37 @@ test "a request's fields are read in order" {
   }
 }
 
+test "any request reads back as it was written" (serial: Serial, report: Report) {
+  job = each("a", "Job_1.b-2", "x".repeat(64))
+  Report { nodes, unsaved, megabytes, next_pause } = report
+  line = "ask {job} {serial} {nodes} {unsaved} {megabytes}"
+  expect parse("{line} {next_pause}") == Request { job, serial, command: :ask(report) }
+  expect parse(line).command == :ask(Report { ..report, next_pause: 0 })
+  expect parse("done {job} {serial}\r\n") == Request { job, serial, command: :done }
+}
+
+test "each reply is written as README.md says" {
+  for (reply, line) in [
+    (Reply.answer(:save(500, 135)), "save a 7 500 135\n"),
+    (:answer(:wait(80, :early)), "wait a 7 80 early\n"),
+    (:answer(:warn(5, :busy, 110)), "warn a 7 5 busy 110\n"),
+    (:answer(:warn(900, :too_late, 0)), "warn a 7 900 too_late 0\n"),
+    (:stale(9), "stale a 7 9\n"),
+    (:ok, "ok a 7\n"),
+    (:full, "error a 7 full\n"),
+    (:unavailable, "error a 7 unavailable\n"),
+  ] {
+    expect reply_line(Request { job: "a", serial: 7, command: :done }, reply) == line
+  }
+}
+
 test "each field is checked" {
   for (line, field) in [
     ("ask", Field.fields),
     ("ask a 1 1 1", :fields),
     ("ask a 1 1 1 1 1 1 1", :fields),
     ("ask a 1 1 1 1 soon", :next_pause),
+    ("ask a 1 1 1 1 1000000001", :next_pause),
     ("done a", :fields),
     ("done a x", :serial),
     ("ask a/b 1 1 1 1", :job),

@@ -2,10 +2,11 @@
 import net
 import tasks
 import server/rules
+import server/saved_state
 import ./center { Center, Config }
 import ./policy
-import ./protocol { Request }
-import ./state { Reply, database }
+import ./protocol { Command, Request }
+import ./state { Reply, State, database }
 
 const max_datagram_size = 512
 
@@ -22,6 +23,10 @@ type ServerClock { saved: Int, started: MonotonicTime }
 fn ServerClock.now(self) -> Int { @saved + (Clock.monotonic() - @started).seconds() }
 
 fn carry_out(center: Center, clock: ServerClock, request: Request) -> Reply {
+  // Every other reply is the result of a change that's on disk.
+  claim result is :unavailable
+    or any saved_state.Database<State>.change<Reply>(_, _, _) returned saved { saved == result }
+
   Request { job, serial, command } = request
   database.change(rules.no_caller(), (state, tx) => {
     state.advance_to(clock.now())
@@ -39,20 +44,37 @@ fn carry_out(center: Center, clock: ServerClock, request: Request) -> Reply {
 }
 
 // That it's too late needs nothing saved, so a job is warned even if its question can't be.
+fn warn_if_refused(center: Center, date: Moment, command: Command, reply: Reply) -> Reply {
+  claim if reply is :full | :unavailable
+      and command is :ask(report)
+      and center.seconds_until_shutdown(date) is some(left)
+      and policy.is_too_late(center, left, report) {
+    result is :answer(:warn(_, :too_late, told)) and told == left
+  } else {
+    result == reply
+  }
+
+  if reply is :full | :unavailable and command is :ask(report) {
+    until_shutdown = center.seconds_until_shutdown(date)
+    warning = policy.too_late_warning(until_shutdown, report, center.full_rate(report.nodes))
+    if warning is some(answer) { return :answer(answer) }
+  }
+
+  reply
+}
+
 fn reply_to(clock: ServerClock, request: Request) -> Reply {
+  claim if result is :answer(:save(_, _)) {
+    any carry_out(_, _, _) returned saved { saved == result }
+  }
+
   center = Config.center()
   reply = carry_out(center, clock, request)
   if reply is :answer(:save(rate, seconds)) {
     Log.line("approved {request.job} {request.serial}: {rate} MB/s for {seconds} s")
   }
 
-  if reply is :full | :unavailable and request.command is :ask(report) {
-    until_shutdown = center.seconds_until_shutdown(Clock.now())
-    warning = policy.too_late_warning(until_shutdown, report, center.full_rate(report.nodes))
-    if warning is some(answer) { return :answer(answer) }
-  }
-
-  reply
+  warn_if_refused(center, Clock.now(), request.command, reply)
 }
 
 // Only requests get a reply, or two servers could be made to answer each other forever.
