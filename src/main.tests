@@ -1,9 +1,12 @@
 // These tests run the real main on a simulated network, disk and clock.
+import random
 import tasks
 import server/scenarios {
-  checkpoint, move_clock, power_loss, reload_config, send_sigterm, set_disk_fault, start,
+  checkpoint, kill, move_clock, power_loss, reload_config, send_sigterm, set_disk_fault, start,
   udp_connect_to, wait, write_bytes,
 }
+
+import ./witness { Question, Sender, Witness, shutdown_seconds }
 
 with scenarios
 
@@ -256,4 +259,119 @@ test "SIGTERM stops the server at once" {
     send_sigterm()
     expect since.exit_codes() == [0] and checkpoint().at - since.at < 1000
   })
+}
+
+// ## What the jobs see, when datagrams are lost and repeated, and the server restarts and is reconfigured
+
+type Stop = kill | power_loss | sigterm
+
+type Event =
+  | ask(Sender, unsaved: Int, next_pause: Int, is_lost: Bool)
+  | resend(age: Int)
+  | done(age: Int)
+  | pass(seconds: Int)
+  | restart(Stop, downtime: Int)
+  | set_rates(bandwidth: Int, node_rate: Int)
+  | plan_shutdown(after: Int?)
+
+fn draw<T: Copy>(edit rng: random.Rng, choices: [T]) -> T {
+  rng.choice(choices) else panic("there's a choice")
+}
+
+// Generated lists of events are mostly too short to fill the storage, so these come from a seed.
+fn draw_event(edit rng: random.Rng) -> Event {
+  match rng.below(20) {
+    0..=8 => :ask(
+      draw(edit rng, Sender.all),
+      unsaved: draw(edit rng, [300, 2000, 6000, 10_000, 30_000, 60_000]),
+      next_pause: draw(edit rng, [0, 0, 25, 120]),
+      is_lost: rng.below(8) == 0,
+    )
+    9..=12 => :resend(rng.below(5))
+    13 => :done(rng.below(5))
+    14..=15 => :pass(rng.below(70))
+    16..=17 => :restart(draw(edit rng, Stop.all), downtime: draw(edit rng, [0, 40]))
+    18 => :set_rates(draw(edit rng, [500, 1000, 1500]), draw(edit rng, [60, 100]))
+    else => :plan_shutdown(if rng.below(4) == 0 { none } else { some(rng.below(300)) })
+  }
+}
+
+// `epoch` is the date that the witness counts from.
+fn write_config(witness: Witness, epoch: Moment) {
+  shutdowns = if witness.shutdown is some(seconds) {
+    // It begins just after that second's request would come, so that the seconds left are whole.
+    from = epoch + Duration.from_seconds(seconds) + 900ms
+    until = epoch + Duration.from_seconds(seconds + shutdown_seconds)
+    "\{\"from\": \"{from}\", \"until\": \"{until}\"}"
+  } else {
+    ""
+  }
+
+  config = """
+    \{
+      "storage_mb_per_second": {witness.bandwidth},
+      "node_mb_per_second": {witness.node_rate},
+      "failure_history": [\{"nodes": 100, "days": 10, "failures": 99}],
+      "shutdowns": [{shutdowns}]
+    }
+    """
+  reload_config([("center.json", config)])
+}
+
+fn play(events: [Event]) {
+  // The server starts on a whole second, and requests come halfway between two, so that the
+  // witness knows what the server's clock reads.
+  epoch = Clock.now()
+  var witness = Witness(), sent = List<Question>()
+  for event in events {
+    witness.pass(1)
+    is_request = event is :ask(_, _, _, _) | :resend(_) | :done(_)
+    wait(
+      epoch
+        + Duration.from_seconds(witness.date)
+        + (if is_request { 500ms } else { 0s })
+        - Clock.now()
+    )
+    match event {
+      :ask(sender, unsaved, next_pause, is_lost) => {
+        question = Question { sender, serial: sent.size, unsaved, next_pause }
+        sent.push(question)
+        if not is_lost { witness.check_ask(question, send(question.line())) }
+      }
+      :resend(age) => if sent.get(sent.size - 1 - age) is some(question) {
+        witness.check_ask(question, send(question.line()))
+      }
+      :done(age) => if sent.get(sent.size - 1 - age) is some(question) {
+        witness.check_done(question, send("done {question.sender.name} {question.serial}"))
+      }
+      :pass(seconds) => witness.pass(seconds)
+      :restart(stop, downtime) => {
+        match stop {
+          :kill => kill()
+          :power_loss => power_loss()
+          :sigterm => send_sigterm()
+        }
+
+        wait(Duration.from_seconds(downtime))
+        witness.pass(downtime)
+        start([])
+        witness.restart()
+      }
+      :set_rates(bandwidth, node_rate) => {
+        (witness.bandwidth, witness.node_rate) = (bandwidth, node_rate)
+        write_config(witness, epoch)
+      }
+      :plan_shutdown(after) => {
+        witness.shutdown = after.map(seconds => witness.date + seconds)
+        write_config(witness, epoch)
+      }
+    }
+  }
+}
+
+test "every reply keeps the rules, across restarts and changes of the config" (seed: u32) {
+  set_time_limit(120s)
+  var rng = random.new(seed)
+  events = List.filled_by(60, _ => draw_event(edit rng))
+  with_server(() => play(events))
 }

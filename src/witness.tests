@@ -1,0 +1,185 @@
+// Checks a server against the rules in NOTES.md, from nothing but the lines that jobs send and
+// receive. It shares no code with the server.
+
+pub table Sender | nodes: Int | megabytes: Int {
+  small          | 2          | 20_000
+  medium         | 6          | 30_000
+  wide           | 40         | 12_000
+  large          | 10         | 90_000
+}
+
+pub data Question { sender: Sender, serial: Int, unsaved: Int, next_pause: Int }
+
+pub fn Question.line(self) -> Text {
+  "ask {@sender.name} {@serial} {@sender.nodes} {@unsaved} {@sender.megabytes} {@next_pause}"
+}
+
+// `ends` is a date, and the other times are on the server's clock.
+data Permission { rate: Int, ends: Int, finishes: Int, expires: Int }
+data Place { saved_at: Int, returns: Int, ready: Int }
+data Answered { serial: Int, reply: Text }
+
+pub const shutdown_seconds = 200
+
+// In the center that it expects, a node fails every 864,000 s.
+pub type Witness {
+  pub bandwidth: Int = 1000,
+  pub node_rate: Int = 100,
+  pub shutdown: Int? = none,
+  pub readonly date: Int = 0,
+  clock: Int = 0,
+  saved_clock: Int = 0,
+  answers: Map<Sender, Answered> = Map(),
+  permissions: Map<Sender, Permission> = Map(),
+  line: Map<Sender, Place> = Map(),
+}
+
+pub fn Witness.new() -> Witness { Witness {} }
+
+pub fn Witness.pass(edit self, seconds: Int) {
+  @date += seconds
+  @clock += seconds
+}
+
+// The server's clock goes back to its last request.
+pub fn Witness.restart(edit self) { @clock = @saved_clock }
+
+fn Witness.hear_request(edit self) {
+  now = @clock
+  @saved_clock = now
+  @permissions.retain((_, permission) => permission.expires >= now)
+  @line.retain((_, place) => now <= place.returns + 30)
+}
+
+fn Witness.withdraw(edit self, sender: Sender) {
+  @permissions.swap_remove(sender)
+  @line.swap_remove(sender)
+}
+
+fn Witness.full_rate(self, sender: Sender) -> Int { min(sender.nodes * @node_rate, @bandwidth) }
+
+fn Witness.left(self) -> Int? {
+  from = try @shutdown
+  if @date >= from + shutdown_seconds { none } else { max(from - @date, 0) }
+}
+
+fn Witness.can_finish(self, sender: Sender, rate: Int, delay: Int = 0) -> Bool {
+  left = @left() else return true
+  sender.megabytes <= rate * (left - delay)
+}
+
+fn Witness.would_do(self, sender: Sender, rate: Int) -> Bool {
+  2 * rate >= @full_rate(sender) and @can_finish(sender, rate)
+}
+
+fn Witness.free_at(self, time: Int) -> Int {
+  @bandwidth - @permissions.values().sum(it => if it.finishes > time { it.rate } else { 0 })
+}
+
+fn Witness.too_late_line(self, question: Question) -> Text {
+  left = @left() else panic("there's a shutdown")
+  "warn {question.sender.name} {question.serial} 900 too_late {left}"
+}
+
+fn number(word: Str) -> Int { word.to_int() else panic("not a number") }
+
+pub fn Witness.check_done(edit self, question: Question, reply: Str) {
+  @hear_request()
+  expect reply == "ok {question.sender.name} {question.serial}"
+  if @answers.get(question.sender)?.serial == question.serial { @withdraw(question.sender) }
+}
+
+pub fn Witness.check_ask(edit self, question: Question, reply: Str) {
+  @hear_request()
+  if @answers.get(question.sender) is some(latest) and question.serial <= latest.serial {
+    expect reply == @reply_to_copy(question, latest)
+    return
+  }
+
+  @withdraw(question.sender)
+  @answers[question.sender] = Answered { serial: question.serial, reply }
+  if @can_finish(question.sender, @full_rate(question.sender)) {
+    @check_answer(question, reply)
+  } else {
+    expect reply == @too_late_line(question)
+  }
+}
+
+fn Witness.reply_to_copy(self, question: Question, latest: Answered) -> Text {
+  Question { sender, serial, .. } = question
+  permission = @permissions.get(sender)
+  if serial < latest.serial or (latest.reply.starts_with("save") and permission is none) {
+    return "stale {sender.name} {serial} {latest.serial}"
+  }
+
+  rate = min(permission?.rate else @bandwidth, @full_rate(sender))
+  if @can_finish(sender, rate) { latest.reply } else { @too_late_line(question) }
+}
+
+// Checks the answer to a new question that isn't too late.
+fn Witness.check_answer(edit self, question: Question, reply: Str) {
+  Question { sender, serial, unsaved, next_pause } = question
+  words = reply.words().list()
+  expect words[1] == sender.name and number(words[2]) == serial
+
+  full_rate = @full_rate(sender)
+  is_early = words[4] == "early"
+  is_worth_it =
+    unsaved * unsaved * sender.nodes >= 2 * sender.megabytes.ceil_div(full_rate) * 864_000
+  if is_worth_it or @left() is none { expect is_early != is_worth_it }
+
+  free = @bandwidth - @permissions.values().sum(permission => permission.rate)
+  ahead = @line.entry_list()
+    .filter(it => it.key.nodes * (@clock - it.value.saved_at) > sender.nodes * unsaved)
+  if not is_early and ahead.is_empty() and @would_do(sender, free) {
+    expect words[0] == "save" and number(words[3]) == min(free, full_rate)
+  }
+
+  if words[0] == "save" {
+    rate = number(words[3])
+    finishes = @clock + sender.megabytes.ceil_div(rate)
+    expect rate + ahead.sum(it => if it.value.ready < finishes { @full_rate(it.key) } else { 0 })
+      <= free
+    @check_permission(sender, rate, number(words[4]))
+    return
+  }
+
+  seconds = number(words[3])
+  expect 1 <= seconds <= 900 and (is_early or words[4] == "busy")
+  var until_return = seconds
+  if words[0] == "wait" {
+    if next_pause > 0 { until_return = seconds.round_up(next_pause) }
+    expect @can_finish(sender, full_rate, delay: until_return)
+  } else {
+    expect words[0] == "warn" and @left() == number(words[5])
+  }
+
+  if not is_early { @join_line(question, until_return) }
+}
+
+fn Witness.check_permission(edit self, sender: Sender, rate: Int, seconds: Int) {
+  expect rate <= @full_rate(sender) and @would_do(sender, rate)
+  write = sender.megabytes.ceil_div(rate)
+  usual = write + write / 4 + 10
+  expect seconds == min(usual, @left() else usual)
+  @permissions[sender] = Permission {
+    rate,
+    ends: @date + seconds,
+    finishes: @clock + write,
+    expires: @clock + seconds,
+  }
+
+  expect @permissions.values().sum(it => if it.ends >= @date { it.rate } else { 0 }) <= @bandwidth
+}
+
+fn Witness.join_line(edit self, question: Question, until_return: Int) {
+  sender = question.sender
+  var until_room = 0
+  while not @would_do(sender, @free_at(@clock + until_room)) { until_room += 1 }
+  if not @can_finish(sender, @full_rate(sender), delay: until_room) { return }
+  @line[sender] = Place {
+    saved_at: @clock - question.unsaved,
+    returns: @clock + until_return,
+    ready: @clock + max(until_return, until_room),
+  }
+}
