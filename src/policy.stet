@@ -182,8 +182,6 @@ fn seconds_until_within(take holds: List<Hold>, limit: Int) -> Int {
     }
   }
 
-  prove every seconds: NotNegative { held_after(holds, seconds) <= held }
-
   0
 }
 
@@ -222,11 +220,6 @@ fn Situation.seconds_until_turn(self, center: Center, report: Report) -> Int {
 
   rate = @slowest_rate(center, report)
   holds = @holds_of_saves() + @holds_of_waiters(center, report, rate)
-  prove every seconds: NotNegative {
-    held_after(holds, seconds)
-      == @rate_in_use_after(seconds) + @rate_awaited_after(center, report, rate, seconds)
-  }
-
   max(seconds_until_within(holds, center.storage_mb_per_second - rate), shortest_busy_wait)
 }
 
@@ -528,7 +521,6 @@ pub proof fn more_unsaved_work_keeps_its_place(
   if decide(center, situation, less) returns (:wait(longer, :busy) | :warn(longer, :busy, _)) {
     if decide(center, situation, more) returns (:wait(shorter, :busy) | :warn(shorter, :busy, _)) {
       waits_no_longer(center, situation, less, more)
-      prove shorter <= longer
       returns_no_later(less, more, longer, shorter)
     }
   }

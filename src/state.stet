@@ -338,7 +338,6 @@ fn State.join_line(edit self, job: JobName, waiter: Waiter) {
   if @waiters.size() >= max_waiters {
     var last_job = job, lowest = waiter.priority_at(@now)
     for row in @waiters.all() {
-      invariant lowest <= waiter.at_risk(@now)
       invariant if last_job == job {
         lowest == waiter.at_risk(@now)
       } else {

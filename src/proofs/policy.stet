@@ -36,10 +36,9 @@ proof fn waits_no_longer(center: Center, situation: Situation, less: Report, mor
   if situation.seconds_until_turn(center, less) returns with_less {
     if situation.seconds_until_turn(center, more) returns with_more {
       rate = situation.slowest_rate(center, less)
-      prove situation.slowest_rate(center, more) == rate
-      prove not is_too_late(center, situation.until_shutdown, more)
-      prove situation.has_room_after(center, less, with_less)
       awaits_no_more(center, situation, less, more, rate, with_less)
+
+      // So when there's room for the lesser report, there's room for the greater.
       prove situation.has_room_after(center, more, with_less)
       prove with_more <= with_less
     }
@@ -65,18 +64,6 @@ proof fn later_holds_remain(holds: [Hold], at: Int, seconds: Int) {
     held_after(holds, seconds) >= holds[at..].sum(hold => hold.rate)
   } else {
     held_after(holds, seconds) <= holds[at + 1..].sum(hold => hold.rate)
-  }
-
-  if seconds < holds[at].seconds {
-    prove every hold in holds[at..] { hold.seconds > seconds }
-    prove held_after(holds[at..], seconds) == holds[at..].sum(hold => hold.rate)
-    prove held_after(holds, seconds)
-      == held_after(holds[..at], seconds) + held_after(holds[at..], seconds)
-  } else {
-    prove every hold in holds[..at + 1] { hold.seconds <= seconds }
-    prove held_after(holds[..at + 1], seconds) == 0
-    prove held_after(holds, seconds)
-      == held_after(holds[..at + 1], seconds) + held_after(holds[at + 1..], seconds)
   }
 }
 
