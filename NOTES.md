@@ -17,16 +17,16 @@
 - A job's full rate is what its nodes can write, up to the whole bandwidth. It may be given as little as half of that, if it can still finish before a shutdown.
 - A permission lasts for the write, plus a quarter, plus 10 s, but ends by the next shutdown.
 - The failure rate pools all the periods, and counts one more failure than they list.
-- A wait is 1 to 900 s.
-- A job that's told `busy` gets a place in line, unless the saves under way leave it no chance before a shutdown. It loses the place if it's over 30 s later than expected. The line holds the 1,000 jobs with the most at risk.
+- A wait is 1 to 900 s. A `busy` job is called back when it would fit beside the saves still running and the waiters ahead of it that are still to come, or sooner for a shutdown.
+- A job that's told `busy` gets a place in line, unless the saves under way leave it no chance before a shutdown. It loses the place if it's over 30 s later than expected, or is forgotten. The line holds the 1,000 jobs with the most at risk, and on a tie for the last place, the job that has it keeps it.
 - A waiter's priority grows while it's away. On a tie, the job that's asking goes first.
 - A job with less at risk may go before a waiter if its save will be written before the waiter is ready.
 - A job isn't called for a final save while its unsaved time is shorter than the write would take.
 - During a shutdown, every new question is answered `too_late`, with 0 seconds left.
 - A retransmission gets its first answer, unless that's a permission that has ended (`stale`), or the save can no longer finish (`too_late`). The serial alone makes it a retransmission.
 - A job that's too late is warned even when the server is full or can't write to its disk.
-- Time that the server is down doesn't count toward a booking, so after a restart bandwidth may be held for longer than needed.
-- The server knows up to 100,000 jobs, and forgets one that has been silent for a day and has no save under way.
+- Time that the server is down doesn't count toward a booking, so after a restart bandwidth may be held for longer than needed. Nor does it add to a waiter's priority, until that job asks again.
+- The server knows up to 100,000 jobs, and forgets one that has sent neither `ask` nor `done` for a day and has no save under way.
 - A job has 1 to 10^7 nodes and 1 to 10^12 MB to write, and its times are at most 10^9 s.
 - A datagram that's over 512 bytes, or doesn't begin with `ask` or `done`, gets no reply.
 - Each approval is logged with its job and serial, so the operator can end a dead job's save with `done`.

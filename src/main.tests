@@ -261,7 +261,7 @@ test "SIGTERM stops the server at once" {
   })
 }
 
-// ## What the jobs see, when datagrams are lost and repeated, and the server restarts and is reconfigured
+// ## What the jobs see, through lost and repeated datagrams, restarts and changes of the config
 
 type Stop = kill | power_loss | sigterm
 
