@@ -29,6 +29,13 @@ fn State.ask_at(
   answer
 }
 
+// Sends the job's latest question again.
+fn State.ask_again_at(edit self, now: Int, job: JobName, report: Report, center: Center) -> Reply {
+  @advance_to(now)
+  serial = @questions.get(job)?.serial else panic("it has asked")
+  @ask(center, Moment.from_seconds(now), job, serial, report)
+}
+
 // Each of these fills the storage for 100 s.
 const routine = Report { nodes: 10, unsaved: 10_000, megabytes: 100_000 }
 const urgent = Report { ..routine, unsaved: 50_000 }
@@ -149,6 +156,24 @@ test "a retransmission is warned of a shutdown that was announced meanwhile" {
   expect state.ask_at(0, "a", routine) == :save(1000, 135)
   expect state.ask(center_closing_at(99), Moment.epoch(), "a", 1, routine)
     == :answer(:warn(900, :too_late, 99))
+}
+
+test "a job whose slow permission was lost isn't told that it's too late for a faster one" {
+  var state = State {}
+  center = center_closing_at(200)
+  expect state.ask_at(0, "other", Report { ..urgent, nodes: 5, megabytes: 1000 }, center)
+    == :save(500, 12)
+  expect state.ask_at(0, "a", routine, center) == :save(500, 200)
+  state.finish("other", 1)
+  expect state.ask_again_at(2, "a", routine, center) == :stale(1)
+  expect state.ask_at(2, "a", routine, center) == :save(1000, 135)
+}
+
+test "a retransmission isn't told that it's too late for a shutdown that was called off" {
+  var state = State {}
+  expect state.ask_at(0, "a", routine, center_closing_at(99)) == :warn(900, :too_late, 99)
+  expect state.ask_again_at(5, "a", routine, each(small_center, center_closing_at(5000)))
+    == :stale(1)
 }
 
 // Its routine save isn't due for hours, and its permission would last 135 s.
