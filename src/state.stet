@@ -260,15 +260,14 @@ pub fn State.ask(
 
   claim @keeps_line(old self, job) and @waiters.size() <= max((old @waiters).size(), 1000)
 
-  // **Shutdowns.** A new question is told that it's too late exactly when it is.
-  claim if result is :answer(answer) and is_new {
+  // **Shutdowns.** A job is told that it's too late exactly when it is, even if it has asked
+  // before.
+  claim if result is :answer(answer) {
     (answer is :warn(_, :too_late, _)) == policy.is_too_late(center, left, report)
-      and policy.can_be_trusted(center, left, report, answer)
   }
 
-  // These hold of a retransmission too, if the shutdown was announced meanwhile.
-  claim if result is :answer(answer) and policy.is_too_late(center, left, report) {
-    answer is :warn(_, :too_late, _)
+  claim if result is :answer(answer) and is_new {
+    policy.can_be_trusted(center, left, report, answer)
   }
 
   claim if result is :answer(:save(rate, _)) and left is some(seconds) {
