@@ -82,14 +82,10 @@ fn Situation.slowest_rate(self, center: Center, report: Report) -> Int {
   }
 }
 
-// The warning for a job that couldn't finish before the shutdown, even if it began now at `rate`.
-pub fn too_late_warning(until_shutdown: Size?, report: Report, rate: Rate) -> Answer? {
+// The warning for a job that couldn't finish before the shutdown, even if it began now.
+pub fn too_late_warning(center: Center, until_shutdown: Size?, report: Report) -> Answer? {
   left = try until_shutdown
-  if write_seconds(report.megabytes, rate) > left {
-    :warn(longest_wait, :too_late, left)
-  } else {
-    none
-  }
+  if shortest_write(center, report) > left { :warn(longest_wait, :too_late, left) } else { none }
 }
 
 fn Situation.free_rate(self, center: Center) -> Int {
@@ -402,10 +398,7 @@ pub fn decide(center: Center, situation: Situation, report: Report) -> Answer {
     }
   }
 
-  full_rate = center.full_rate(report.nodes)
-  if too_late_warning(situation.until_shutdown, report, full_rate) is some(warning) {
-    return warning
-  }
+  if too_late_warning(center, situation.until_shutdown, report) is some(warning) { return warning }
 
   until_due = seconds_until_due(center, situation.until_shutdown, report)
   if until_due > 0 { return situation.put_off(center, report, until_due, :early) }
@@ -419,6 +412,18 @@ pub fn decide(center: Center, situation: Situation, report: Report) -> Answer {
 
   seconds = with_slack(write_seconds(report.megabytes, rate))
   :save(rate, if situation.until_shutdown is some(left) { min(seconds, left) } else { seconds })
+}
+
+// What to tell a job that sends its question again, or none if it has to ask a new one.
+pub fn repeat(center: Center, until_shutdown: Size?, report: Report, first: Answer) -> Answer? {
+  if too_late_warning(center, until_shutdown, report) is some(warning) { return warning }
+  match first {
+    :save(rate, _)
+      if until_shutdown is some(left)
+        and write_seconds(report.megabytes, rate) > left => none  // A new one may be faster.
+    :warn(_, :too_late, _) => none
+    else => first
+  }
 }
 
 // The place in line that goes with an answer. A job gets none if the saves under way leave it no

@@ -55,8 +55,7 @@ fn warn_if_refused(center: Center, date: Moment, command: Command, reply: Reply)
   }
 
   if reply is :full | :unavailable and command is :ask(report) {
-    until_shutdown = center.seconds_until_shutdown(date)
-    warning = policy.too_late_warning(until_shutdown, report, center.full_rate(report.nodes))
+    warning = policy.too_late_warning(center, center.seconds_until_shutdown(date), report)
     if warning is some(answer) { return :answer(answer) }
   }
 

@@ -236,9 +236,10 @@ pub fn State.ask(
   claim if (old @questions).row(job) is some(latest) and not is_new {
     if serial < latest.serial or (latest.answer is :save(_, _) and @saves.row(job) is none) {
       result == :stale(latest.serial)
-    } else if left is some(seconds)
-        and can_no_longer_finish(center, seconds, report, latest.answer) {
+    } else if left is some(seconds) and policy.is_too_late(center, left, report) {
       result is :answer(:warn(_, :too_late, told)) and told == seconds
+    } else if is_out_of_date(latest.answer, left, report) {
+      result == :stale(latest.serial)
     } else {
       result == :answer(latest.answer)
     }
@@ -281,9 +282,9 @@ pub fn State.ask(
     // A permission that has ended isn't repeated, since its bandwidth may be another job's.
     has_ended = latest.answer is :save(_, _) and not @saves.has(job)
     if serial < latest.serial or has_ended { return :stale(latest.serial) }
-    full_rate = center.full_rate(report.nodes)
-    rate = if latest.answer is :save(booked, _) { min(booked, full_rate) } else { full_rate }
-    return :answer(policy.too_late_warning(until_shutdown, report, rate) else latest.answer)
+    answer =
+      policy.repeat(center, until_shutdown, report, latest.answer) else return :stale(latest.serial)
+    return :answer(answer)
   }
 
   if @questions.size() >= max_jobs and not @questions.has(job) { return :full }

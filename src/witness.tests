@@ -108,12 +108,14 @@ pub fn Witness.check_ask(edit self, question: Question, reply: Str) {
 fn Witness.reply_to_copy(self, question: Question, latest: Answered) -> Text {
   Question { sender, serial, .. } = question
   permission = @permissions.get(sender)
+  stale = "stale {sender.name} {serial} {latest.serial}"
   if serial < latest.serial or (latest.reply.starts_with("save") and permission is none) {
-    return "stale {sender.name} {serial} {latest.serial}"
+    return stale
   }
 
-  rate = min(permission?.rate else @bandwidth, @full_rate(sender))
-  if @can_finish(sender, rate) { latest.reply } else { @too_late_line(question) }
+  if not @can_finish(sender, @full_rate(sender)) { return @too_late_line(question) }
+  is_too_slow = permission is some(held) and not @can_finish(sender, held.rate)
+  if is_too_slow or latest.reply.contains("too_late") { stale } else { latest.reply }
 }
 
 // Checks the answer to a new question that isn't too late.
