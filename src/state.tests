@@ -176,6 +176,36 @@ test "a retransmission isn't told that it's too late for a shutdown that was cal
     == :stale(1)
 }
 
+// It has just saved, so only a shutdown makes its next save due within the hour.
+const rested = Report { ..routine, unsaved: 100 }
+
+test "a repeated wait calls the job back for a shutdown that was announced meanwhile" {
+  var state = State {}
+  expect state.ask_at(0, "a", rested) == :wait(900, :early)
+  expect state.ask_again_at(5, "a", rested, center_closing_at(400)) == :answer(:wait(260, :early))
+}
+
+test "a job whose wait was lost is still called back in time for its final save" {
+  var state = State {}
+  center = center_closing_at(400)
+  expect state.ask_at(0, "a", rested, center) == :wait(265, :early)
+  expect state.ask_again_at(40, "a", rested, center) == :answer(:wait(225, :early))
+  expect state.ask_again_at(265, "a", rested, center) == :stale(1)
+}
+
+test "a repeated wait warns of the time that's left now" {
+  var state = State {}
+  center = center_closing_at(1000)
+  report = Report { ..routine, next_pause: 880 }
+  _ = state.ask_at(0, "saving", routine, center)
+  expect state.ask_at(0, "a", report, center) == :wait(100, :busy)
+  expect state.ask_again_at(30, "a", report, center) == :answer(:warn(100, :busy, 970))
+
+  expect state.ask_at(30, "a", report, center) == :warn(70, :busy, 970)
+  expect state.ask_again_at(40, "a", report, center) == :answer(:warn(70, :busy, 960))
+  expect state.ask_again_at(50, "a", report, small_center) == :answer(:wait(70, :busy))
+}
+
 // Its routine save isn't due for hours, and its permission would last 135 s.
 const steady = Report { nodes: 1, unsaved: 1000, megabytes: 10_000 }
 
