@@ -267,7 +267,8 @@ pub fn State.ask(
     (answer is :warn(_, :too_late, _)) == policy.is_too_late(center, left, report)
   }
 
-  claim if result is :answer(answer) and is_new {
+  // A wait leaves it time to save or else warns it, as things stand when it's sent.
+  claim if result is :answer(answer) and (is_new or answer is not :save(_, _)) {
     policy.can_be_trusted(center, left, report, answer)
   }
 
