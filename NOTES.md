@@ -23,7 +23,7 @@
 - A job with less at risk may go before a waiter if its save will be written before the waiter is ready.
 - A job isn't called for a final save while its unsaved time is shorter than the write would take.
 - During a shutdown, every new question is answered `too_late`, with 0 seconds left.
-- A retransmission gets its first answer, unless the save can no longer finish (`too_late`). It's `stale` if that answer is a permission that has ended or is now too slow for a shutdown, or a `too_late` that's no longer true. The serial alone makes it a retransmission.
+- A retransmission gets its first answer, unless the save can no longer finish (`too_late`). It's `stale` if that answer is a permission that has ended or is now too slow for a shutdown, or an `early` or a `too_late` that's no longer true. A repeated wait or warning is brought up to date: it keeps its reason, is never longer, and gives the time left now. The serial alone makes it a retransmission.
 - A job that's too late is warned even when the server is full or can't write to its disk.
 - Time that the server is down doesn't count toward a booking, so after a restart bandwidth may be held for longer than needed. Nor does it add to a waiter's priority, until that job asks again.
 - The server knows up to 100,000 jobs, and forgets one that has sent neither `ask` nor `done` for a day and has no save under way.

@@ -414,15 +414,71 @@ pub fn decide(center: Center, situation: Situation, report: Report) -> Answer {
   :save(rate, if situation.until_shutdown is some(left) { min(seconds, left) } else { seconds })
 }
 
-// What to tell a job that sends its question again, or none if it has to ask a new one.
-pub fn repeat(center: Center, until_shutdown: Size?, report: Report, first: Answer) -> Answer? {
-  if too_late_warning(center, until_shutdown, report) is some(warning) { return warning }
+// What to tell a job that sends its question again, or none if it has to ask a new one. The first
+// reply may have been lost, so this one has to be true now.
+pub fn repeat(center: Center, situation: Situation, report: Report, first: Answer) -> Answer? {
+  spec left = situation.until_shutdown
+  claim if is_too_late(center, left, report) {
+    result is some(:warn(_, :too_late, told)) and left == told
+  } else if is_out_of_date(center, left, report, first) {
+    result is none
+  } else {
+    result is some(answer) and is_repeat_of(answer, first)
+  }
+
+  claim if result is some(answer) and answer is not :save(_, _) {
+    can_be_trusted(center, left, report, answer)
+  }
+
+  if too_late_warning(center, situation.until_shutdown, report) is some(warning) { return warning }
+
   match first {
-    :save(rate, _)
-      if until_shutdown is some(left)
-        and write_seconds(report.megabytes, rate) > left => none  // A new one may be faster.
-    :warn(_, :too_late, _) => none
-    else => first
+    :save(rate, _) => {
+      is_too_slow = situation.until_shutdown is some(seconds)
+        and write_seconds(report.megabytes, rate) > seconds
+      if is_too_slow { none } else { first }  // A new permission may be faster.
+    }
+    :wait(seconds, reason) | :warn(seconds, reason, _) => match reason {
+      :busy => situation.put_off(center, report, seconds, :busy)
+      :early => {
+        until_due = seconds_until_due(center, situation.until_shutdown, report)
+        if until_due <= 0 { return none }
+        situation.put_off(center, report, min(seconds, until_due), :early)
+      }
+      :too_late => none
+    }
+  }
+}
+
+// Whether an answer is no use any more to a job that still has time to save.
+pub spec fn is_out_of_date(
+  center: Center,
+  until_shutdown: Int?,
+  report: Report,
+  answer: Answer,
+) -> Bool {
+  match answer {
+    :save(rate, _) => until_shutdown is some(left) and report.megabytes > rate * left
+    :wait(_, reason) | :warn(_, reason, _) =>
+      reason is :too_late or (reason is :early and is_due(center, until_shutdown, report))
+  }
+}
+
+// A permission is repeated as it was. A wait keeps its reason, and is never longer.
+pub spec fn is_repeat_of(answer: Answer, first: Answer) -> Bool {
+  match first {
+    :save(_, _) => answer == first
+    :wait(longest, reason) | :warn(longest, reason, _) => answer is :wait(seconds, why)
+        | :warn(seconds, why, _)
+      and why == reason
+      and seconds <= longest
+  }
+}
+
+// If nothing has changed, a copy of a question gets just the same answer.
+pub proof fn repeats_exactly(center: Center, situation: Situation, report: Report) {
+  claim if decide(center, situation, report) returns first {
+    if repeat(center, situation, report, first) returns again { again == first }
   }
 }
 

@@ -19,7 +19,7 @@ const max_jobs = 100_000
 // do, and joins them once it has more at risk than the last.
 const max_waiters = 1000
 
-// A job's latest question, which is kept so that a retransmission gets the same answer.
+// A job's latest question, which is kept so that a retransmission isn't decided again.
 data Question { serial: Serial, answer: Answer, last_heard: Int }
 data QuestionIndexes { last_heard: store.Index<Int> }
 
@@ -238,10 +238,10 @@ pub fn State.ask(
       result == :stale(latest.serial)
     } else if left is some(seconds) and policy.is_too_late(center, left, report) {
       result is :answer(:warn(_, :too_late, told)) and told == seconds
-    } else if is_out_of_date(latest.answer, left, report) {
+    } else if policy.is_out_of_date(center, left, report, latest.answer) {
       result == :stale(latest.serial)
     } else {
-      result == :answer(latest.answer)
+      result is :answer(answer) and policy.is_repeat_of(answer, latest.answer)
     }
   }
 
@@ -283,8 +283,8 @@ pub fn State.ask(
     // A permission that has ended isn't repeated, since its bandwidth may be another job's.
     has_ended = latest.answer is :save(_, _) and not @saves.has(job)
     if serial < latest.serial or has_ended { return :stale(latest.serial) }
-    answer =
-      policy.repeat(center, until_shutdown, report, latest.answer) else return :stale(latest.serial)
+    answer = policy.repeat(center, @situation(until_shutdown), report, latest.answer)
+      else return :stale(latest.serial)
     return :answer(answer)
   }
 

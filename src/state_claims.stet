@@ -25,12 +25,6 @@ spec fn State.is_valid(self) -> Bool {
 
 pub proof fn new_state_is_valid() { claim State {}.is_valid() }
 
-// Whether an answer is no use any more to a job that still has time to save.
-spec fn is_out_of_date(answer: Answer, left: Size?, report: Report) -> Bool {
-  answer is :warn(_, :too_late, _)
-    or (answer is :save(rate, _) and left is some(seconds) and report.megabytes > rate * seconds)
-}
-
 spec fn State.all_risk_at_least(self, at_risk: Int) -> Bool {
   every job: JobName {
     if @waiters.row(job) is some(waiter) { waiter.at_risk(@now) >= at_risk }

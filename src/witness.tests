@@ -72,6 +72,10 @@ fn Witness.would_do(self, sender: Sender, rate: Int) -> Bool {
   2 * rate >= @full_rate(sender) and @can_finish(sender, rate)
 }
 
+fn Witness.is_worth_it(self, sender: Sender, unsaved: Int) -> Bool {
+  unsaved * unsaved * sender.nodes >= 2 * sender.megabytes.ceil_div(@full_rate(sender)) * 864_000
+}
+
 fn Witness.free_at(self, time: Int) -> Int {
   @bandwidth - @permissions.values().sum(it => if it.finishes > time { it.rate } else { 0 })
 }
@@ -92,7 +96,7 @@ pub fn Witness.check_done(edit self, question: Question, reply: Str) {
 pub fn Witness.check_ask(edit self, question: Question, reply: Str) {
   @hear_request()
   if @answers.get(question.sender) is some(latest) and question.serial <= latest.serial {
-    expect reply == @reply_to_copy(question, latest)
+    @check_copy(question, latest, reply)
     return
   }
 
@@ -105,29 +109,53 @@ pub fn Witness.check_ask(edit self, question: Question, reply: Str) {
   }
 }
 
-fn Witness.reply_to_copy(self, question: Question, latest: Answered) -> Text {
+fn Witness.check_copy(self, question: Question, latest: Answered, reply: Str) {
   Question { sender, serial, .. } = question
   permission = @permissions.get(sender)
   stale = "stale {sender.name} {serial} {latest.serial}"
   if serial < latest.serial or (latest.reply.starts_with("save") and permission is none) {
-    return stale
+    expect reply == stale
+  } else if not @can_finish(sender, @full_rate(sender)) {
+    expect reply == @too_late_line(question)
+  } else if permission is some(held) {
+    expect reply == if @can_finish(sender, held.rate) { latest.reply } else { stale }
+  } else if latest.reply.contains("too_late") {
+    expect reply == stale
+  } else if reply == stale {
+    // Its save has become due.
+    expect latest.reply.contains("early")
+    expect @is_worth_it(sender, question.unsaved) or @left() is not none
+  } else {
+    @check_repeated_wait(question, latest.reply, reply)
   }
+}
 
-  if not @can_finish(sender, @full_rate(sender)) { return @too_late_line(question) }
-  is_too_slow = permission is some(held) and not @can_finish(sender, held.rate)
-  if is_too_slow or latest.reply.contains("too_late") { stale } else { latest.reply }
+// It's only cut short for a shutdown, or to end just when the save is now due.
+fn Witness.check_repeated_wait(self, question: Question, first_reply: Str, reply: Str) {
+  Question { sender, unsaved, .. } = question
+  first = first_reply.words().list()
+  words = reply.words().list()
+  _ = @check_wait(question, reply)
+  expect words[1..3] == first[1..3] and words[4] == first[4]
+
+  seconds = number(words[3])
+  expect seconds <= number(first[3])
+  is_early = words[4] == "early"
+  if is_early { expect not @is_worth_it(sender, unsaved + seconds - 1) }
+  if seconds < number(first[3]) and @left() is none {
+    expect is_early and @is_worth_it(sender, unsaved + seconds)
+  }
 }
 
 // Checks the answer to a new question that isn't too late.
 fn Witness.check_answer(edit self, question: Question, reply: Str) {
-  Question { sender, serial, unsaved, next_pause } = question
+  Question { sender, serial, unsaved, .. } = question
   words = reply.words().list()
   expect words[1] == sender.name and number(words[2]) == serial
 
   full_rate = @full_rate(sender)
   is_early = words[4] == "early"
-  is_worth_it =
-    unsaved * unsaved * sender.nodes >= 2 * sender.megabytes.ceil_div(full_rate) * 864_000
+  is_worth_it = @is_worth_it(sender, unsaved)
   if is_worth_it or @left() is none { expect is_early != is_worth_it }
 
   free = @bandwidth - @permissions.values().sum(permission => permission.rate)
@@ -146,17 +174,24 @@ fn Witness.check_answer(edit self, question: Question, reply: Str) {
     return
   }
 
+  until_return = @check_wait(question, reply)
+  if not is_early { @join_line(question, until_return) }
+}
+
+// Checks a wait or a warning, and returns how long the job will be away.
+fn Witness.check_wait(self, question: Question, reply: Str) -> Int {
+  Question { sender, next_pause, .. } = question
+  words = reply.words().list()
   seconds = number(words[3])
-  expect 1 <= seconds <= 900 and (is_early or words[4] == "busy")
-  var until_return = seconds
-  if words[0] == "wait" {
-    if next_pause > 0 { until_return = seconds.round_up(next_pause) }
-    expect @can_finish(sender, full_rate, delay: until_return)
-  } else {
-    expect words[0] == "warn" and @left() == number(words[5])
+  expect 1 <= seconds <= 900 and (words[4] == "early" or words[4] == "busy")
+  if words[0] == "warn" {
+    expect @left() == number(words[5])
+    return seconds
   }
 
-  if not is_early { @join_line(question, until_return) }
+  until_return = if next_pause > 0 { seconds.round_up(next_pause) } else { seconds }
+  expect words[0] == "wait" and @can_finish(sender, @full_rate(sender), delay: until_return)
+  until_return
 }
 
 fn Witness.check_permission(edit self, sender: Sender, rate: Int, seconds: Int) {
