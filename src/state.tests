@@ -151,6 +151,36 @@ test "a job that other saves shut out is warned, and doesn't hold up one that ca
   expect state.ask_at(0, "b", small, center) == :save(100, 110)
 }
 
+// With the shutdown at 200 s, 200 MB/s is free now, 700 after 50 s, and the rest after `seconds`.
+fn state_freed_in_steps(seconds: Int) -> State {
+  var state = State {}
+  center = center_closing_at(200)
+  slow = Report { nodes: 3, unsaved: 900_000, megabytes: 300 * seconds }
+  expect state.ask_at(0, "slow", slow, center) is :save(300, _)
+  expect state.ask_at(0, "quick", Report { ..slow, nodes: 5, megabytes: 25_000 }, center)
+    is :save(500, _)
+  state
+}
+
+// 700 MB/s would be enough for this now, but after 50 s it needs 800.
+const heavy = Report { ..urgent, megabytes: 120_000 }
+
+test "a job whose room comes too late for its rate doesn't cost another its final save" {
+  var state = state_freed_in_steps(190)
+  center = center_closing_at(200)
+  expect state.ask_at(0, "heavy", heavy, center) == :warn(40, :busy, 200)
+  expect state.ask_at(0, "small", Report { ..steady, megabytes: 18_000 }, center) == :save(100, 200)
+}
+
+test "a job that needs more room the longer it waits is ready once it has enough" {
+  var state = state_freed_in_steps(80)
+  center = center_closing_at(200)
+  expect state.ask_at(0, "heavy", heavy, center) == :warn(40, :busy, 200)
+  small = Report { nodes: 1, unsaved: 9000, megabytes: 8000 }
+  expect state.ask_at(0, "long", Report { ..small, megabytes: 8100 }, center) is :wait(_, :busy)
+  expect state.ask_at(0, "short", small, center) == :save(100, 110)
+}
+
 test "a retransmission is warned of a shutdown that was announced meanwhile" {
   var state = State {}
   expect state.ask_at(0, "a", routine) == :save(1000, 135)
