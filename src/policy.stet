@@ -361,6 +361,17 @@ pub spec fn can_be_trusted(
   }
 }
 
+// Whether a save that began after `seconds` would have enough room to finish in time.
+spec fn Situation.could_begin_after(self, center: Center, report: Report, seconds: Int) -> Bool {
+  room = room_for(center, @rate_in_use_after(seconds), report)
+  is_fast_enough(center, none, report, room)
+    and if @until_shutdown is some(left) {
+      report.megabytes <= room * (left - seconds)
+    } else {
+      true
+    }
+}
+
 pub spec fn Situation.leaves_no_chance(self, center: Center, report: Report) -> Bool {
   left = @until_shutdown else return false
   in_use = @rate_in_use_after(left - report.megabytes.ceil_div(center.full_rate(report.nodes)))
@@ -500,6 +511,11 @@ pub fn place_in_line(
 
   claim if result is some(waiter) {
     waiter.nodes == report.nodes and situation.now - waiter.saved_at == report.unsaved
+  }
+
+  // Room is only kept for a job that could use it.
+  claim if result is some(waiter) {
+    situation.could_begin_after(center, report, waiter.ready - situation.now)
   }
 
   // It's ready as soon as it's back and the saves under way have left it room.
