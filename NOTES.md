@@ -18,7 +18,7 @@
 - A permission lasts for the write, plus a quarter, plus 10 s, but ends by the next shutdown.
 - The failure rate pools all the periods, and counts one more failure than they list.
 - A wait is 1 to 900 s. A `busy` job is called back when it would fit beside the saves still running and the waiters ahead of it that are still to come, or sooner for a shutdown.
-- A job that's told `busy` gets a place in line, unless the saves under way leave it no chance before a shutdown. It loses the place if it's over 30 s later than expected, or is forgotten. The line holds the 1,000 jobs with the most at risk, and on a tie for the last place, the job that has it keeps it.
+- A job that's told `busy` gets a place in line, unless, once it's back, the saves under way leave it no chance before a shutdown. It's *ready* from its first chance. It loses the place if it's over 30 s later than expected, or is forgotten. The line holds the 1,000 jobs with the most at risk, and on a tie for the last place, the job that has it keeps it.
 - A waiter's priority grows while it's away. On a tie, the job that's asking goes first.
 - A job with less at risk may go before a waiter if its save will be written before the waiter is ready.
 - A job isn't called for a final save while its unsaved time is shorter than the write would take.

@@ -182,7 +182,7 @@ fn seconds_until_within(take holds: List<Hold>, limit: Int) -> Int {
 }
 
 fn Situation.holds_of_saves(self) -> List<Hold> {
-  claim every seconds: NotNegative { held_after(result, seconds) == @rate_in_use_after(seconds) }
+  claim every seconds: Int { held_after(result, seconds) == @rate_in_use_after(seconds) }
 
   @saves.map(save => Hold { rate: save.rate, seconds: save.finishes - @now })
 }
@@ -198,9 +198,56 @@ fn Situation.holds_of_waiters(self, center: Center, report: Report, rate: Int) -
     .map(waiter => Hold { rate: center.full_rate(waiter.nodes), seconds: waiter.ready - @now + 1 })
 }
 
-// How long until enough of the saves under way should have finished to leave `rate` free.
-fn Situation.seconds_until_free(self, center: Center, rate: Int) -> Int {
-  seconds_until_within(@holds_of_saves(), center.storage_mb_per_second - rate)
+// Whether a job could begin after `seconds` beside saves that take up `held`. The later it begins,
+// the more room it needs to finish before a shutdown.
+fn Situation.would_fit(self, center: Center, report: Report, held: Int, seconds: Int) -> Bool {
+  require held >= 0
+  claim result == @fits_beside(center, report, held, seconds)
+
+  full_rate = center.full_rate(report.nodes)
+  rate = min(full_rate, center.storage_mb_per_second - held)
+  if 2 * rate < full_rate { return false }
+  left = @until_shutdown else return true
+  write_seconds(report.megabytes, rate) <= left - seconds
+}
+
+// How long until the saves under way leave enough room for a job that's back after `earliest`.
+// It's none if they don't in time for the shutdown.
+fn Situation.seconds_until_room(self, center: Center, report: Report, earliest: Int) -> Int? {
+  claim @is_first_chance(center, report, earliest, result)
+
+  var holds = @holds_of_saves()
+  holds.sort_by_int(hold => hold.seconds)
+  prove every time: Int { held_after(holds, time) == @rate_in_use_after(time) }
+  var seconds = earliest, held = holds.sum(hold => hold.rate)
+  for at, hold in holds {
+    invariant held == holds[at..].sum(each => each.rate) and seconds >= earliest
+    invariant every ended in holds[..at] { ended.seconds <= seconds }
+    invariant every time in earliest..seconds { not @could_begin_after(center, report, time) }
+
+    if hold.seconds > seconds {
+      prove every time in seconds..hold.seconds { @rate_in_use_after(time) == held } by {
+        only_later_holds_remain(holds, at, time)
+      }
+
+      if @would_fit(center, report, held, seconds) { return seconds }
+      prove every time in seconds..hold.seconds {
+        not @could_begin_after(center, report, time)
+      } by {
+        waiting_never_helps(center, self, report, held, seconds, time)
+      }
+
+      seconds = hold.seconds
+    }
+
+    held -= hold.rate
+  }
+
+  prove every time: Int {
+    if time >= seconds { held_after(holds, time) == 0 }
+  }
+
+  if @would_fit(center, report, 0, seconds) { seconds } else { none }
 }
 
 // When it's worth asking again for a job that found no room: once it would fit beside the saves
@@ -361,21 +408,43 @@ pub spec fn can_be_trusted(
   }
 }
 
-// Whether a save that began after `seconds` would have enough room to finish in time.
-spec fn Situation.could_begin_after(self, center: Center, report: Report, seconds: Int) -> Bool {
-  room = room_for(center, @rate_in_use_after(seconds), report)
-  is_fast_enough(center, none, report, room)
-    and if @until_shutdown is some(left) {
-      report.megabytes <= room * (left - seconds)
-    } else {
-      true
-    }
+spec fn Situation.fits_beside(
+  self,
+  center: Center,
+  report: Report,
+  held: Int,
+  seconds: Int,
+) -> Bool {
+  room = room_for(center, held, report)
+  if not is_fast_enough(center, none, report, room) { return false }
+  left = @until_shutdown else return true
+  report.megabytes <= room * (left - seconds)
 }
 
-pub spec fn Situation.leaves_no_chance(self, center: Center, report: Report) -> Bool {
-  left = @until_shutdown else return false
-  in_use = @rate_in_use_after(left - report.megabytes.ceil_div(center.full_rate(report.nodes)))
-  not is_fast_enough(center, left, report, center.storage_mb_per_second - in_use)
+// Whether a save that began after `seconds` would have enough room to finish in time.
+spec fn Situation.could_begin_after(self, center: Center, report: Report, seconds: Int) -> Bool {
+  @fits_beside(center, report, @rate_in_use_after(seconds), seconds)
+}
+
+// Whether `chance` is the first time from `earliest` on that a save could begin, or none if it
+// can't.
+spec fn Situation.is_first_chance(
+  self,
+  center: Center,
+  report: Report,
+  earliest: Int,
+  chance: Int?,
+) -> Bool {
+  (if chance is some(first) {
+    first >= earliest and @could_begin_after(center, report, first)
+  } else {
+    true
+  })
+    and every seconds: Int {
+      if seconds >= earliest and @could_begin_after(center, report, seconds) {
+        chance is some(first) and first <= seconds
+      }
+    }
 }
 
 pub fn decide(center: Center, situation: Situation, report: Report) -> Answer {
@@ -493,6 +562,15 @@ pub proof fn repeats_exactly(center: Center, situation: Situation, report: Repor
   }
 }
 
+// When a job that's told `busy` is expected to ask again.
+spec fn seconds_until_back(report: Report, answer: Answer) -> Int? {
+  match answer {
+    :wait(seconds, :busy) => seconds_until_return(report, seconds)
+    :warn(seconds, :busy, _) => seconds
+    else => none
+  }
+}
+
 // The place in line that goes with an answer. A job gets none if the saves under way leave it no
 // chance before the shutdown, since it would only hold up jobs that have one.
 pub fn place_in_line(
@@ -501,12 +579,17 @@ pub fn place_in_line(
   report: Report,
   answer: Answer,
 ) -> Waiter? {
-  // A job that's told `busy` gets a place, unless it would have no room at its last moment to
-  // begin.
-  claim if result is not none { answer is :wait(_, :busy) | :warn(_, :busy, _) }
-  claim if answer is :wait(_, :busy) | :warn(_, :busy, _)
-      and not is_too_late(center, situation.until_shutdown, report) {
-    (result is none) == situation.leaves_no_chance(center, report)
+  // A job that's told `busy` gets a place, unless it would have no room in time once it's back.
+  // It's ready as soon as it's back and the saves under way have left it room.
+  claim if seconds_until_back(report, answer) is some(back) {
+    if result is some(waiter) {
+      waiter.returns == situation.now + back
+        and situation.is_first_chance(center, report, back, waiter.ready - situation.now)
+    } else {
+      situation.is_first_chance(center, report, back, none)
+    }
+  } else {
+    result is none
   }
 
   claim if result is some(waiter) {
@@ -518,40 +601,18 @@ pub fn place_in_line(
     situation.could_begin_after(center, report, waiter.ready - situation.now)
   }
 
-  // It's ready as soon as it's back and the saves under way have left it room.
-  claim if result is some(waiter) and not is_too_late(center, situation.until_shutdown, report) {
-    every seconds: NotNegative {
-      room = center.storage_mb_per_second - situation.rate_in_use_after(seconds)
-      (waiter.ready <= situation.now + seconds)
-        == (waiter.returns <= situation.now + seconds
-          and room >= situation.slowest_rate(center, report))
-    }
-  }
-
-  claim if result is some(waiter) {
-    match answer {
-      :wait(seconds, _) => waiter.returns == situation.now + seconds_until_return(report, seconds)
-      :warn(seconds, _, _) => waiter.returns == situation.now + seconds
-      :save(_, _) => false
-    }
-  }
-
   until_return = match answer {
     :wait(seconds, :busy) => seconds_until_return(report, seconds)
     :warn(seconds, :busy, _) => seconds  // A job that's warned stays paused if it has to.
     else => return none
   }
 
-  until_room = situation.seconds_until_free(center, situation.slowest_rate(center, report))
-  if situation.until_shutdown is some(left) and until_room + shortest_write(center, report) > left {
-    return none
-  }
-
+  until_room = try situation.seconds_until_room(center, report, until_return)
   Waiter {
     nodes: report.nodes,
     saved_at: situation.now - report.unsaved,
     returns: situation.now + until_return,
-    ready: situation.now + max(until_return, until_room),
+    ready: situation.now + until_room,
   }
 }
 

@@ -68,8 +68,8 @@ fn Witness.can_finish(self, sender: Sender, rate: Int, delay: Int = 0) -> Bool {
   sender.megabytes <= rate * (left - delay)
 }
 
-fn Witness.would_do(self, sender: Sender, rate: Int) -> Bool {
-  2 * rate >= @full_rate(sender) and @can_finish(sender, rate)
+fn Witness.would_do(self, sender: Sender, rate: Int, delay: Int = 0) -> Bool {
+  2 * rate >= @full_rate(sender) and @can_finish(sender, rate, delay)
 }
 
 fn Witness.is_worth_it(self, sender: Sender, unsaved: Int) -> Bool {
@@ -211,12 +211,17 @@ fn Witness.check_permission(edit self, sender: Sender, rate: Int, seconds: Int) 
 
 fn Witness.join_line(edit self, question: Question, until_return: Int) {
   sender = question.sender
-  var until_room = 0
-  while not @would_do(sender, @free_at(@clock + until_room)) { until_room += 1 }
-  if not @can_finish(sender, @full_rate(sender), delay: until_room) { return }
+  var until_room = until_return
+  loop {
+    if not @can_finish(sender, @full_rate(sender), delay: until_room) { return }
+    room = min(@free_at(@clock + until_room), @full_rate(sender))
+    if @would_do(sender, room, delay: until_room) { break }
+    until_room += 1
+  }
+
   @line[sender] = Place {
     saved_at: @clock - question.unsaved,
     returns: @clock + until_return,
-    ready: @clock + max(until_return, until_room),
+    ready: @clock + until_room,
   }
 }
