@@ -211,6 +211,14 @@ test "with a full disk, no save is approved, but a job that's too late is still 
   })
 }
 
+test "with a disk that hangs, a job that's too late is still warned" {
+  with_server(() => {
+    announce_shutdown(300.9s)
+    set_disk_fault(:slow(10m))
+    expect send("ask large 1 10 90000 400000") == "warn large 1 900 too_late 300"
+  })
+}
+
 // This runs many times, with a crash, a power loss or a disk fault at each write in turn.
 test "whatever fails, only one of two jobs gets the whole bandwidth, and it keeps it" {
   with_server(() => {
