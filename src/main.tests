@@ -219,6 +219,26 @@ test "with a disk that hangs, a job that's too late is still warned" {
   })
 }
 
+test "a job that's too late is warned at once, whatever the disk does and however many wait for it" {
+  set_time_limit(120s)
+  fault = each(scenarios.DiskFault.ok, :full, :error, :slow(5s), :slow(10m))
+  crowd = each(1, 1500)
+  with_server(() => {
+    expect send("ask large 1 10 0 400000") == "wait large 1 900 early"
+    announce_shutdown(300.9s)
+    shutdown = Clock.now() + 300.9s
+    set_disk_fault(fault, optional: true)
+    udp_connect_to("crowd", 8090)
+    for i in 0..crowd { _ = write_bytes("crowd", "ask job-{i} 1 1 0 1000", 1ms) }
+
+    // A copy of its old question, a new question, and a copy of that.
+    for serial in [1, 2, 2] {
+      left = (shutdown - Clock.now()).seconds()
+      expect send("ask large {serial} 10 0 400000") == "warn large {serial} 900 too_late {left}"
+    }
+  })
+}
+
 // This runs many times, with a crash, a power loss or a disk fault at each write in turn.
 test "whatever fails, only one of two jobs gets the whole bandwidth, and it keeps it" {
   with_server(() => {
