@@ -24,7 +24,8 @@
 - A job isn't called for a final save while its unsaved time is shorter than the write would take.
 - During a shutdown, every new question is answered `too_late`, with 0 seconds left.
 - A retransmission gets its first answer, unless the save can no longer finish (`too_late`). It's `stale` if that answer is a permission that has ended or is now too slow for a shutdown, or an `early` or a `too_late` that's no longer true. A repeated wait or warning is brought up to date: it keeps its reason, is never longer, and gives the time left now. The serial alone makes it a retransmission.
-- A job that's too late is warned even when the server is full or can't write to its disk.
+- A job that's too late is warned at once, whatever its serial, and even when the server is full or its disk fails or hangs.
+- Up to 1,024 requests wait for the disk. Any more get no reply, unless they're too late.
 - Time that the server is down doesn't count toward a booking, so after a restart bandwidth may be held for longer than needed. Nor does it add to a waiter's priority, until that job asks again.
 - The server knows up to 100,000 jobs, and forgets one that has sent neither `ask` nor `done` for a day and has no save under way.
 - A job has 1 to 10^7 nodes and 1 to 10^12 MB to write, and its times are at most 10^9 s.

@@ -1,18 +1,21 @@
-// Receives datagrams, and answers each request once what it changed is on disk.
+// Receives datagrams, and answers each request once what it changed is on disk. Only a warning that
+// it's too late is sent sooner.
 import net
+import semaphore
 import tasks
 import server/rules
 import server/saved_state
 import ./center { Center, Config }
-import ./policy
+import ./policy { Answer }
 import ./protocol { Command, Request }
 import ./state { Reply, State, database }
 
 const max_datagram_size = 512
 
-// Requests that are handled together share one write to disk. Beyond this many, they wait in the
-// socket's buffer or are dropped, and their jobs send them again.
-const max_requests_at_once = 256
+// Requests that wait together share one write to disk. Beyond this many, they're dropped and their
+// jobs send them again, so that a disk that hangs can't keep the server from listening.
+const max_requests_at_once = 1024
+shared port DiskQueue = semaphore.Semaphore
 
 data Datagram { sender: net.Peer, bytes: List<u8> }
 
@@ -43,49 +46,55 @@ fn carry_out(center: Center, clock: ServerClock, request: Request) -> Reply {
   }  // The store has logged why.
 }
 
-// That it's too late needs nothing saved, so a job is warned even if its question can't be.
-fn warn_if_refused(center: Center, date: Moment, command: Command, reply: Reply) -> Reply {
-  claim if reply is :full | :unavailable
-      and command is :ask(report)
-      and center.seconds_until_shutdown(date) is some(left)
-      and policy.is_too_late(center, left, report) {
-    result is :answer(:warn(_, :too_late, told)) and told == left
-  } else {
-    result == reply
+// It's none if the request was dropped.
+fn reply_to(center: Center, clock: ServerClock, request: Request) -> Reply? {
+  claim if result is some(reply) and reply is :answer(:save(_, _)) {
+    any carry_out(_, _, _) returned saved { saved == reply }
   }
 
-  if reply is :full | :unavailable and command is :ask(report) {
-    warning = policy.too_late_warning(center, center.seconds_until_shutdown(date), report)
-    if warning is some(answer) { return :answer(answer) }
+  reply = semaphore.with_permit(DiskQueue, 0s, () => carry_out(center, clock, request)) catch _ {
+    return none
+  }
+
+  if reply is :answer(:save(rate, seconds)) {
+    Log.line("approved {request.job} {request.serial}: {rate} MB/s for {seconds} s")
   }
 
   reply
 }
 
-fn reply_to(clock: ServerClock, request: Request) -> Reply {
-  claim if result is :answer(:save(_, _)) {
-    any carry_out(_, _, _) returned saved { saved == result }
+fn warning_for(center: Center, date: Moment, command: Command) -> Answer? {
+  claim if command is :ask(report)
+      and center.seconds_until_shutdown(date) is some(left)
+      and policy.is_too_late(center, left, report) {
+    result is some(:warn(_, :too_late, told)) and told == left
+  } else {
+    result is none
+  }
+
+  :ask(report) = command else return none
+  policy.too_late_warning(center, center.seconds_until_shutdown(date), report)
+}
+
+// If it's lost, the job asks again.
+fn send(socket: net.Socket, to: net.Peer, line: Str) { _ = Udp.reply(socket, to, line) }
+
+fn respond(socket: net.Socket, clock: ServerClock, datagram: Datagram) {
+  request = protocol.parse(datagram.bytes) catch e {
+    // Only requests get a reply, or two servers could be made to answer each other forever.
+    if e is :invalid(field) { send(socket, datagram.sender, protocol.invalid_line(field)) }
+    return
   }
 
   center = Config.center()
-  reply = carry_out(center, clock, request)
-  if reply is :answer(:save(rate, seconds)) {
-    Log.line("approved {request.job} {request.serial}: {rate} MB/s for {seconds} s")
+  if warning_for(center, Clock.now(), request.command) is some(warning) {
+    // This needs nothing saved, so it doesn't wait for the disk. The question is carried out
+    // afterward, to end the job's last save and give up its place in line.
+    send(socket, datagram.sender, protocol.reply_line(request, :answer(warning)))
+    _ = reply_to(center, clock, request)
+  } else if reply_to(center, clock, request) is some(reply) {
+    send(socket, datagram.sender, protocol.reply_line(request, reply))
   }
-
-  warn_if_refused(center, Clock.now(), request.command, reply)
-}
-
-// Only requests get a reply, or two servers could be made to answer each other forever.
-fn respond(clock: ServerClock, datagram: [u8]) -> Text? {
-  request = protocol.parse(datagram) catch e {
-    return match e {
-      :not_a_request => none
-      :invalid(field) => protocol.invalid_line(field)
-    }
-  }
-
-  protocol.reply_line(request, reply_to(clock, request))
 }
 
 fn next_datagram(socket: net.Socket) -> tasks.Next<Datagram> {
@@ -100,14 +109,14 @@ fn next_datagram(socket: net.Socket) -> tasks.Next<Datagram> {
 // Returns true if it was canceled, and false if the socket failed.
 pub fn serve(socket: net.Socket) -> Bool {
   clock = ServerClock { saved: database.state().now, started: Clock.monotonic() }
-  tasks.workers<Datagram>(
-    max_tasks: max_requests_at_once,
-    limits: tasks.request_limits,
-    () => next_datagram(socket),
-    datagram => {
-      line = respond(clock, datagram.bytes) else return
-      _ = Udp.reply(socket, datagram.sender, line)  // If it's lost, the job asks again.
-    },
-  )
+  with DiskQueue = semaphore.Semaphore.new(max_requests_at_once) {
+    tasks.workers<Datagram>(
+      max_tasks: 2 * max_requests_at_once,  // so that some are always free to send warnings
+      limits: tasks.request_limits,
+      () => next_datagram(socket),
+      datagram => respond(socket, clock, datagram),
+    )
+  }
+
   tasks.is_canceled()
 }

@@ -113,10 +113,10 @@ fn Witness.check_copy(self, question: Question, latest: Answered, reply: Str) {
   Question { sender, serial, .. } = question
   permission = @permissions.get(sender)
   stale = "stale {sender.name} {serial} {latest.serial}"
-  if serial < latest.serial or (latest.reply.starts_with("save") and permission is none) {
-    expect reply == stale
-  } else if not @can_finish(sender, @full_rate(sender)) {
+  if not @can_finish(sender, @full_rate(sender)) {
     expect reply == @too_late_line(question)
+  } else if serial < latest.serial or (latest.reply.starts_with("save") and permission is none) {
+    expect reply == stale
   } else if permission is some(held) {
     expect reply == if @can_finish(sender, held.rate) { latest.reply } else { stale }
   } else if latest.reply.contains("too_late") {
