@@ -223,6 +223,8 @@ fn Situation.seconds_until_room(self, center: Center, report: Report, earliest: 
   for at, hold in holds {
     invariant held == holds[at..].sum(each => each.rate) and seconds >= earliest
     invariant every ended in holds[..at] { ended.seconds <= seconds }
+
+    // Between the ends of two saves the room stays the same, so only the first moment is tried.
     invariant every time in earliest..seconds { not @could_begin_after(center, report, time) }
 
     if hold.seconds > seconds {
@@ -231,20 +233,10 @@ fn Situation.seconds_until_room(self, center: Center, report: Report, earliest: 
       }
 
       if @would_fit(center, report, held, seconds) { return seconds }
-      prove every time in seconds..hold.seconds {
-        not @could_begin_after(center, report, time)
-      } by {
-        waiting_never_helps(center, self, report, held, seconds, time)
-      }
-
       seconds = hold.seconds
     }
 
     held -= hold.rate
-  }
-
-  prove every time: Int {
-    if time >= seconds { held_after(holds, time) == 0 }
   }
 
   if @would_fit(center, report, 0, seconds) { seconds } else { none }

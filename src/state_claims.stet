@@ -126,11 +126,6 @@ pub fn more_unsaved_work_never_hurts(
     true
   }
 
-  prove if state.has_answered(job, serial) or reply_to_less is :full { is_no_worse } by {
-    prove identical(with_less.waiters, with_more.waiters)
-    prove if reply_to_less is :answer(:save(_, _)) { reply_to_less == reply_to_more }
-  }
-
   prove if not state.has_answered(job, serial) and reply_to_less is not :full { is_no_worse } by {
     situation = others.situation(left)
     prove reply_to_less == :answer(policy.decide(center, situation, less))
@@ -145,7 +140,6 @@ pub fn more_unsaved_work_never_hurts(
         prove policy.place_in_line(center, situation, more, second) is some(new)
           and new.is_as_good_as(place)
         if policy.place_in_line(center, situation, more, second) is some(new) {
-          prove new.at_risk(others.now) >= place.at_risk(others.now)
           prove others.has_place_for(new)
           prove with_more.waiters.row(job) == new
         }

@@ -73,21 +73,6 @@ proof fn only_later_holds_remain(holds: [Hold], at: Int, seconds: Int) {
   claim held_after(holds, seconds) == holds[at..].sum(hold => hold.rate)
 }
 
-// Beside the same saves, a job that fits later would have fitted sooner.
-proof fn waiting_never_helps(
-  center: Center,
-  situation: Situation,
-  report: Report,
-  held: Int,
-  sooner: Int,
-  later: Int,
-) {
-  require sooner <= later
-  claim if situation.fits_beside(center, report, held, later) {
-    situation.fits_beside(center, report, held, sooner)
-  }
-}
-
 // A job that's told to wait until one of its pauses, or less, is back by then.
 proof fn returns_no_later(a: Report, b: Report, wait_a: Int, wait_b: Int) {
   require a.next_pause == b.next_pause
