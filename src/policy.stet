@@ -427,16 +427,15 @@ spec fn Situation.is_first_chance(
   earliest: Int,
   chance: Int?,
 ) -> Bool {
-  (if chance is some(first) {
-    first >= earliest and @could_begin_after(center, report, first)
-  } else {
-    true
-  })
-    and every seconds: Int {
-      if seconds >= earliest and @could_begin_after(center, report, seconds) {
-        chance is some(first) and first <= seconds
-      }
+  if chance is some(first) and (first < earliest or not @could_begin_after(center, report, first)) {
+    return false
+  }
+
+  every seconds: Int {
+    if seconds >= earliest and @could_begin_after(center, report, seconds) {
+      chance is some(first) and first <= seconds
     }
+  }
 }
 
 pub fn decide(center: Center, situation: Situation, report: Report) -> Answer {
@@ -538,12 +537,10 @@ pub spec fn is_out_of_date(
 
 // A permission is repeated as it was. A wait keeps its reason, and is never longer.
 pub spec fn is_repeat_of(answer: Answer, first: Answer) -> Bool {
-  match first {
-    :save(_, _) => answer == first
-    :wait(longest, reason) | :warn(longest, reason, _) => answer is :wait(seconds, why)
-        | :warn(seconds, why, _)
-      and why == reason
-      and seconds <= longest
+  if first is :wait(longest, reason) | :warn(longest, reason, _) {
+    answer is :wait(seconds, why) | :warn(seconds, why, _) and why == reason and seconds <= longest
+  } else {
+    answer == first
   }
 }
 
@@ -588,7 +585,7 @@ pub fn place_in_line(
     waiter.nodes == report.nodes and situation.now - waiter.saved_at == report.unsaved
   }
 
-  // Room is only kept for a job that could use it.
+  // A place is only given to a job that could use it.
   claim if result is some(waiter) {
     situation.could_begin_after(center, report, waiter.ready - situation.now)
   }
