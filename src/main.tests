@@ -289,6 +289,70 @@ test "SIGTERM stops the server at once" {
   })
 }
 
+// ## Jobs that wait while the storage is idle
+
+// Sends a request halfway through that second after `epoch`, when the server started.
+fn send_at(epoch: Moment, second: Int, request: Str) -> Text {
+  wait(max(epoch + Duration.from_seconds(second) + 500ms - Clock.now(), 0s))
+  send(request)
+}
+
+// It begins just after that second's requests would come, so that the seconds left are whole.
+fn announce_shutdown_at(epoch: Moment, second: Int) {
+  announce_shutdown(epoch + Duration.from_seconds(second) + 900ms - Clock.now())
+}
+
+// The storage is idle from 3 s on. "a" is expected back at 5 s, and "b" at 7 s.
+fn line_up_two_jobs(epoch: Moment) {
+  expect send_at(epoch, 0, "ask x 1 10 90000 2000") == "save x 1 1000 12"
+  expect send_at(epoch, 0, "ask a 1 10 90000 20000") == "wait a 1 5 busy"
+  expect send_at(epoch, 2, "ask b 1 10 90000 20000") == "wait b 1 5 busy"
+  expect send_at(epoch, 3, "done x 1") == "ok x 1"
+}
+
+test "two paused jobs that keep sending the same unsaved time save in turn" {
+  has_shutdown = each(false, true)
+  with_server(() => {
+    epoch = Clock.now()
+    if has_shutdown { announce_shutdown_at(epoch, 90) }
+    line_up_two_jobs(epoch)
+    expect send_at(epoch, 5, "ask a 2 10 90000 20000") == "save a 2 1000 35"
+    expect send_at(epoch, 7, "ask b 2 10 90000 20000") == "wait b 2 18 busy"
+    expect send_at(epoch, 25, "done a 2") == "ok a 2"
+    expect send_at(epoch, 25, "ask b 3 10 90000 20000") == "save b 3 1000 35"
+  })
+}
+
+test "a job starts afresh if it sends a lower unsaved time, or has given up its place" {
+  gives_up = each(false, true)
+  with_server(() => {
+    epoch = Clock.now()
+    line_up_two_jobs(epoch)
+    if gives_up { expect send_at(epoch, 4, "done a 1") == "ok a 1" }
+    unsaved = if gives_up { 90_000 } else { 89_999 }
+    expect send_at(epoch, 5, "ask a 2 10 {unsaved} 20000") == "wait a 2 5 busy"
+    expect send_at(epoch, 7, "ask b 2 10 90000 20000") == "save b 2 1000 35"
+  })
+}
+
+test "a paused job keeps its priority across a restart" {
+  with_server(() => {
+    line_up_two_jobs(Clock.now())
+    kill()
+    start([])
+    expect send("ask a 2 10 90000 20000") == "save a 2 1000 35"
+  })
+}
+
+test "whether a waiter's save is due goes by the unsaved time that it sends" {
+  with_server(() => {
+    epoch = Clock.now()
+    expect send_at(epoch, 0, "ask x 1 10 90000 2000") == "save x 1 1000 12"
+    expect send_at(epoch, 0, "ask a 1 10 1860 20000") == "wait a 1 5 busy"
+    expect send_at(epoch, 5, "ask a 2 10 1860 21000") == "wait a 2 45 early"
+  })
+}
+
 // ## What the jobs see, through lost and repeated datagrams, restarts and changes of the config
 
 type Stop = kill | power_loss | sigterm
