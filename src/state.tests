@@ -472,3 +472,58 @@ test "in a crowded center, every job saves during the drain" {
     expect shutdown - job.saved_at <= center.drain_seconds + 100
   }
 }
+
+// ## Jobs that stay paused until they may save
+
+data PausedJob { name: JobName, report: Report, counted_percent: Int, since: Int, asks_at: Int }
+
+// It has about as much at risk as the others, so that the order of the line is close.
+fn draw_paused_job(edit rng: random.Rng, name: JobName, since: Int) -> PausedJob {
+  nodes = [6, 10, 10, 12][rng.below(4)]
+  report = Report {
+    nodes,
+    unsaved: 90_000 / nodes + rng.below(8),
+    megabytes: 1000 + rng.below(50_000),
+    next_pause: [0, 0, 7, 40][rng.below(4)],
+  }
+
+  PausedJob { name, report, counted_percent: [0, 0, 50, 100][rng.below(4)], since, asks_at: since }
+}
+
+// Returns whether it may save. If not, it will ask again when it's told to.
+fn PausedJob.ask(edit self, edit state: State) -> Bool {
+  unsaved = @report.unsaved + (@asks_at - @since) * @counted_percent / 100
+  answer = state.ask_at(@asks_at, @name, Report { ..@report, unsaved })
+  :wait(seconds, :busy) = answer else {
+    expect answer is :save(_, _)
+    return true
+  }
+
+  @asks_at += seconds.round_up(max(@report.next_pause, 1))
+  false
+}
+
+test "waiting jobs never keep each other off idle storage, however they count paused time" (
+  seed: u32,
+) {
+  var rng = random.new(seed), state = State {}
+  expect state.ask_at(0, "first", Report { ..urgent, megabytes: 2000 }) is :save(1000, _)
+  count = 2 + rng.below(4)
+  var jobs = List.filled_by(count, i => draw_paused_job(edit rng, "job-{i}", since: i))
+  for edit job in jobs { expect not job.ask(edit state) }
+  state.finish("first", 1)
+
+  // In a round, every job asks. One can only pass with no save if a larger job takes the lead.
+  var idle_rounds = 0, refused = Set<JobName>()
+  while jobs.find_min_by(job => job.asks_at) is some(next) {
+    if jobs[next].ask(edit state) {
+      name = jobs.remove(next).name
+      state.finish(name, state.questions.get(name)?.serial else panic("it has asked"))
+      (idle_rounds, refused) = (0, Set())
+    } else {
+      refused.add(jobs[next].name)
+      if refused.size == jobs.size { (idle_rounds, refused) = (idle_rounds + 1, Set()) }
+      expect idle_rounds < Set.of(jobs.map(job => job.report.nodes)).size
+    }
+  }
+}
