@@ -28,15 +28,39 @@ pub data Waiter {
   saved_at: Time,  // when its unsaved work began, so that its priority grows while it's away
   returns: Int,    // when it's expected to ask again
   ready: Int,      // when it could begin, which is later if saves are in its way until then
+
+  // The question that gave it this place, as sent. It's none in a place that an older server saved.
+  report: Report? = none,
 }
 
 // What the other jobs are doing, and how long they all have.
-pub data Situation { now: Time, until_shutdown: Size?, saves: List<Save>, waiters: List<Waiter> }
+pub data Situation {
+  now: Time,
+  until_shutdown: Size?,
+  saves: List<Save>,
+  waiters: List<Waiter>,
+  own_place: Waiter?,  // the one that the asking job had until this question
+}
 
 // A job's priority is its work at risk, in node-seconds.
 fn priority(nodes: Nodes, unsaved: Int) -> Int { nodes * unsaved }
 
 pub fn Waiter.priority_at(self, now: Time) -> Int { priority(@nodes, now - @saved_at) }
+
+// The unsaved time that the asking job's priority goes by. A job that stays paused may not count
+// that time, so the line goes on counting for it, unless it has saved or changed its size.
+fn Situation.counted_unsaved(self, report: Report) -> Int {
+  claim report.nodes * result == @at_risk(report)
+
+  if @own_place is some(place)
+      and place.report is some(earlier)
+      and report.nodes == place.nodes
+      and report.unsaved >= earlier.unsaved {
+    max(report.unsaved, @now - place.saved_at)
+  } else {
+    report.unsaved
+  }
+}
 
 // When a job that's told to wait will ask again, which is at its first pause after that.
 fn seconds_until_return(report: Report, wait: Int) -> Int {
@@ -95,7 +119,7 @@ fn Situation.free_rate(self, center: Center) -> Int {
 // A waiter only holds up a job with less at risk, and only if that job's save at `rate` would still
 // be running when the waiter is ready. Shorter saves use the storage meanwhile.
 fn Situation.is_ahead(self, waiter: Waiter, report: Report, rate: Int) -> Bool {
-  waiter.priority_at(@now) > priority(report.nodes, report.unsaved)
+  waiter.priority_at(@now) > priority(report.nodes, @counted_unsaved(report))
     and waiter.ready < @now + report.megabytes.ceil_div(rate)
 }
 
@@ -114,12 +138,12 @@ fn Situation.offer(self, center: Center, report: Report) -> Rate? {
   claim if result is some(rate) {
     rate
         + @saves.sum(save => save.rate)
-        + @waiters.sum(waiter => waiter.rate_owed(center, @now, report, rate))
+        + @waiters.sum(waiter => @rate_owed(center, waiter, report, rate))
       <= center.storage_mb_per_second
   }
 
   claim if not is_too_late(center, @until_shutdown, report)
-      and @waiters.all(waiter => not waiter.has_more_at_risk(@now, report)) {
+      and @waiters.all(waiter => not @has_more_at_risk(waiter, report)) {
     room = room_for(center, @saves.sum(save => save.rate), report)
     if is_fast_enough(center, @until_shutdown, report, room) {
       result is some(rate) and rate == room
@@ -312,14 +336,36 @@ fn Situation.put_off(self, center: Center, report: Report, wanted: Int, reason: 
 
 pub spec fn Waiter.at_risk(self, now: Time) -> Int { @nodes * (now - @saved_at) }
 
-pub spec fn Waiter.has_more_at_risk(self, now: Time, report: Report) -> Bool {
-  @at_risk(now) > report.nodes * report.unsaved
+// Whether its job keeps what this place has built up, if it asks a new question with `report`.
+pub spec fn Waiter.is_continued_by(self, report: Report) -> Bool {
+  @report is some(earlier) and report.nodes == @nodes and report.unsaved >= earlier.unsaved
 }
 
-// The bandwidth that another job's save at `rate` has to leave for this waiter.
-pub spec fn Waiter.rate_owed(self, center: Center, now: Time, report: Report, rate: Int) -> Int {
-  is_still_writing = (@ready - now) * rate < report.megabytes
-  if @has_more_at_risk(now, report) and is_still_writing { center.full_rate(@nodes) } else { 0 }
+// What the asking job has at risk.
+pub spec fn Situation.at_risk(self, report: Report) -> Int {
+  as_sent = report.nodes * report.unsaved
+  place = @own_place else return as_sent
+  if place.is_continued_by(report) { max(as_sent, place.at_risk(@now)) } else { as_sent }
+}
+
+pub spec fn Situation.has_more_at_risk(self, waiter: Waiter, report: Report) -> Bool {
+  waiter.at_risk(@now) > @at_risk(report)
+}
+
+// The bandwidth that the asking job's save at `rate` has to leave for a waiter.
+pub spec fn Situation.rate_owed(
+  self,
+  center: Center,
+  waiter: Waiter,
+  report: Report,
+  rate: Int,
+) -> Int {
+  is_still_writing = (waiter.ready - @now) * rate < report.megabytes
+  if @has_more_at_risk(waiter, report) and is_still_writing {
+    center.full_rate(waiter.nodes)
+  } else {
+    0
+  }
 }
 
 spec fn Situation.rate_in_use_after(self, seconds: Int) -> Int {
@@ -334,7 +380,7 @@ spec fn Situation.rate_awaited_after(
   seconds: Int,
 ) -> Int {
   @waiters.sum(waiter => if waiter.ready - @now >= seconds {
-    waiter.rate_owed(center, @now, report, rate)
+    @rate_owed(center, waiter, report, rate)
   } else {
     0
   })
@@ -445,7 +491,7 @@ pub fn decide(center: Center, situation: Situation, report: Report) -> Answer {
   }
 
   claim if result is :save(rate, _) {
-    owed = situation.waiters.sum(waiter => waiter.rate_owed(center, situation.now, report, rate))
+    owed = situation.waiters.sum(waiter => situation.rate_owed(center, waiter, report, rate))
     rate + situation.saves.sum(save => save.rate) + owed <= center.storage_mb_per_second
   }
 
@@ -462,7 +508,7 @@ pub fn decide(center: Center, situation: Situation, report: Report) -> Answer {
   // A save that's due gets all the room that it can use, if that's fast enough and nobody with more
   // at risk is waiting.
   claim if is_due(center, situation.until_shutdown, report)
-      and situation.waiters.all(waiter => not waiter.has_more_at_risk(situation.now, report)) {
+      and situation.waiters.all(waiter => not situation.has_more_at_risk(waiter, report)) {
     room = room_for(center, situation.saves.sum(save => save.rate), report)
     if is_fast_enough(center, situation.until_shutdown, report, room) {
       result is :save(rate, _) and rate == room
@@ -582,7 +628,9 @@ pub fn place_in_line(
   }
 
   claim if result is some(waiter) {
-    waiter.nodes == report.nodes and situation.now - waiter.saved_at == report.unsaved
+    waiter.nodes == report.nodes
+      and waiter.report == report
+      and waiter.at_risk(situation.now) == situation.at_risk(report)
   }
 
   // A place is only given to a job that could use it.
@@ -599,9 +647,10 @@ pub fn place_in_line(
   until_room = try situation.seconds_until_room(center, report, until_return)
   Waiter {
     nodes: report.nodes,
-    saved_at: situation.now - report.unsaved,
+    saved_at: situation.now - situation.counted_unsaved(report),
     returns: situation.now + until_return,
     ready: situation.now + until_room,
+    report,
   }
 }
 
@@ -614,7 +663,7 @@ pub proof fn more_unsaved_work_never_hurts(
 ) {
   require more == Report { ..less, unsaved: more.unsaved } and more.unsaved >= less.unsaved
 
-  claim priority(more.nodes, more.unsaved) >= priority(less.nodes, less.unsaved)
+  claim situation.at_risk(more) >= situation.at_risk(less)
   claim if decide(center, situation, less) returns with_less {
     if decide(center, situation, more) returns with_more {
       if with_less is :save(rate, _) { with_more is :save(new_rate, _) and new_rate >= rate }

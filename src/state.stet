@@ -193,6 +193,7 @@ pub fn State.ask(
 ) -> Reply {
   spec is_new = not (old self).has_answered(job, serial)
   spec left = center.seconds_until_shutdown(date)
+  spec asked_in = (old self).situation_of(job, left)
 
   // **Bandwidth.** A request that adds a save leaves them all within the bandwidth.
   claim @has_no_new_save(old self) or @booked_rate() <= @bandwidth == center.storage_mb_per_second
@@ -247,7 +248,7 @@ pub fn State.ask(
 
   // **Turns.** Nobody jumps the line, and a job whose turn it is gets all the room that it can use.
   claim if result is :answer(:save(rate, _)) and is_new {
-    @leaves_room_for_line(center, report, rate)
+    @leaves_room_for_line(center, asked_in, report, rate)
   }
 
   claim if is_new and result is not :full and (old self).is_turn_of(center, left, job, report) {
@@ -256,10 +257,15 @@ pub fn State.ask(
 
   // **The line.** It's joined as the policy decides from the other jobs' saves and places.
   claim if result is :answer(answer) and is_new {
-    @follows_policy((old self).without(job), center, left, job, report, answer)
+    @follows_policy(old self, center, left, job, report, answer)
   }
 
   claim @keeps_line(old self, job) and @waiters.size() <= max((old @waiters).size(), 1000)
+
+  // A waiter's next place keeps what it has built up, unless it sends other nodes or less time.
+  claim if (old @waiters).row(job) is some(place) and place.is_continued_by(report) {
+    if @waiters.row(job) is some(next) { next.at_risk(@now) >= place.at_risk(@now) }
+  }
 
   // **Shutdowns.** A job is told that it's too late exactly when it is, even if it has asked
   // before.
@@ -283,8 +289,9 @@ pub fn State.ask(
     // A permission that has ended isn't repeated, since its bandwidth may be another job's.
     has_ended = latest.answer is :save(_, _) and not @saves.has(job)
     if serial < latest.serial or has_ended { return :stale(latest.serial) }
-    answer = policy.repeat(center, @situation(until_shutdown), report, latest.answer)
-      else return :stale(latest.serial)
+    situation = @situation(until_shutdown, own_place: none)
+    answer =
+      policy.repeat(center, situation, report, latest.answer) else return :stale(latest.serial)
     return :answer(answer)
   }
 
@@ -304,16 +311,21 @@ fn State.decide(
   claim if result is :save(_, _) { @booked_rate() <= @bandwidth == center.storage_mb_per_second }
   claim (result is :warn(_, :too_late, _)) == policy.is_too_late(center, until_shutdown, report)
   claim policy.can_be_trusted(center, until_shutdown, report, result)
-  claim if result is :save(rate, _) { @leaves_room_for_line(center, report, rate) }
+  claim if result is :save(rate, _) {
+    @leaves_room_for_line(center, (old self).situation_of(job, until_shutdown), report, rate)
+  }
+
   claim if (old self).is_turn_of(center, until_shutdown, job, report) {
     result is :save(rate, _) and rate == (old self).room_for(center, job, report)
   }
 
-  claim @follows_policy((old self).without(job), center, until_shutdown, job, report, result)
+  claim @follows_policy(old self, center, until_shutdown, job, report, result)
   claim @keeps_line(old self, job) and @waiters.size() <= max((old @waiters).size(), 1000)
 
+  own_place = @waiters.get(job)
   @withdraw(job)  // A job with a new question is at a pause, so its last save is over.
-  situation = @situation(until_shutdown)
+  situation = @situation(until_shutdown, own_place)
+  prove situation == (old self).situation_of(job, until_shutdown)
   prove situation.saves.sum(save => save.rate) == @booked_rate()
   prove @booked_rate() == (old self).booked_rate() - ((old @saves).row(job)?.rate else 0)
   answer = policy.decide(center, situation, report)
@@ -390,8 +402,9 @@ fn State.withdraw(edit self, job: JobName) {
   @waiters.remove(job)
 }
 
-fn State.situation(self, until_shutdown: Size?) -> Situation {
+fn State.situation(self, until_shutdown: Size?, own_place: Waiter?) -> Situation {
   claim result.now == @now and result.until_shutdown == until_shutdown
+  claim result.own_place == own_place
   claim result.saves == @saves.entries().map(row => row.1)
   claim result.waiters == @waiters.entries().map(row => row.1)
 
@@ -400,5 +413,6 @@ fn State.situation(self, until_shutdown: Size?) -> Situation {
     until_shutdown,
     saves: @saves.all().values(),
     waiters: @waiters.all().values(),
+    own_place,
   }
 }

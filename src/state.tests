@@ -67,6 +67,52 @@ test "a waiter's priority grows while it's away" {
   expect state.ask_at(100, "other", Report { ..routine, unsaved: 10_099 }) == :wait(5, :busy)
 }
 
+test "a waiter keeps its priority if it sends the same nodes, and no less unsaved time" {
+  var state = state_with_waiter(routine)
+  expect state.ask_at(100, "rival", Report { ..routine, unsaved: 10_050 }) == :wait(5, :busy)
+  report = each(routine, Report { ..routine, unsaved: 10_001, megabytes: 50_000, next_pause: 9 })
+  expect state.ask_at(100, "waiter", report) is :save(1000, _)
+}
+
+test "a waiter that changes its nodes, or is over 30 s late, is judged by what it sends" {
+  var state = state_with_waiter(routine)
+  (now, nodes) = each((100, 11), (131, 10))
+  _ = state.ask_at(now, "saving", urgent)
+  expect state.ask_at(now, "waiter", Report { ..routine, nodes }) == :wait(100, :busy)
+  expect state.waiters.get("waiter")?.saved_at == now - 10_000
+}
+
+test "a waiter's next place counts the greater of what it sends and what it has built up" {
+  var state = state_with_waiter(routine)
+  _ = state.ask_at(100, "saving", urgent)
+  (unsaved, counted) = each((10_000, 10_100), (10_101, 10_101))
+  expect state.ask_at(100, "waiter", Report { ..routine, unsaved }) == :wait(100, :busy)
+  state.finish("saving", 1)
+  expect state.ask_at(200, "other", Report { ..routine, unsaved: counted + 99 }) == :wait(5, :busy)
+  expect state.ask_at(200, "other", Report { ..routine, unsaved: counted + 100 }) is :save(1000, _)
+}
+
+test "the line counts on past the largest unsaved time that a job can send" {
+  var state = State {}
+  longest = Report { ..routine, unsaved: 1_000_000_000 }
+  _ = state.ask_at(0, "first", routine)
+  expect state.ask_at(0, "a", longest) == :wait(100, :busy)
+  expect state.ask_at(1, "b", longest) == :wait(100, :busy)
+  expect state.ask_at(50, "a", longest) == :wait(50, :busy)
+  state.finish("first", 1)
+  expect state.ask_at(100, "b", longest) == :wait(5, :busy)
+  expect state.ask_at(100, "a", longest) == :save(1000, 135)
+}
+
+test "a place that an older server saved starts afresh once, and builds up from then on" {
+  var state = State {}
+  state.waiters.put("a", Waiter { nodes: 10, saved_at: -10_000, returns: 5, ready: 5 })
+  state.waiters.put("b", Waiter { nodes: 10, saved_at: -9998, returns: 7, ready: 7 })
+  expect state.ask_at(5, "a", routine) == :wait(5, :busy)
+  expect state.ask_at(7, "b", routine) == :wait(5, :busy)
+  expect state.ask_at(10, "a", routine) == :save(1000, 135)
+}
+
 test "a small waiter holds only what it can use" {
   var state = state_with_waiter(Report { ..urgent, nodes: 3 })
   expect state.ask_at(100, "other", routine) == :save(700, 188)

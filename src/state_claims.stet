@@ -55,9 +55,20 @@ fn State.without(self, job: JobName) -> State {
   others
 }
 
+// What a job's new question is judged in.
+fn State.situation_of(self, job: JobName, left: Size?) -> Situation {
+  @without(job).situation(left, own_place: @waiters.get(job))
+}
+
 // Whether the booked saves leave room for every waiter that a new one at `rate` would hold up.
-spec fn State.leaves_room_for_line(self, center: Center, report: Report, rate: Rate) -> Bool {
-  owed = @waiters.entries().sum(row => row.1.rate_owed(center, @now, report, rate))
+spec fn State.leaves_room_for_line(
+  self,
+  center: Center,
+  situation: Situation,
+  report: Report,
+  rate: Rate,
+) -> Bool {
+  owed = @waiters.entries().sum(row => situation.rate_owed(center, row.1, report, rate))
   @booked_rate() + owed <= center.storage_mb_per_second
 }
 
@@ -68,30 +79,35 @@ spec fn State.room_for(self, center: Center, job: JobName, report: Report) -> In
 
 // Rule 5: the save is due, there's room and time for it, and nobody with more at risk is waiting.
 spec fn State.is_turn_of(self, center: Center, left: Size?, job: JobName, report: Report) -> Bool {
+  situation = @situation_of(job, left)
   policy.is_due(center, left, report)
     and policy.is_fast_enough(center, left, report, @room_for(center, job, report))
     and every other: JobName {
       if other != job and @waiters.row(other) is some(waiter) {
-        not waiter.has_more_at_risk(@now, report)
+        not situation.has_more_at_risk(waiter, report)
       }
     }
 }
 
-// Whether a job got the answer and the place that the policy gives it, beside the `others`.
+// Whether a job got the answer and the place that the policy gives it, as things stood `before`.
 spec fn State.follows_policy(
   self,
-  others: State,
+  before: State,
   center: Center,
   left: Size?,
   job: JobName,
   report: Report,
   answer: Answer,
 ) -> Bool {
-  situation = others.situation(left)
+  situation = before.situation_of(job, left)
   place = policy.place_in_line(center, situation, report, answer)
   answer == policy.decide(center, situation, report)
     and @waiters.row(job)
-      == if place is some(waiter) and others.has_place_for(waiter) { place } else { none }
+      == if place is some(waiter) and before.without(job).has_place_for(waiter) {
+        place
+      } else {
+        none
+      }
 }
 
 // **Priority.** Whatever is stored, a job that asks with more unsaved work does no worse.
@@ -127,7 +143,7 @@ pub fn more_unsaved_work_never_hurts(
   }
 
   prove if not state.has_answered(job, serial) and reply_to_less is not :full { is_no_worse } by {
-    situation = others.situation(left)
+    situation = state.situation_of(job, left)
     prove reply_to_less == :answer(policy.decide(center, situation, less))
     prove reply_to_more == :answer(policy.decide(center, situation, more))
     policy.more_unsaved_work_never_hurts(center, situation, less, more)

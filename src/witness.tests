@@ -16,7 +16,7 @@ pub fn Question.line(self) -> Text {
 
 // `ends` is a date, and the other times are on the server's clock.
 data Permission { rate: Int, ends: Int, finishes: Int, expires: Int }
-data Place { saved_at: Int, returns: Int, ready: Int }
+data Place { sent: Int, saved_at: Int, returns: Int, ready: Int }
 data Answered { serial: Int, reply: Text }
 
 pub const shutdown_seconds = 200
@@ -100,13 +100,20 @@ pub fn Witness.check_ask(edit self, question: Question, reply: Str) {
     return
   }
 
+  counted = @counted_unsaved(question)
   @withdraw(question.sender)
   @answers[question.sender] = Answered { serial: question.serial, reply }
   if @can_finish(question.sender, @full_rate(question.sender)) {
-    @check_answer(question, reply)
+    @check_answer(question, counted, reply)
   } else {
     expect reply == @too_late_line(question)
   }
+}
+
+fn Witness.counted_unsaved(self, question: Question) -> Int {
+  place = @line.get(question.sender) else return question.unsaved
+  if question.unsaved < place.sent { return question.unsaved }
+  max(question.unsaved, @clock - place.saved_at)
 }
 
 fn Witness.check_copy(self, question: Question, latest: Answered, reply: Str) {
@@ -147,8 +154,8 @@ fn Witness.check_repeated_wait(self, question: Question, first_reply: Str, reply
   }
 }
 
-// Checks the answer to a new question that isn't too late.
-fn Witness.check_answer(edit self, question: Question, reply: Str) {
+// Checks the answer to a new question that isn't too late. Its priority goes by `counted`.
+fn Witness.check_answer(edit self, question: Question, counted: Int, reply: Str) {
   Question { sender, serial, unsaved, .. } = question
   words = reply.words().list()
   expect words[1] == sender.name and number(words[2]) == serial
@@ -160,7 +167,7 @@ fn Witness.check_answer(edit self, question: Question, reply: Str) {
 
   free = @bandwidth - @permissions.values().sum(permission => permission.rate)
   ahead = @line.entry_list()
-    .filter(it => it.key.nodes * (@clock - it.value.saved_at) > sender.nodes * unsaved)
+    .filter(it => it.key.nodes * (@clock - it.value.saved_at) > sender.nodes * counted)
   if not is_early and ahead.is_empty() and @would_do(sender, free) {
     expect words[0] == "save" and number(words[3]) == min(free, full_rate)
   }
@@ -175,7 +182,7 @@ fn Witness.check_answer(edit self, question: Question, reply: Str) {
   }
 
   until_return = @check_wait(question, reply)
-  if not is_early { @join_line(question, until_return) }
+  if not is_early { @join_line(question, counted, until_return) }
 }
 
 // Checks a wait or a warning, and returns how long the job will be away.
@@ -209,7 +216,7 @@ fn Witness.check_permission(edit self, sender: Sender, rate: Int, seconds: Int) 
   expect @permissions.values().sum(it => if it.ends >= @date { it.rate } else { 0 }) <= @bandwidth
 }
 
-fn Witness.join_line(edit self, question: Question, until_return: Int) {
+fn Witness.join_line(edit self, question: Question, counted: Int, until_return: Int) {
   sender = question.sender
   var until_room = until_return
   loop {
@@ -220,7 +227,8 @@ fn Witness.join_line(edit self, question: Question, until_return: Int) {
   }
 
   @line[sender] = Place {
-    saved_at: @clock - question.unsaved,
+    sent: question.unsaved,
+    saved_at: @clock - counted,
     returns: @clock + until_return,
     ready: @clock + until_room,
   }

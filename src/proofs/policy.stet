@@ -22,7 +22,7 @@ proof fn holds_what_is_owed(
   rate: Int,
 ) {
   require 0 < slowest <= rate
-  claim situation.waiters.sum(waiter => waiter.rate_owed(center, situation.now, report, rate))
+  claim situation.waiters.sum(waiter => situation.rate_owed(center, waiter, report, rate))
     <= situation.waiters.sum(waiter => situation.rate_held_for(center, waiter, report, slowest))
 }
 
