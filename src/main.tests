@@ -353,6 +353,46 @@ test "whether a waiter's save is due goes by the unsaved time that it sends" {
   })
 }
 
+// The storage is idle. "big" is expected back at 40 s, and needs 200 s to write.
+fn line_up_big_job(epoch: Moment) {
+  expect send_at(epoch, 0, "ask x 1 10 90000 2000") == "save x 1 1000 12"
+  expect send_at(epoch, 0, "ask big 1 10 900000 200000 40") == "wait big 1 5 busy"
+  expect send_at(epoch, 0, "done x 1") == "ok x 1"
+}
+
+test "room is kept for a waiter only if a new shutdown leaves it time once it's back" {
+  (shutdown, reply) =
+    each((65, "save small 1 1000 60"), (239, "save small 1 1000 66"), (240, "wait small 1 36 busy"))
+  with_server(() => {
+    epoch = Clock.now()
+    line_up_big_job(epoch)
+    announce_shutdown_at(epoch, shutdown)
+    expect send_at(epoch, 5, "ask small 1 10 90005 45000") == reply
+  })
+}
+
+test "room is kept for a waiter that's overdue only while it could still finish" {
+  with_server(() => {
+    epoch = Clock.now()
+    line_up_big_job(epoch)
+    announce_shutdown_at(epoch, 245)
+    expect send_at(epoch, 45, "ask small 1 10 90045 45000") == "wait small 1 5 busy"
+    expect send_at(epoch, 46, "ask small 2 10 90046 45000") == "save small 2 1000 66"
+  })
+}
+
+test "room is kept for a waiter again once the shutdown is called off" {
+  with_server(() => {
+    epoch = Clock.now()
+    line_up_big_job(epoch)
+    announce_shutdown_at(epoch, 65)
+    expect send_at(epoch, 5, "ask small 1 10 90005 45000") == "save small 1 1000 60"
+    expect send_at(epoch, 5, "done small 1") == "ok small 1"
+    reload_config([("center.json", center_json)])
+    expect send_at(epoch, 10, "ask small 2 10 90010 45000") == "wait small 2 31 busy"
+  })
+}
+
 // ## What the jobs see, through lost and repeated datagrams, restarts and changes of the config
 
 type Stop = kill | power_loss | sigterm
