@@ -573,3 +573,53 @@ test "waiting jobs never keep each other off idle storage, however they count pa
     }
   }
 }
+
+// ## A config that changes while a waiter is away
+
+// It has other rates, or up to two shutdowns, which may be over before the waiter is back.
+fn draw_center(edit rng: random.Rng) -> Center {
+  Center {
+    ..small_center,
+    storage_mb_per_second: [500, 1000, 1500][rng.below(3)],
+    node_mb_per_second: [30, 100][rng.below(2)],
+    shutdowns: List.filled_by(rng.below(3), _ => {
+      from = Moment.from_seconds(rng.below(400))
+      Shutdown { from, until: from + [10s, 8h][rng.below(2)] }
+    }),
+  }
+}
+
+fn draw_due_report(edit rng: random.Rng, unsaved: Seconds) -> Report {
+  Report {
+    nodes: 2 + rng.below(12),
+    unsaved,
+    megabytes: 1000 + rng.below(80_000),
+    next_pause: [0, 0, 40, 150][rng.below(4)],
+  }
+}
+
+test "a waiter that will be too late when it's back changes nothing for any other job" (seed: u32) {
+  var rng = random.new(seed)
+  for _ in 0..20 {
+    report = draw_due_report(edit rng, unsaved: 900_000)
+    var state = state_with_waiter(report)
+    place = state.waiters.get("waiter") else panic("it's in line")
+    center = draw_center(edit rng)
+    now = rng.below(place.returns + 31)
+
+    var once_back = copy state, without_waiter = copy state
+    is_too_late =
+      once_back.ask_at(max(place.returns, now), "waiter", report, center) is :warn(_, :too_late, _)
+    without_waiter.finish("waiter", 1)
+
+    other = draw_due_report(edit rng, unsaved: 50_000)
+    answer = state.ask_at(now, "other", other, center)
+    expect state.waiters.get("waiter") == place
+    if is_too_late {
+      expect answer == without_waiter.ask_at(now, "other", other, center)
+      expect state.waiters.get("other") == without_waiter.waiters.get("other")
+    } else if answer is :save(rate, _) and now + other.megabytes.ceil_div(rate) > place.ready {
+      expect rate + center.full_rate(report.nodes) <= center.storage_mb_per_second
+    }
+  }
+}
