@@ -6,7 +6,6 @@
 - **What if the config changes under a running save?** The server only answers, and never takes a permission back. If the bandwidth is cut, the saves under way may exceed the new figure, and nothing more is approved until they fit. A job hears of a new shutdown when it next asks, so announce one well ahead.
 - **What is a job's priority?** SPEC.md doesn't say. It's the work at risk, nodes × unsaved time, so when the storage is overloaded, small jobs wait longest and may miss a final save.
 - **Should the line protect a waiter from a save that runs late?** A job with less at risk goes first if its write should end before the waiter is ready, though its permission lasts longer. If it uses that time, or sends no `done`, the waiter is told `busy` again and loses a pause. Judging by the whole permission would stop that, and leave the storage idle more often.
-- **Should a place be judged again while its job is away?** It isn't. If a new shutdown, or a job with more at risk, takes away a waiter's chance, room is still kept for it until it next asks or is 30 s late.
 - **Should a restart lengthen a booking?** It does, by the time since the last request. On a quiet server, a dead job's booking that ran out hours before is held again in full. That never exceeds the bandwidth. Saving the clock every few seconds would leave only the downtime.
 - **What if a disk is slow?** Every reply but `too_late` waits for a sync, and its times are out of date by that long. If reading the config file hangs, the whole server does, since it checks that file every 2 s. Reloading only on SIGHUP would avoid that.
 
@@ -17,6 +16,7 @@
 4. If my save can no longer finish before a shutdown, I'm told so, and I'm never told to start one that can't.
 5. If my save is due, and there's room and time for it, and nobody with more at risk is waiting, I may save.
 6. Jobs that wait never keep each other off idle storage for good. If they ask when they're told to, one of them saves, whether or not they count paused time.
+7. I'm never held up for a waiter that will be too late when it's back.
 
 ## Other rules
 - A job's full rate is what its nodes can write, up to the whole bandwidth. It may be given as little as half of that, if it can still finish before a shutdown.
@@ -26,7 +26,7 @@
 - A job that's told `busy` gets a place in line, unless, once it's back, the saves under way leave it no chance before a shutdown. It's *ready* from its first chance. It loses the place if it's over 30 s later than expected, or is forgotten. The line holds the 1,000 jobs with the most at risk, and on a tie for the last place, the job that has it keeps it.
 - A waiter's priority grows while it's away. On a tie, the job that's asking goes first.
 - What a waiter has built up goes with its place, and survives a restart. It's lost by `done`, by being over 30 s late, and by any answer to a new question that brings no new place.
-- A place that was saved before the server kept each waiter's question carries no priority over to that job's next question.
+- A place that was saved before the server kept each waiter's question carries no priority over to that job's next question, and has room kept for it even if it will be too late.
 - A job with less at risk may go before a waiter if its save will be written before the waiter is ready.
 - A job isn't called for a final save while its unsaved time is shorter than the write would take.
 - During a shutdown, every question is answered `too_late`, with 0 seconds left.

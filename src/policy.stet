@@ -116,15 +116,27 @@ fn Situation.free_rate(self, center: Center) -> Int {
   center.storage_mb_per_second - @saves.sum(save => save.rate)
 }
 
+// Whether a waiter could finish before the next shutdown, if it began when it's expected back, or
+// now if it's overdue. One that's only back after that shutdown can't be in the way of a save
+// before it.
+fn Situation.is_back_in_time(self, center: Center, waiter: Waiter) -> Bool {
+  claim result == not @is_too_late_once_back(center, waiter)
+
+  left = @until_shutdown else return true
+  report = waiter.report else return true
+  max(waiter.returns, @now) <= @now + left - shortest_write(center, report)
+}
+
 // A waiter only holds up a job with less at risk, and only if that job's save at `rate` would still
 // be running when the waiter is ready. Shorter saves use the storage meanwhile.
-fn Situation.is_ahead(self, waiter: Waiter, report: Report, rate: Int) -> Bool {
+fn Situation.is_ahead(self, center: Center, waiter: Waiter, report: Report, rate: Int) -> Bool {
   waiter.priority_at(@now) > priority(report.nodes, @counted_unsaved(report))
     and waiter.ready < @now + report.megabytes.ceil_div(rate)
+    and @is_back_in_time(center, waiter)
 }
 
 fn Situation.rate_held_for(self, center: Center, waiter: Waiter, report: Report, rate: Int) -> Int {
-  if @is_ahead(waiter, report, rate) { center.full_rate(waiter.nodes) } else { 0 }
+  if @is_ahead(center, waiter, report, rate) { center.full_rate(waiter.nodes) } else { 0 }
 }
 
 fn Situation.rate_held_ahead(self, center: Center, report: Report, rate: Int) -> Int {
@@ -134,7 +146,7 @@ fn Situation.rate_held_ahead(self, center: Center, report: Report, rate: Int) ->
 // The rate that a job could have now, if there's one that's fast enough.
 fn Situation.offer(self, center: Center, report: Report) -> Rate? {
   // Nobody jumps the queue: a save leaves room for every waiter with more at risk that will be
-  // ready before it's written.
+  // back in time for the shutdown, and ready before that save is written.
   claim if result is some(rate) {
     rate
         + @saves.sum(save => save.rate)
@@ -143,7 +155,7 @@ fn Situation.offer(self, center: Center, report: Report) -> Rate? {
   }
 
   claim if not is_too_late(center, @until_shutdown, report)
-      and @waiters.all(waiter => not @has_more_at_risk(waiter, report)) {
+      and @waiters.all(waiter => not @goes_first(center, waiter, report)) {
     room = room_for(center, @saves.sum(save => save.rate), report)
     if is_fast_enough(center, @until_shutdown, report, room) {
       result is some(rate) and rate == room
@@ -218,7 +230,7 @@ fn Situation.holds_of_waiters(self, center: Center, report: Report, rate: Int) -
   }
 
   @waiters
-    .filter(waiter => @is_ahead(waiter, report, rate))
+    .filter(waiter => @is_ahead(center, waiter, report, rate))
     .map(waiter => Hold { rate: center.full_rate(waiter.nodes), seconds: waiter.ready - @now + 1 })
 }
 
@@ -348,8 +360,15 @@ pub spec fn Situation.at_risk(self, report: Report) -> Int {
   if place.is_continued_by(report) { max(as_sent, place.at_risk(@now)) } else { as_sent }
 }
 
-pub spec fn Situation.has_more_at_risk(self, waiter: Waiter, report: Report) -> Bool {
-  waiter.at_risk(@now) > @at_risk(report)
+pub spec fn Situation.is_too_late_once_back(self, center: Center, waiter: Waiter) -> Bool {
+  @until_shutdown is some(left)
+    and waiter.report is some(report)
+    and is_too_late(center, left - max(waiter.returns - @now, 0), report)
+}
+
+// Whether a waiter has more at risk than the asking job, and could still use its turn.
+pub spec fn Situation.goes_first(self, center: Center, waiter: Waiter, report: Report) -> Bool {
+  waiter.at_risk(@now) > @at_risk(report) and not @is_too_late_once_back(center, waiter)
 }
 
 // The bandwidth that the asking job's save at `rate` has to leave for a waiter.
@@ -361,7 +380,7 @@ pub spec fn Situation.rate_owed(
   rate: Int,
 ) -> Int {
   is_still_writing = (waiter.ready - @now) * rate < report.megabytes
-  if @has_more_at_risk(waiter, report) and is_still_writing {
+  if @goes_first(center, waiter, report) and is_still_writing {
     center.full_rate(waiter.nodes)
   } else {
     0
@@ -506,9 +525,9 @@ pub fn decide(center: Center, situation: Situation, report: Report) -> Answer {
   }
 
   // A save that's due gets all the room that it can use, if that's fast enough and nobody with more
-  // at risk is waiting.
+  // at risk is waiting and in time.
   claim if is_due(center, situation.until_shutdown, report)
-      and situation.waiters.all(waiter => not situation.has_more_at_risk(waiter, report)) {
+      and situation.waiters.all(waiter => not situation.goes_first(center, waiter, report)) {
     room = room_for(center, situation.saves.sum(save => save.rate), report)
     if is_fast_enough(center, situation.until_shutdown, report, room) {
       result is :save(rate, _) and rate == room
@@ -654,6 +673,30 @@ pub fn place_in_line(
   }
 }
 
+// **Waiters that are too late.** A job gets the answer that it would if they weren't in line.
+pub proof fn late_waiters_hold_up_nobody(
+  center: Center,
+  situation: Situation,
+  without: Situation,
+  report: Report,
+) {
+  require without.is_without_late_waiters(center, situation)
+  claim if decide(center, situation, report) returns answer {
+    if decide(center, without, report) returns answer_without { answer == answer_without }
+  }
+
+  holds_the_same(center, situation, without, report, center.full_rate(report.nodes))
+  holds_the_same(center, situation, without, report, situation.slowest_rate(center, report))
+  if not is_too_late(center, situation.until_shutdown, report) {
+    waits_the_same(center, situation, without, report)
+  }
+}
+
+spec fn Situation.is_without_late_waiters(self, center: Center, whole: Situation) -> Bool {
+  self == Situation { ..whole, waiters: @waiters }
+    and @waiters == whole.waiters.filter(waiter => not whole.is_too_late_once_back(center, waiter))
+}
+
 // **Priority.** If a job may save, then with more unsaved work it still may, and no slower.
 pub proof fn more_unsaved_work_never_hurts(
   center: Center,
@@ -704,7 +747,23 @@ pub proof fn more_unsaved_work_keeps_its_place(
 
 pub spec fn Waiter.is_as_good_as(self, other: Waiter) -> Bool {
   @nodes == other.nodes
+    and @report?.nodes == other.report?.nodes
+    and @report?.megabytes == other.report?.megabytes
     and @saved_at <= other.saved_at
     and @returns <= other.returns
     and @ready <= other.ready
+}
+
+// Whoever asks next, and whatever the config is by then, a place that's as good is owed as much.
+pub proof fn better_place_is_owed_no_less(
+  center: Center,
+  situation: Situation,
+  better: Waiter,
+  place: Waiter,
+  report: Report,
+  rate: Rate,
+) {
+  require better.is_as_good_as(place)
+  claim situation.rate_owed(center, better, report, rate)
+    >= situation.rate_owed(center, place, report, rate)
 }

@@ -227,6 +227,32 @@ test "a job that needs more room the longer it waits is ready once it has enough
   expect state.ask_at(0, "short", small, center) == :save(100, 110)
 }
 
+test "a waiter that will be too late doesn't lengthen another job's wait" {
+  var state = state_with_waiter(Report { ..urgent, megabytes: 900_000, next_pause: 150 })
+  _ = state.ask_at(0, "saving", Report { ..urgent, unsaved: 90_000, megabytes: 50_000 })
+  (shutdown, seconds) = each((1050, 151), (1049, 50))
+  report = Report { ..routine, megabytes: 200_000 }
+  expect state.ask_at(0, "other", report, center_closing_at(shutdown)) == :wait(seconds, :busy)
+}
+
+test "no room is kept for a waiter that a cut in the rates has made too late" {
+  var state = state_with_waiter(urgent)
+  center = center_closing_at(250)
+  report = Report { ..routine, megabytes: 10_000 }
+  expect state.ask_at(100, "other", report, center) == :wait(5, :busy)
+  cut = each(
+    Center { ..center, storage_mb_per_second: 500 },
+    Center { ..center, node_mb_per_second: 50 },
+  )
+  expect state.ask_at(100, "other", report, cut) == :save(500, 35)
+}
+
+test "room is still kept for a place that an older server saved, whose size isn't known" {
+  var state = State {}
+  state.waiters.put("old", Waiter { nodes: 10, saved_at: -50_000, returns: 5, ready: 5 })
+  expect state.ask_at(0, "other", routine, center_closing_at(200)) == :wait(6, :busy)
+}
+
 test "a retransmission is warned of a shutdown that was announced meanwhile" {
   var state = State {}
   expect state.ask_at(0, "a", routine) == :save(1000, 135)

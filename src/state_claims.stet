@@ -77,14 +77,15 @@ spec fn State.room_for(self, center: Center, job: JobName, report: Report) -> In
   policy.room_for(center, @booked_rate() - (@saves.row(job)?.rate else 0), report)
 }
 
-// Rule 5: the save is due, there's room and time for it, and nobody with more at risk is waiting.
+// Rule 5: the save is due, there's room and time for it, and nobody with more at risk is waiting,
+// other than those that will be too late.
 spec fn State.is_turn_of(self, center: Center, left: Size?, job: JobName, report: Report) -> Bool {
   situation = @situation_of(job, left)
   policy.is_due(center, left, report)
     and policy.is_fast_enough(center, left, report, @room_for(center, job, report))
     and every other: JobName {
       if other != job and @waiters.row(other) is some(waiter) {
-        not situation.has_more_at_risk(waiter, report)
+        not situation.goes_first(center, waiter, report)
       }
     }
 }

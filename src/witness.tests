@@ -168,6 +168,7 @@ fn Witness.check_answer(edit self, question: Question, counted: Int, reply: Str)
   free = @bandwidth - @permissions.values().sum(permission => permission.rate)
   ahead = @line.entry_list()
     .filter(it => it.key.nodes * (@clock - it.value.saved_at) > sender.nodes * counted)
+    .filter(it => @can_finish(it.key, @full_rate(it.key), delay: max(it.value.returns - @clock, 0)))
   if not is_early and ahead.is_empty() and @would_do(sender, free) {
     expect words[0] == "save" and number(words[3]) == min(free, full_rate)
   }

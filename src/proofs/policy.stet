@@ -82,3 +82,46 @@ proof fn returns_no_later(a: Report, b: Report, wait_a: Int, wait_b: Int) {
     }
   }
 }
+
+proof fn holds_the_same(
+  center: Center,
+  situation: Situation,
+  without: Situation,
+  report: Report,
+  rate: Int,
+) {
+  require rate > 0, without.is_without_late_waiters(center, situation)
+  claim situation.waiters.sum(waiter => situation.rate_held_for(center, waiter, report, rate))
+    == without.waiters.sum(waiter => without.rate_held_for(center, waiter, report, rate))
+}
+
+proof fn awaits_the_same(
+  center: Center,
+  situation: Situation,
+  without: Situation,
+  report: Report,
+  rate: Int,
+  seconds: Int,
+) {
+  require without.is_without_late_waiters(center, situation)
+  claim situation.rate_awaited_after(center, report, rate, seconds)
+    == without.rate_awaited_after(center, report, rate, seconds)
+}
+
+proof fn waits_the_same(center: Center, situation: Situation, without: Situation, report: Report) {
+  require without.is_without_late_waiters(center, situation)
+  require not is_too_late(center, situation.until_shutdown, report)
+  claim if situation.seconds_until_turn(center, report) returns wait {
+    if without.seconds_until_turn(center, report) returns wait_without { wait == wait_without }
+  }
+
+  if situation.seconds_until_turn(center, report) returns wait {
+    if without.seconds_until_turn(center, report) returns wait_without {
+      rate = situation.slowest_rate(center, report)
+      awaits_the_same(center, situation, without, report, rate, wait)
+      awaits_the_same(center, situation, without, report, rate, wait_without)
+      prove without.has_room_after(center, report, wait)
+      prove situation.has_room_after(center, report, wait_without)
+    }
+  }
+}
