@@ -1,13 +1,7 @@
 # Notes
 
 ## Open questions
-- **Who may ask?** SPEC.md has no sign-in, so there is none. Anyone who can reach the port can use any job's name, or overstate its work to go first. One question can hold all the bandwidth for years, until someone sends its `done`. The largest serial locks a name out for as long as its job keeps asking, and 100,000 new names lock out new jobs for a day. It belongs on the center's own network. The alternative is a key for each job.
-- **Who holds a job to its permission?** The server can't see the storage. It trusts a job to write no faster, and for no longer, than it was told.
-- **What if the config changes under a running save?** The server only answers, and never takes a permission back. If the bandwidth is cut, the saves under way may exceed the new figure, and nothing more is approved until they fit. A job hears of a new shutdown when it next asks, so announce one well ahead.
-- **What is a job's priority?** SPEC.md doesn't say. It's the work at risk, nodes × unsaved time, so when the storage is overloaded, small jobs wait longest and may miss a final save.
-- **Should the line protect a waiter from a save that runs late?** A job with less at risk goes first if its write should end before the waiter is ready, though its permission lasts longer. If it uses that time, or sends no `done`, the waiter is told `busy` again and loses a pause. Judging by the whole permission would stop that, and leave the storage idle more often.
-- **Should a restart lengthen a booking?** It does, by the time since the last request. On a quiet server, a dead job's booking that ran out hours before is held again in full. That never exceeds the bandwidth. Saving the clock every few seconds would leave only the downtime.
-- **What if a disk is slow?** Every reply but `too_late` waits for a sync, and its times are out of date by that long. If reading the config file hangs, the whole server does, since it checks that file every 2 s. Reloading only on SIGHUP would avoid that.
+There are none.
 
 ## Rules that must always hold
 1. The saves that are approved at any moment never add up to more than the storage's bandwidth, even across a crash.
@@ -21,19 +15,21 @@
 ## Other rules
 - A job's full rate is what its nodes can write, up to the whole bandwidth. It may be given as little as half of that, if it can still finish before a shutdown.
 - A permission lasts for the write, plus a quarter, plus 10 s, but ends by the next shutdown.
+- A change of the config never takes a permission back. If the bandwidth is cut, the saves under way may exceed the new figure, and nothing more is approved until they fit.
 - The failure rate pools all the periods, and counts one more failure than they list.
 - A wait is 1 to 900 s. A `busy` job is called back when it would fit beside the saves still running and the waiters ahead of it that are still to come, or sooner for a shutdown.
 - A job that's told `busy` gets a place in line, unless, once it's back, the saves under way leave it no chance before a shutdown. It's *ready* from its first chance. It loses the place if it's over 30 s later than expected, or is forgotten. The line holds the 1,000 jobs with the most at risk, and on a tie for the last place, the job that has it keeps it.
 - A waiter's priority grows while it's away. On a tie, the job that's asking goes first.
 - What a waiter has built up goes with its place, and survives a restart. It's lost by `done`, by being over 30 s late, and by any answer to a new question that brings no new place.
 - A place that was saved before the server kept each waiter's question carries no priority over to that job's next question, and has room kept for it even if it will be too late.
-- A job with less at risk may go before a waiter if its save will be written before the waiter is ready.
+- A job with less at risk may go before a waiter if its write should end before the waiter is ready, though its permission lasts longer. If it uses that time, or sends no `done`, the waiter is told `busy` again and loses a pause.
 - A job isn't called for a final save while its unsaved time is shorter than the write would take.
 - During a shutdown, every question is answered `too_late`, with 0 seconds left.
 - A retransmission gets its first answer, unless the save can no longer finish (`too_late`). It's `stale` if that answer is a permission that has ended or is now too slow for a shutdown, or an `early` or a `too_late` that's no longer true. A repeated wait or warning is brought up to date: it keeps its reason, is never longer, and gives the time left now. The serial alone makes it a retransmission.
 - A job that's too late is warned at once, whatever its serial, and even when the server is full or its writes fail or hang.
 - Up to 1,024 requests wait for the disk. Any more get no reply, unless they're too late.
-- The time from the last request before a restart until the server is up again doesn't count toward a booking. Nor does it add to a waiter's priority, until that job asks again.
+- The time from the last request before a restart until the server is up again doesn't count toward a booking. So a restart may lengthen one, and on a quiet server, a dead job's booking that ran out hours before is held again in full.
+- Nor does the line count that time. It adds to a waiter's priority only if the job includes it in `UNSAVED`. A waiter is expected back that much later, also in judging whether it will be too late.
 - The server knows up to 100,000 jobs, and forgets one that has sent neither `ask` nor `done` for a day and has no save under way.
 - A job has 1 to 10^7 nodes and 1 to 10^12 MB to write, and its times are at most 10^9 s.
 - A datagram that's over 512 bytes, or doesn't begin with `ask` or `done`, gets no reply.
