@@ -156,10 +156,6 @@ pub fn more_unsaved_work_never_hurts(
           and others.has_place_for(place)
         prove policy.place_in_line(center, situation, more, second) is some(new)
           and new.is_as_good_as(place)
-        if policy.place_in_line(center, situation, more, second) is some(new) {
-          prove others.has_place_for(new)
-          prove with_more.waiters.row(job) == new
-        }
       }
     }
   }

@@ -120,8 +120,6 @@ proof fn waits_the_same(center: Center, situation: Situation, without: Situation
       rate = situation.slowest_rate(center, report)
       awaits_the_same(center, situation, without, report, rate, wait)
       awaits_the_same(center, situation, without, report, rate, wait_without)
-      prove without.has_room_after(center, report, wait)
-      prove situation.has_room_after(center, report, wait_without)
     }
   }
 }
