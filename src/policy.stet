@@ -48,7 +48,7 @@ fn priority(nodes: Nodes, unsaved: Int) -> Int { nodes * unsaved }
 pub fn Waiter.priority_at(self, now: Time) -> Int { priority(@nodes, now - @saved_at) }
 
 // The unsaved time that the asking job's priority goes by. A job that stays paused may not count
-// that time, so the line goes on counting for it, unless it has saved or changed its size.
+// that time, so the line goes on counting for it, unless it sends less time or other nodes.
 fn Situation.counted_unsaved(self, report: Report) -> Int {
   claim report.nodes * result == @at_risk(report)
 
@@ -127,8 +127,8 @@ fn Situation.is_back_in_time(self, center: Center, waiter: Waiter) -> Bool {
   max(waiter.returns, @now) <= @now + left - shortest_write(center, report)
 }
 
-// A waiter only holds up a job with less at risk, and only if that job's save at `rate` would still
-// be running when the waiter is ready. Shorter saves use the storage meanwhile.
+// A waiter that's in time holds up a job with less at risk, but only if that job's save at `rate`
+// would still be running when the waiter is ready. Shorter saves use the storage meanwhile.
 fn Situation.is_ahead(self, center: Center, waiter: Waiter, report: Report, rate: Int) -> Bool {
   waiter.priority_at(@now) > priority(report.nodes, @counted_unsaved(report))
     and waiter.ready < @now + report.megabytes.ceil_div(rate)
