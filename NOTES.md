@@ -8,29 +8,35 @@ There are none.
 2. Sending a request again never books a second save.
 3. Having more unsaved work never puts my job further back.
 4. If my save can no longer finish before a shutdown, I'm told so, and I'm never told to start one that can't.
-5. If my save is due, and there's room and time for it, and nobody with more at risk is waiting, I may save.
+5. If my save is due, and there's room and time for it, and nobody who goes before me is waiting, I may save. A closing job goes before any that isn't, and otherwise the one with more at risk does.
 6. Jobs that wait never keep each other off idle storage for good. If they ask when they're told to, one of them saves, whether or not they count paused time.
 7. I'm never held up for a waiter that will be too late when it's back.
+8. If I give my time limit, I'm never told to start a save that can't finish before it, and I'm told when mine no longer can.
+9. When I'm closing, I'm never held up for a waiter that isn't.
 
 ## Other rules
-- A job's full rate is what its nodes can write, up to the whole bandwidth. It may be given as little as half of that, if it can still finish before a shutdown.
-- A permission lasts for the write, plus a quarter, plus 10 s, but ends by the next shutdown.
-- A change of the config never takes a permission back. If the bandwidth is cut, the saves under way may exceed the new figure, and nothing more is approved until they fit.
+- A job's time limit *counts* while it leaves fewer whole seconds than the next shutdown, or there's none. The job's *deadline* is a limit that counts, or else the next shutdown.
+- A limit that counts brings final saves as a shutdown does, with a drain of its own. The shutdown's final saves are still due.
+- A job is *closing* when its spare time before the next shutdown, or before a limit that counts, is no more than the greater of that one's drain and its `NEXT_PAUSE`. Spare time is the time left, less the write at its full rate, a quarter of that, and 10 s.
+- A job's full rate is what its nodes can write, up to the whole bandwidth. It may be given as little as half of that, if it can still finish before its deadline.
+- A permission lasts for the write, plus a quarter, plus 10 s, but ends by the job's deadline.
+- Neither a closing job nor a change of the config ever takes a permission back. If the bandwidth is cut, the saves under way may exceed the new figure, and nothing more is approved until they fit.
 - The failure rate pools all the periods, and counts one more failure than they list.
-- A wait is 1 to 900 s. A `busy` job is called back when it would fit beside the saves still running and the waiters ahead of it that are still to come, or sooner for a shutdown.
-- A job that's told `busy` gets a place in line, unless, once it's back, the saves under way leave it no chance before a shutdown. It's *ready* from its first chance. It loses the place if it's over 30 s later than expected, or is forgotten. The line holds the 1,000 jobs with the most at risk, and on a tie for the last place, the job that has it keeps it.
+- A wait is 1 to 900 s. A `busy` job is called back when it would fit beside the saves still running and the waiters ahead of it that are still to come, or sooner for its deadline.
+- A job that's told `busy` gets a place in line, unless, once it's back, the saves under way leave it no chance before its deadline. It's *ready* from its first chance. It loses the place if it's over 30 s later than expected, or is forgotten. The line holds the 1,000 jobs with the most at risk, closing or not, and on a tie for the last place, the job that has it keeps it.
 - A waiter's priority grows while it's away. On a tie, the job that's asking goes first.
-- What a waiter has built up goes with its place, and survives a restart. It's lost by `done`, by being over 30 s late, and by any answer to a new question that brings no new place.
-- A place that was saved before the server kept each waiter's question carries no priority over to that job's next question, and has room kept for it even if it will be too late.
-- A job with less at risk may go before a waiter if its write should end before the waiter is ready, though its permission lasts longer. If it uses that time, or sends no `done`, the waiter is told `busy` again and loses a pause.
+- A place keeps its job's limit, also across a restart. Whether a waiter is closing, or will be too late, goes by the question that gave it its place, and by the date and the config when another job asks.
+- What a waiter has built up goes with its place, and survives a restart or a move of its limit. It's lost by `done`, by being over 30 s late, and by any answer to a new question that brings no new place.
+- A place that was saved before the server kept each waiter's question carries no priority over to that job's next question, is never closing, and has room kept for it even if it will be too late.
+- A job may go before a waiter that's ahead of it if its write should end before the waiter is ready, though its permission lasts longer. If it uses that time, or sends no `done`, the waiter is told `busy` again and loses a pause.
 - A job isn't called for a final save while its unsaved time is shorter than the write would take.
 - During a shutdown, every question is answered `too_late`, with 0 seconds left.
-- A retransmission gets its first answer, unless the save can no longer finish (`too_late`). It's `stale` if that answer is a permission that has ended or is now too slow for a shutdown, or an `early` or a `too_late` that's no longer true. A repeated wait or warning is brought up to date: it keeps its reason, is never longer, and gives the time left now. The serial alone makes it a retransmission.
+- A retransmission gets its first answer, unless the save can no longer finish (`too_late`). It's `stale` if that answer is a permission that has ended or is now too slow for the deadline, or an `early` or a `too_late` that's no longer true. A repeated wait or warning is brought up to date: it keeps its reason, is never longer, and gives the time left now. The serial alone makes it a retransmission, and its deadline goes by the `ENDS` in that copy.
 - A job that's too late is warned at once, whatever its serial, and even when the server is full or its writes fail or hang.
 - Up to 1,024 requests wait for the disk. Any more get no reply, unless they're too late.
 - The time from the last request before a restart until the server is up again doesn't count toward a booking. So a restart may lengthen one, and on a quiet server, a dead job's booking that ran out hours before is held again in full.
 - Nor does the line count that time. It adds to a waiter's priority only if the job includes it in `UNSAVED`. A waiter is expected back that much later, also in judging whether it will be too late.
 - The server knows up to 100,000 jobs, and forgets one that has sent neither `ask` nor `done` for a day and has no save under way.
-- A job has 1 to 10^7 nodes and 1 to 10^12 MB to write, and its times are at most 10^9 s.
+- A job has 1 to 10^7 nodes and 1 to 10^12 MB to write, and its durations are at most 10^9 s.
 - A datagram that's over 512 bytes, or doesn't begin with `ask` or `done`, gets no reply.
 - Each approval is logged with its job and serial, so the operator can end a dead job's save with `done`.
