@@ -393,6 +393,105 @@ test "room is kept for a waiter again once the shutdown is called off" {
   })
 }
 
+// ## Jobs that give their time limits
+
+// The ENDS that a request at 0 s finds `second` whole seconds away. Requests come halfway through
+// a second, so that's the next whole one.
+fn limit_at(epoch: Moment, second: Int) -> Int { epoch.seconds() + second + 1 }
+
+// Sends each request at its second, and checks the reply. `@200` stands for a limit at 200 s.
+fn expect_replies(epoch: Moment, exchanges: [(Int, Str, Str)]) {
+  for (second, request, reply) in exchanges {
+    words = request.words().map(word => if word.strip_prefix("@")?.to_int() is some(limit) {
+      "{limit_at(epoch, limit)}"
+    } else {
+      "{word}"
+    })
+
+    expect send_at(epoch, second, words.join(" ")) == reply
+  }
+}
+
+test "a limit takes a shutdown's place in a job's rate, its warnings and its retransmissions" {
+  with_server(() => expect_replies(Clock.now(), [
+    (0, "ask x 1 4 90000 40000", "save x 1 400 135"),
+    (0, "ask a 1 10 3000 30000 0 @49", "warn a 1 5 busy 49 limit"),
+    (0, "ask a 2 10 3000 30000 0 @50", "save a 2 600 50"),
+    (1, "ask a 2 10 3000 30000 0 @50", "stale a 2 2"),
+    (21, "ask a 2 10 3000 30000 0 @50", "warn a 2 900 too_late 29 limit"),
+  ]))
+}
+
+test "a job that's too late for its limit is warned at once, whatever the disk does" {
+  fault = each(scenarios.DiskFault.full, :error, :slow(10m))
+  with_server(() => {
+    set_disk_fault(fault, optional: true)
+    expect_replies(Clock.now(), [
+      (0, "ask a 1 10 100 20000 0 @19", "warn a 1 900 too_late 19 limit"),
+    ])
+  })
+}
+
+test "a limit goes by the date, even if that's set forward" {
+  with_server(() => {
+    epoch = Clock.now()
+    expect_replies(epoch, [(0, "ask a 1 10 2000 20000 0 @3610", "save a 1 1000 35")])
+    move_clock(1h)
+    expect_replies(epoch, [
+      (3601, "ask a 1 10 2000 20000 0 @3610", "warn a 1 900 too_late 9 limit"),
+    ])
+  })
+}
+
+// The storage is idle, and the job that sent `question` is in line.
+fn line_up(epoch: Moment, question: Str) {
+  job = question.words().list()[1]
+  expect_replies(epoch, [
+    (0, "ask x 1 10 90000 2000", "save x 1 1000 12"),
+    (0, question, "wait {job} 1 5 busy"),
+    (0, "done x 1", "ok x 1"),
+  ])
+}
+
+test "room is kept for a waiter only while it could finish before its limit, even after a restart" {
+  restarts = each(false, true)
+  with_server(() => {
+    epoch = Clock.now()
+    line_up(epoch, "ask big 1 10 900000 200000 40 @245")
+    if restarts {
+      kill()
+      start([])
+    }
+
+    expect_replies(epoch, [
+      (45, "ask small 1 10 90045 45000", "wait small 1 5 busy"),
+      (46, "ask small 2 10 90046 45000", "save small 2 1000 66"),
+    ])
+  })
+}
+
+test "a waiter isn't too late because of the asking job's limit" {
+  with_server(() => {
+    epoch = Clock.now()
+    line_up(epoch, "ask big 1 10 900000 200000 40 @1000")
+    expect_replies(epoch, [(5, "ask small 1 10 3000 45000 0 @65", "wait small 1 5 busy")])
+  })
+}
+
+test "a waiter that moves or drops its limit keeps the priority that it has built up" {
+  ends = each("", " 0 @9000")
+  with_server(() => {
+    epoch = Clock.now()
+    expect_replies(epoch, [
+      (0, "ask x 1 10 90000 2000", "save x 1 1000 12"),
+      (0, "ask a 1 10 90000 20000 0 @5000", "wait a 1 5 busy"),
+      (2, "ask b 1 10 90000 20000", "wait b 1 5 busy"),
+      (3, "done x 1", "ok x 1"),
+      (5, "ask a 2 10 90000 20000{ends}", "save a 2 1000 35"),
+    ])
+  })
+}
+
 // ## What the jobs see, through lost and repeated datagrams, restarts and changes of the config
 
 type Stop = kill | power_loss | sigterm

@@ -1,6 +1,7 @@
 // Decides whether a job should save now. Nothing here changes the state or reads a clock.
 part proofs/policy
 
+import ./calendar { Calendar }
 import ./center { Center }
 import ./units { Megabytes, Nodes, Rate, Report, Time }
 
@@ -9,11 +10,12 @@ const shortest_busy_wait = 5
 
 pub type Reason = early | busy | too_late
 
-// A warning is a wait after which the job's save may not, or can't, finish before a shutdown.
+// A warning is a wait after which the job's save may not, or can't, finish before its deadline.
 pub type Answer =
   | save(rate: Rate, seconds: Int)
   | wait(seconds: Int, reason: Reason)
   | warn(seconds: Int, reason: Reason, until_shutdown: Size)
+  | warn_of_limit(seconds: Int, reason: Reason, until_limit: Size)
 
 // An approved save. Its times are in seconds on the server's clock.
 pub data Save {
@@ -36,11 +38,13 @@ pub data Waiter {
 // What the other jobs are doing, and how long they all have.
 pub data Situation {
   now: Time,
-  until_shutdown: Size?,
+  calendar: Calendar,
   saves: List<Save>,
   waiters: List<Waiter>,
   own_place: Waiter?,  // the one that the asking job had until this question
 }
+
+fn Situation.time_left(self, report: Report) -> Size? { @calendar.until_deadline(report) }
 
 // A job's priority is its work at risk, in node-seconds.
 fn priority(nodes: Nodes, unsaved: Int) -> Int { nodes * unsaved }
@@ -90,40 +94,49 @@ fn shortest_write(center: Center, report: Report) -> Int {
 }
 
 // A save keeps its job from computing, so none is approved at under half of its full rate. Nor is
-// one that's too slow to finish before the shutdown.
+// one that's too slow to finish before its deadline.
 fn Situation.slowest_rate(self, center: Center, report: Report) -> Int {
-  claim if not is_too_late(center, @until_shutdown, report) {
+  claim if not is_too_late(center, @time_left(report), report) {
     every rate: Int {
-      (rate >= result) == is_fast_enough(center, @until_shutdown, report, rate)
+      (rate >= result) == is_fast_enough(center, @time_left(report), report, rate)
     }
   }
 
   half = center.full_rate(report.nodes).ceil_div(2)
-  if @until_shutdown is some(left) and left > 0 {
+  if @time_left(report) is some(left) and left > 0 {
     max(half, report.megabytes.ceil_div(left))
   } else {
     half
   }
 }
 
-// The warning for a job that couldn't finish before the shutdown, even if it began now.
-pub fn too_late_warning(center: Center, until_shutdown: Size?, report: Report) -> Answer? {
-  left = try until_shutdown
-  if shortest_write(center, report) > left { :warn(longest_wait, :too_late, left) } else { none }
+fn warning(calendar: Calendar, report: Report, seconds: Int, reason: Reason, left: Size) -> Answer {
+  if calendar.until_limit(report) is none {
+    :warn(seconds, reason, left)
+  } else {
+    :warn_of_limit(seconds, reason, left)
+  }
+}
+
+// The warning for a job that couldn't finish before its deadline, even if it began now.
+pub fn too_late_warning(center: Center, calendar: Calendar, report: Report) -> Answer? {
+  left = try calendar.until_deadline(report)
+  if shortest_write(center, report) <= left { return none }
+  warning(calendar, report, longest_wait, :too_late, left)
 }
 
 fn Situation.free_rate(self, center: Center) -> Int {
   center.storage_mb_per_second - @saves.sum(save => save.rate)
 }
 
-// Whether a waiter could finish before the next shutdown, if it began when it's expected back, or
-// now if it's overdue. One that's only back after that shutdown can't be in the way of a save
-// before it.
+// Whether a waiter could finish before its own deadline, if it began when it's expected back, or
+// now if it's overdue. One that's only back after the next shutdown can't be in the way of a save
+// before that.
 fn Situation.is_back_in_time(self, center: Center, waiter: Waiter) -> Bool {
   claim result == not @is_too_late_once_back(center, waiter)
 
-  left = @until_shutdown else return true
   report = waiter.report else return true
+  left = @time_left(report) else return true
   max(waiter.returns, @now) <= @now + left - shortest_write(center, report)
 }
 
@@ -146,7 +159,7 @@ fn Situation.rate_held_ahead(self, center: Center, report: Report, rate: Int) ->
 // The rate that a job could have now, if there's one that's fast enough.
 fn Situation.offer(self, center: Center, report: Report) -> Rate? {
   // Nobody jumps the queue: a save leaves room for every waiter with more at risk that will be
-  // back in time for the shutdown, and ready before that save is written.
+  // back in time for its deadline, and ready before that save is written.
   claim if result is some(rate) {
     rate
         + @saves.sum(save => save.rate)
@@ -154,10 +167,10 @@ fn Situation.offer(self, center: Center, report: Report) -> Rate? {
       <= center.storage_mb_per_second
   }
 
-  claim if not is_too_late(center, @until_shutdown, report)
+  claim if not is_too_late(center, @time_left(report), report)
       and @waiters.all(waiter => not @goes_first(center, waiter, report)) {
     room = room_for(center, @saves.sum(save => save.rate), report)
-    if is_fast_enough(center, @until_shutdown, report, room) {
+    if is_fast_enough(center, @time_left(report), report, room) {
       result is some(rate) and rate == room
     }
   }
@@ -235,7 +248,7 @@ fn Situation.holds_of_waiters(self, center: Center, report: Report, rate: Int) -
 }
 
 // Whether a job could begin after `seconds` beside saves that take up `held`. The later it begins,
-// the more room it needs to finish before a shutdown.
+// the more room it needs to finish before its deadline.
 fn Situation.would_fit(self, center: Center, report: Report, held: Int, seconds: Int) -> Bool {
   require held >= 0
   claim result == @fits_beside(center, report, held, seconds)
@@ -243,12 +256,12 @@ fn Situation.would_fit(self, center: Center, report: Report, held: Int, seconds:
   full_rate = center.full_rate(report.nodes)
   rate = min(full_rate, center.storage_mb_per_second - held)
   if 2 * rate < full_rate { return false }
-  left = @until_shutdown else return true
+  left = @time_left(report) else return true
   write_seconds(report.megabytes, rate) <= left - seconds
 }
 
 // How long until the saves under way leave enough room for a job that's back after `earliest`.
-// It's none if they don't in time for the shutdown.
+// It's none if they don't in time for its deadline.
 fn Situation.seconds_until_room(self, center: Center, report: Report, earliest: Int) -> Int? {
   claim @is_first_chance(center, report, earliest, result)
 
@@ -282,7 +295,7 @@ fn Situation.seconds_until_room(self, center: Center, report: Report, earliest: 
 // that are still running, and the waiters ahead of it that haven't yet come back.
 fn Situation.seconds_until_turn(self, center: Center, report: Report) -> Int {
   claim result >= shortest_busy_wait
-  claim if not is_too_late(center, @until_shutdown, report) {
+  claim if not is_too_late(center, @time_left(report), report) {
     every seconds: Int {
       (result <= seconds)
         == (seconds >= shortest_busy_wait and @has_room_after(center, report, seconds))
@@ -312,11 +325,11 @@ fn seconds_until_final_save(center: Center, left: Size, report: Report) -> Int {
 }
 
 // Zero or less if a save is due now.
-fn seconds_until_due(center: Center, until_shutdown: Size?, report: Report) -> Int {
-  claim (result <= 0) == is_due(center, until_shutdown, report)
+fn seconds_until_due(center: Center, calendar: Calendar, report: Report) -> Int {
+  claim (result <= 0) == is_due(center, calendar, report)
 
   routine = center.save_interval(report.nodes, shortest_write(center, report)) - report.unsaved
-  left = until_shutdown else return routine
+  left = calendar.until_shutdown else return routine
   min(routine, seconds_until_final_save(center, left, report))
 }
 
@@ -326,24 +339,28 @@ fn Situation.may_be_shut_out(self, center: Center, report: Report, last_start: I
   in_the_way + center.full_rate(report.nodes) > center.storage_mb_per_second
 }
 
-// Tells a job to wait, but calls it back in time for a shutdown, or else warns it.
+// Tells a job to wait, but calls it back in time for its deadline, or else warns it.
 fn Situation.put_off(self, center: Center, report: Report, wanted: Int, reason: Reason) -> Answer {
   require wanted > 0
-  claim if result is :wait(seconds, _) and @until_shutdown is some(left) {
+  claim if result is :wait(seconds, _) and @time_left(report) is some(left) {
     shortest_write(center, report) <= left - seconds_until_return(report, seconds)
   }
 
-  left = @until_shutdown else return :wait(min(wanted, longest_wait), reason)
+  left = @time_left(report) else return :wait(min(wanted, longest_wait), reason)
   needed = shortest_write(center, report)
   last_start = left - needed
   latest = max(left - with_slack(needed), last_start.clamp(1, shortest_busy_wait))
   seconds = min(min(wanted, longest_wait), latest)
   if seconds_until_return(report, seconds) > last_start
       or @may_be_shut_out(center, report, last_start) {
-    :warn(seconds, reason, left)
+    warning(@calendar, report, seconds, reason, left)
   } else {
     :wait(seconds, reason)
   }
+}
+
+pub spec fn Answer.is_too_late(self) -> Bool {
+  self is :warn(_, :too_late, _) | :warn_of_limit(_, :too_late, _)
 }
 
 pub spec fn Waiter.at_risk(self, now: Time) -> Int { @nodes * (now - @saved_at) }
@@ -361,8 +378,8 @@ pub spec fn Situation.at_risk(self, report: Report) -> Int {
 }
 
 pub spec fn Situation.is_too_late_once_back(self, center: Center, waiter: Waiter) -> Bool {
-  @until_shutdown is some(left)
-    and waiter.report is some(report)
+  waiter.report is some(report)
+    and @time_left(report) is some(left)
     and is_too_late(center, left - max(waiter.returns - @now, 0), report)
 }
 
@@ -411,18 +428,18 @@ spec fn Situation.has_room_after(self, center: Center, report: Report, seconds: 
     <= center.storage_mb_per_second
 }
 
-pub spec fn is_too_late(center: Center, until_shutdown: Int?, report: Report) -> Bool {
-  until_shutdown is some(left)
+pub spec fn is_too_late(center: Center, until_deadline: Int?, report: Report) -> Bool {
+  until_deadline is some(left)
     and (report.megabytes > left * center.storage_mb_per_second
       or report.megabytes > left * (report.nodes * center.node_mb_per_second))
 }
 
 // A save is due at Young's interval. Before a shutdown it's also due at the job's last safe pause,
 // and once in the drain, unless the write would take longer than the work that it saves.
-pub spec fn is_due(center: Center, until_shutdown: Int?, report: Report) -> Bool {
+pub spec fn is_due(center: Center, calendar: Calendar, report: Report) -> Bool {
   write = report.megabytes.ceil_div(center.full_rate(report.nodes))
   if report.unsaved >= center.save_interval(report.nodes, write) { return true }
-  left = until_shutdown else return false
+  left = calendar.until_shutdown else return false
   spare = left - (write + write / 4 + 10)
   time_in_drain = center.drain_seconds - spare
   report.unsaved >= write and (spare <= report.next_pause or 0 <= time_in_drain < report.unsaved)
@@ -435,33 +452,43 @@ pub spec fn room_for(center: Center, booked: Int, report: Report) -> Int {
 
 pub spec fn is_fast_enough(
   center: Center,
-  until_shutdown: Int?,
+  until_deadline: Int?,
   report: Report,
   rate: Int,
 ) -> Bool {
   2 * rate >= center.full_rate(report.nodes)
-    and if until_shutdown is some(left) { report.megabytes <= rate * left } else { true }
+    and if until_deadline is some(left) { report.megabytes <= rate * left } else { true }
 }
 
 // Whether a job that does as it's told can finish its save, or else has been warned.
 pub spec fn can_be_trusted(
   center: Center,
-  until_shutdown: Int?,
+  until_deadline: Int?,
   report: Report,
   answer: Answer,
 ) -> Bool {
   match answer {
     :save(rate, seconds) => rate <= center.full_rate(report.nodes) <= 2 * rate
       and report.megabytes <= rate * seconds
-      and if until_shutdown is some(left) { seconds <= left } else { true }
+      and if until_deadline is some(left) { seconds <= left } else { true }
     :wait(seconds, reason) => 1 <= seconds <= 900
       and reason != :too_late
-      and if until_shutdown is some(left) {
+      and if until_deadline is some(left) {
         not is_too_late(center, left - seconds_until_return(report, seconds), report)
       } else {
         true
       }
-    :warn(seconds, _, told) => 1 <= seconds <= 900 and until_shutdown is some(left) and told == left
+    :warn(seconds, _, told) | :warn_of_limit(seconds, _, told) =>
+      1 <= seconds <= 900 and until_deadline is some(left) and told == left
+  }
+}
+
+// Whether a warning gives the time until the job's deadline, and says which that is.
+pub spec fn names_deadline(calendar: Calendar, report: Report, answer: Answer) -> Bool {
+  match answer {
+    :save(_, _) | :wait(_, _) => true
+    :warn(_, _, told) => calendar.until_shutdown == told and calendar.until_limit(report) is none
+    :warn_of_limit(_, _, told) => calendar.until_limit(report) == told
   }
 }
 
@@ -474,7 +501,7 @@ spec fn Situation.fits_beside(
 ) -> Bool {
   room = room_for(center, held, report)
   if not is_fast_enough(center, none, report, room) { return false }
-  left = @until_shutdown else return true
+  left = @time_left(report) else return true
   report.megabytes <= room * (left - seconds)
 }
 
@@ -514,29 +541,30 @@ pub fn decide(center: Center, situation: Situation, report: Report) -> Answer {
     rate + situation.saves.sum(save => save.rate) + owed <= center.storage_mb_per_second
   }
 
-  // **Shutdowns.** A job is told that it's too late exactly when it is.
-  claim (result is :warn(_, :too_late, _)) == is_too_late(center, situation.until_shutdown, report)
-  claim can_be_trusted(center, situation.until_shutdown, report, result)
+  // **Deadlines.** A job is told that it's too late exactly when it is.
+  claim result.is_too_late() == is_too_late(center, situation.time_left(report), report)
+  claim can_be_trusted(center, situation.time_left(report), report, result)
+  claim names_deadline(situation.calendar, report, result)
 
   // Otherwise it's told that it's early exactly when its save isn't due.
-  claim if not is_too_late(center, situation.until_shutdown, report) {
-    (result is :wait(_, :early) | :warn(_, :early, _))
-      == not is_due(center, situation.until_shutdown, report)
+  claim if not is_too_late(center, situation.time_left(report), report) {
+    (result is :wait(_, :early) | :warn(_, :early, _) | :warn_of_limit(_, :early, _))
+      == not is_due(center, situation.calendar, report)
   }
 
   // A save that's due gets all the room that it can use, if that's fast enough and nobody with more
   // at risk is waiting and in time.
-  claim if is_due(center, situation.until_shutdown, report)
+  claim if is_due(center, situation.calendar, report)
       and situation.waiters.all(waiter => not situation.goes_first(center, waiter, report)) {
     room = room_for(center, situation.saves.sum(save => save.rate), report)
-    if is_fast_enough(center, situation.until_shutdown, report, room) {
+    if is_fast_enough(center, situation.time_left(report), report, room) {
       result is :save(rate, _) and rate == room
     }
   }
 
-  if too_late_warning(center, situation.until_shutdown, report) is some(warning) { return warning }
+  if too_late_warning(center, situation.calendar, report) is some(answer) { return answer }
 
-  until_due = seconds_until_due(center, situation.until_shutdown, report)
+  until_due = seconds_until_due(center, situation.calendar, report)
   if until_due > 0 { return situation.put_off(center, report, until_due, :early) }
 
   rate = situation.offer(center, report) else return situation.put_off(
@@ -547,16 +575,16 @@ pub fn decide(center: Center, situation: Situation, report: Report) -> Answer {
   )
 
   seconds = with_slack(write_seconds(report.megabytes, rate))
-  :save(rate, if situation.until_shutdown is some(left) { min(seconds, left) } else { seconds })
+  :save(rate, if situation.time_left(report) is some(left) { min(seconds, left) } else { seconds })
 }
 
 // What to tell a job that sends its question again, or none if it has to ask a new one. The first
 // reply may have been lost, so this one has to be true now.
 pub fn repeat(center: Center, situation: Situation, report: Report, first: Answer) -> Answer? {
-  spec left = situation.until_shutdown
+  spec left = situation.time_left(report)
   claim if is_too_late(center, left, report) {
-    result is some(:warn(_, :too_late, told)) and left == told
-  } else if is_out_of_date(center, left, report, first) {
+    result is some(answer) and answer.is_too_late()
+  } else if is_out_of_date(center, situation.calendar, report, first) {
     result is none
   } else {
     result is some(answer) and is_repeat_of(answer, first)
@@ -564,46 +592,54 @@ pub fn repeat(center: Center, situation: Situation, report: Report, first: Answe
 
   claim if result is some(answer) and answer is not :save(_, _) {
     can_be_trusted(center, left, report, answer)
+      and names_deadline(situation.calendar, report, answer)
   }
 
-  if too_late_warning(center, situation.until_shutdown, report) is some(warning) { return warning }
+  if too_late_warning(center, situation.calendar, report) is some(answer) { return answer }
 
   match first {
     :save(rate, _) => {
-      is_too_slow = situation.until_shutdown is some(seconds)
+      is_too_slow = situation.time_left(report) is some(seconds)
         and write_seconds(report.megabytes, rate) > seconds
       if is_too_slow { none } else { first }  // A new permission may be faster.
     }
-    :wait(seconds, reason) | :warn(seconds, reason, _) => match reason {
-      :busy => situation.put_off(center, report, seconds, :busy)
-      :early => {
-        until_due = seconds_until_due(center, situation.until_shutdown, report)
-        if until_due <= 0 { return none }
-        situation.put_off(center, report, min(seconds, until_due), :early)
+    :wait(seconds, reason)
+      | :warn(seconds, reason, _)
+      | :warn_of_limit(seconds, reason, _) => match reason {
+        :busy => situation.put_off(center, report, seconds, :busy)
+        :early => {
+          until_due = seconds_until_due(center, situation.calendar, report)
+          if until_due <= 0 { return none }
+          situation.put_off(center, report, min(seconds, until_due), :early)
+        }
+        :too_late => none
       }
-      :too_late => none
-    }
   }
 }
 
 // Whether an answer is no use any more to a job that still has time to save.
 pub spec fn is_out_of_date(
   center: Center,
-  until_shutdown: Int?,
+  calendar: Calendar,
   report: Report,
   answer: Answer,
 ) -> Bool {
   match answer {
-    :save(rate, _) => until_shutdown is some(left) and report.megabytes > rate * left
-    :wait(_, reason) | :warn(_, reason, _) =>
-      reason is :too_late or (reason is :early and is_due(center, until_shutdown, report))
+    :save(rate, _) =>
+      calendar.until_deadline(report) is some(left) and report.megabytes > rate * left
+    :wait(_, reason) | :warn(_, reason, _) | :warn_of_limit(_, reason, _) =>
+      reason is :too_late or (reason is :early and is_due(center, calendar, report))
   }
 }
 
 // A permission is repeated as it was. A wait keeps its reason, and is never longer.
 pub spec fn is_repeat_of(answer: Answer, first: Answer) -> Bool {
-  if first is :wait(longest, reason) | :warn(longest, reason, _) {
-    answer is :wait(seconds, why) | :warn(seconds, why, _) and why == reason and seconds <= longest
+  if first is :wait(longest, reason)
+      | :warn(longest, reason, _)
+      | :warn_of_limit(longest, reason, _) {
+    answer is :wait(seconds, why) | :warn(seconds, why, _) | :warn_of_limit(seconds, why, _)
+      and why == reason
+      and seconds <= longest
   } else {
     answer == first
   }
@@ -620,13 +656,13 @@ pub proof fn repeats_exactly(center: Center, situation: Situation, report: Repor
 spec fn seconds_until_back(report: Report, answer: Answer) -> Int? {
   match answer {
     :wait(seconds, :busy) => seconds_until_return(report, seconds)
-    :warn(seconds, :busy, _) => seconds
+    :warn(seconds, :busy, _) | :warn_of_limit(seconds, :busy, _) => seconds
     else => none
   }
 }
 
 // The place in line that goes with an answer. A job gets none if the saves under way leave it no
-// chance before the shutdown, since it would only hold up jobs that have one.
+// chance before its deadline, since it would only hold up jobs that have one.
 pub fn place_in_line(
   center: Center,
   situation: Situation,
@@ -659,7 +695,9 @@ pub fn place_in_line(
 
   until_return = match answer {
     :wait(seconds, :busy) => seconds_until_return(report, seconds)
-    :warn(seconds, :busy, _) => seconds  // A job that's warned stays paused if it has to.
+
+    // A job that's warned stays paused if it has to.
+    :warn(seconds, :busy, _) | :warn_of_limit(seconds, :busy, _) => seconds
     else => return none
   }
 
@@ -687,7 +725,7 @@ pub proof fn late_waiters_hold_up_nobody(
 
   holds_the_same(center, situation, without, report, center.full_rate(report.nodes))
   holds_the_same(center, situation, without, report, situation.slowest_rate(center, report))
-  if not is_too_late(center, situation.until_shutdown, report) {
+  if not is_too_late(center, situation.time_left(report), report) {
     waits_the_same(center, situation, without, report)
   }
 }
@@ -737,8 +775,12 @@ pub proof fn more_unsaved_work_keeps_its_place(
     }
   }
 
-  if decide(center, situation, less) returns (:wait(longer, :busy) | :warn(longer, :busy, _)) {
-    if decide(center, situation, more) returns (:wait(shorter, :busy) | :warn(shorter, :busy, _)) {
+  if decide(center, situation, less) returns (:wait(longer, :busy)
+      | :warn(longer, :busy, _)
+      | :warn_of_limit(longer, :busy, _)) {
+    if decide(center, situation, more) returns (:wait(shorter, :busy)
+        | :warn(shorter, :busy, _)
+        | :warn_of_limit(shorter, :busy, _)) {
       waits_no_longer(center, situation, less, more)
       returns_no_later(less, more, longer, shorter)
     }
@@ -749,6 +791,7 @@ pub spec fn Waiter.is_as_good_as(self, other: Waiter) -> Bool {
   @nodes == other.nodes
     and @report?.nodes == other.report?.nodes
     and @report?.megabytes == other.report?.megabytes
+    and @report?.ends == other.report?.ends
     and @saved_at <= other.saved_at
     and @returns <= other.returns
     and @ready <= other.ready

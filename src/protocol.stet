@@ -1,11 +1,11 @@
 // The text of requests and replies, which README.md describes.
 import ./state { Reply }
-import ./units { JobName, Megabytes, Nodes, Report, Seconds, Serial }
+import ./units { JobName, Megabytes, Nodes, Report, Seconds, Serial, UnixTime }
 
 pub type Command = ask(Report) | done
 pub data Request { job: JobName, serial: Serial, command: Command }
 
-pub type Field = fields | job | serial | nodes | unsaved | megabytes | next_pause
+pub type Field = fields | job | serial | nodes | unsaved | megabytes | next_pause | ends
 pub type ParseError = not_a_request | invalid(Field)
 
 fn number(word: [u8], field: Field) -> Int fails ParseError {
@@ -28,6 +28,10 @@ pub fn parse(datagram: [u8]) -> Request fails ParseError {
     ["ask", _, _, nodes, unsaved, megabytes] => :ask(parse_report(nodes, unsaved, megabytes))
     ["ask", _, _, nodes, unsaved, megabytes, next_pause] =>
       :ask(parse_report(nodes, unsaved, megabytes, next_pause))
+    ["ask", _, _, nodes, unsaved, megabytes, next_pause, ends] => :ask(Report {
+      ..parse_report(nodes, unsaved, megabytes, next_pause),
+      ends: UnixTime.of(number(ends, :ends)) else fail :invalid(:ends),
+    })
     ["done", _, _] => :done
     ["ask", ..] | ["done", ..] => fail :invalid(:fields)
     else => fail :not_a_request
@@ -43,6 +47,8 @@ pub fn reply_line(request: Request, reply: Reply) -> Text {
     :answer(:save(rate, seconds)) => "save {id} {rate} {seconds}\n"
     :answer(:wait(seconds, reason)) => "wait {id} {seconds} {reason.name}\n"
     :answer(:warn(seconds, reason, left)) => "warn {id} {seconds} {reason.name} {left}\n"
+    :answer(:warn_of_limit(seconds, reason, left)) =>
+      "warn {id} {seconds} {reason.name} {left} limit\n"
     :stale(latest) => "stale {id} {latest}\n"
     :ok => "ok {id}\n"
     :full => "error {id} full\n"

@@ -8,10 +8,15 @@ test "a request's fields are read in order" {
 
 test "any request reads back as it was written" (serial: Serial, report: Report) {
   job = each("a", "Job_1.b-2", "x".repeat(64))
-  Report { nodes, unsaved, megabytes, next_pause } = report
+  Report { nodes, unsaved, megabytes, next_pause, ends } = report
   line = "ask {job} {serial} {nodes} {unsaved} {megabytes}"
-  expect parse("{line} {next_pause}") == Request { job, serial, command: :ask(report) }
-  expect parse(line).command == :ask(Report { ..report, next_pause: 0 })
+  if ends is some(time) {
+    expect parse("{line} {next_pause} {time}").command == :ask(report)
+  }
+
+  unlimited = Report { ..report, ends: none }
+  expect parse("{line} {next_pause}") == Request { job, serial, command: :ask(unlimited) }
+  expect parse(line).command == :ask(Report { ..unlimited, next_pause: 0 })
   expect parse("done {job} {serial}\r\n") == Request { job, serial, command: :done }
 }
 
@@ -21,6 +26,7 @@ test "each reply is written as README.md says" {
     (:answer(:wait(80, :early)), "wait a 7 80 early\n"),
     (:answer(:warn(5, :busy, 110)), "warn a 7 5 busy 110\n"),
     (:answer(:warn(900, :too_late, 0)), "warn a 7 900 too_late 0\n"),
+    (:answer(:warn_of_limit(5, :busy, 49)), "warn a 7 5 busy 49 limit\n"),
     (:stale(9), "stale a 7 9\n"),
     (:ok, "ok a 7\n"),
     (:full, "error a 7 full\n"),
@@ -35,6 +41,11 @@ test "each field is checked" {
     ("ask", Field.fields),
     ("ask a 1 1 1", :fields),
     ("ask a 1 1 1 1 1 1 1", :fields),
+    ("ask a 1 1 1 1 1 1800000000 1", :fields),
+    ("ask a 1 1 1 1 0 0", :ends),
+    ("ask a 1 1 1 1 0 43200", :ends),
+    ("ask a 1 1 1 1 0 1800000000000", :ends),
+    ("ask a 1 1 1 1 0 noon", :ends),
     ("ask a 1 1 1 1 soon", :next_pause),
     ("ask a 1 1 1 1 1000000001", :next_pause),
     ("done a", :fields),

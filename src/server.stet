@@ -5,6 +5,7 @@ import semaphore
 import tasks
 import server/rules
 import server/saved_state
+import ./calendar { Calendar }
 import ./center { Center, Config }
 import ./policy { Answer }
 import ./protocol { Command, Request }
@@ -64,16 +65,19 @@ fn reply_to(center: Center, clock: ServerClock, request: Request) -> Reply? {
 }
 
 fn warning_for(center: Center, date: Moment, command: Command) -> Answer? {
+  spec calendar = Calendar(center, date)
   claim if command is :ask(report)
-      and center.seconds_until_shutdown(date) is some(left)
+      and calendar.until_deadline(report) is some(left)
       and policy.is_too_late(center, left, report) {
-    result is some(:warn(_, :too_late, told)) and told == left
+    result is some(warning)
+      and warning.is_too_late()
+      and policy.names_deadline(calendar, report, warning)
   } else {
     result is none
   }
 
   :ask(report) = command else return none
-  policy.too_late_warning(center, center.seconds_until_shutdown(date), report)
+  policy.too_late_warning(center, Calendar(center, date), report)
 }
 
 // If it's lost, the job asks again.

@@ -3,6 +3,7 @@ part state_claims
 
 import server/saved_state
 import server/store
+import ./calendar { Calendar }
 import ./center { Center }
 import ./policy { Answer, Save, Situation, Waiter }
 import ./units { JobName, Rate, Report, Serial, Time }
@@ -192,8 +193,9 @@ pub fn State.ask(
   report: Report,
 ) -> Reply {
   spec is_new = not (old self).has_answered(job, serial)
-  spec left = center.seconds_until_shutdown(date)
-  spec asked_in = (old self).situation_of(job, left)
+  spec today = Calendar(center, date)
+  spec left = today.until_deadline(report)
+  spec asked_in = (old self).situation_of(job, today)
 
   // **Bandwidth.** A request that adds a save leaves them all within the bandwidth.
   claim @has_no_new_save(old self) or @booked_rate() <= @bandwidth == center.storage_mb_per_second
@@ -237,9 +239,9 @@ pub fn State.ask(
   claim if (old @questions).row(job) is some(latest) and not is_new {
     if serial < latest.serial or (latest.answer is :save(_, _) and @saves.row(job) is none) {
       result == :stale(latest.serial)
-    } else if left is some(seconds) and policy.is_too_late(center, left, report) {
-      result is :answer(:warn(_, :too_late, told)) and told == seconds
-    } else if policy.is_out_of_date(center, left, report, latest.answer) {
+    } else if policy.is_too_late(center, left, report) {
+      result is :answer(answer) and answer.is_too_late()
+    } else if policy.is_out_of_date(center, today, report, latest.answer) {
       result == :stale(latest.serial)
     } else {
       result is :answer(answer) and policy.is_repeat_of(answer, latest.answer)
@@ -251,13 +253,13 @@ pub fn State.ask(
     @leaves_room_for_line(center, asked_in, report, rate)
   }
 
-  claim if is_new and result is not :full and (old self).is_turn_of(center, left, job, report) {
+  claim if is_new and result is not :full and (old self).is_turn_of(center, today, job, report) {
     result is :answer(:save(rate, _)) and rate == (old self).room_for(center, job, report)
   }
 
   // **The line.** It's joined as the policy decides from the other jobs' saves and places.
   claim if result is :answer(answer) and is_new {
-    @follows_policy(old self, center, left, job, report, answer)
+    @follows_policy(old self, center, today, job, report, answer)
   }
 
   claim @keeps_line(old self, job) and @waiters.size() <= max((old @waiters).size(), 1000)
@@ -267,11 +269,14 @@ pub fn State.ask(
     if @waiters.row(job) is some(next) { next.at_risk(@now) >= place.at_risk(@now) }
   }
 
-  // **Shutdowns.** A job is told that it's too late exactly when it is, even if it has asked
+  // **Deadlines.** A job is told that it's too late exactly when it is, even if it has asked
   // before.
   claim if result is :answer(answer) {
-    (answer is :warn(_, :too_late, _)) == policy.is_too_late(center, left, report)
+    answer.is_too_late() == policy.is_too_late(center, left, report)
   }
+
+  // A warning gives the time until the deadline, and says if that's the job's own limit.
+  claim if result is :answer(answer) { policy.names_deadline(today, report, answer) }
 
   // A wait leaves it time to save or else warns it, as things stand when it's sent.
   claim if result is :answer(answer) and (is_new or answer is not :save(_, _)) {
@@ -282,21 +287,21 @@ pub fn State.ask(
     report.megabytes <= rate * seconds
   }
 
-  until_shutdown = center.seconds_until_shutdown(date)
+  calendar = Calendar(center, date)
   if @questions.get(job) is some(latest) and serial <= latest.serial {
     @questions.put(job, Question { ..latest, last_heard: @now })
 
     // A permission that has ended isn't repeated, since its bandwidth may be another job's.
     has_ended = latest.answer is :save(_, _) and not @saves.has(job)
     if serial < latest.serial or has_ended { return :stale(latest.serial) }
-    situation = @situation(until_shutdown, own_place: none)
+    situation = @situation(calendar, own_place: none)
     answer =
       policy.repeat(center, situation, report, latest.answer) else return :stale(latest.serial)
     return :answer(answer)
   }
 
   if @questions.size() >= max_jobs and not @questions.has(job) { return :full }
-  answer = @decide(center, until_shutdown, job, report)
+  answer = @decide(center, calendar, job, report)
   @questions.put(job, Question { serial, answer, last_heard: @now })
   :answer(answer)
 }
@@ -304,28 +309,30 @@ pub fn State.ask(
 fn State.decide(
   edit self,
   center: Center,
-  until_shutdown: Size?,
+  calendar: Calendar,
   job: JobName,
   report: Report,
 ) -> Answer {
+  spec left = calendar.until_deadline(report)
   claim if result is :save(_, _) { @booked_rate() <= @bandwidth == center.storage_mb_per_second }
-  claim (result is :warn(_, :too_late, _)) == policy.is_too_late(center, until_shutdown, report)
-  claim policy.can_be_trusted(center, until_shutdown, report, result)
+  claim result.is_too_late() == policy.is_too_late(center, left, report)
+  claim policy.can_be_trusted(center, left, report, result)
+  claim policy.names_deadline(calendar, report, result)
   claim if result is :save(rate, _) {
-    @leaves_room_for_line(center, (old self).situation_of(job, until_shutdown), report, rate)
+    @leaves_room_for_line(center, (old self).situation_of(job, calendar), report, rate)
   }
 
-  claim if (old self).is_turn_of(center, until_shutdown, job, report) {
+  claim if (old self).is_turn_of(center, calendar, job, report) {
     result is :save(rate, _) and rate == (old self).room_for(center, job, report)
   }
 
-  claim @follows_policy(old self, center, until_shutdown, job, report, result)
+  claim @follows_policy(old self, center, calendar, job, report, result)
   claim @keeps_line(old self, job) and @waiters.size() <= max((old @waiters).size(), 1000)
 
   own_place = @waiters.get(job)
   @withdraw(job)  // A job with a new question is at a pause, so its last save is over.
-  situation = @situation(until_shutdown, own_place)
-  prove situation == (old self).situation_of(job, until_shutdown)
+  situation = @situation(calendar, own_place)
+  prove situation == (old self).situation_of(job, calendar)
   prove situation.saves.sum(save => save.rate) == @booked_rate()
   prove @booked_rate() == (old self).booked_rate() - ((old @saves).row(job)?.rate else 0)
   answer = policy.decide(center, situation, report)
@@ -402,15 +409,15 @@ fn State.withdraw(edit self, job: JobName) {
   @waiters.remove(job)
 }
 
-fn State.situation(self, until_shutdown: Size?, own_place: Waiter?) -> Situation {
-  claim result.now == @now and result.until_shutdown == until_shutdown
+fn State.situation(self, calendar: Calendar, own_place: Waiter?) -> Situation {
+  claim result.now == @now and result.calendar == calendar
   claim result.own_place == own_place
   claim result.saves == @saves.entries().map(row => row.1)
   claim result.waiters == @waiters.entries().map(row => row.1)
 
   Situation {
     now: @now,
-    until_shutdown,
+    calendar,
     saves: @saves.all().values(),
     waiters: @waiters.all().values(),
     own_place,

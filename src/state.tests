@@ -511,8 +511,9 @@ fn Job.act(edit self, edit state: State, center: Center) {
   @is_saving = answer is :save(_, _)
   @acts_at += match answer {
     :save(rate, _) => @megabytes.ceil_div(rate)
-    :warn(seconds, :busy, _) => seconds
-    :wait(seconds, _) | :warn(seconds, _, _) => seconds.round_up(@pause)
+    :warn(seconds, :busy, _) | :warn_of_limit(seconds, :busy, _) => seconds
+    :wait(seconds, _) | :warn(seconds, _, _) | :warn_of_limit(seconds, _, _) =>
+      seconds.round_up(@pause)
   }
 }
 

@@ -56,8 +56,8 @@ fn State.without(self, job: JobName) -> State {
 }
 
 // What a job's new question is judged in.
-fn State.situation_of(self, job: JobName, left: Size?) -> Situation {
-  @without(job).situation(left, own_place: @waiters.get(job))
+fn State.situation_of(self, job: JobName, calendar: Calendar) -> Situation {
+  @without(job).situation(calendar, own_place: @waiters.get(job))
 }
 
 // Whether the booked saves leave room for every waiter that a new one at `rate` would hold up.
@@ -79,10 +79,21 @@ spec fn State.room_for(self, center: Center, job: JobName, report: Report) -> In
 
 // Rule 5: the save is due, there's room and time for it, and nobody with more at risk is waiting,
 // other than those that will be too late.
-spec fn State.is_turn_of(self, center: Center, left: Size?, job: JobName, report: Report) -> Bool {
-  situation = @situation_of(job, left)
-  policy.is_due(center, left, report)
-    and policy.is_fast_enough(center, left, report, @room_for(center, job, report))
+spec fn State.is_turn_of(
+  self,
+  center: Center,
+  calendar: Calendar,
+  job: JobName,
+  report: Report,
+) -> Bool {
+  situation = @situation_of(job, calendar)
+  policy.is_due(center, calendar, report)
+    and policy.is_fast_enough(
+      center,
+      calendar.until_deadline(report),
+      report,
+      @room_for(center, job, report),
+    )
     and every other: JobName {
       if other != job and @waiters.row(other) is some(waiter) {
         not situation.goes_first(center, waiter, report)
@@ -95,12 +106,12 @@ spec fn State.follows_policy(
   self,
   before: State,
   center: Center,
-  left: Size?,
+  calendar: Calendar,
   job: JobName,
   report: Report,
   answer: Answer,
 ) -> Bool {
-  situation = before.situation_of(job, left)
+  situation = before.situation_of(job, calendar)
   place = policy.place_in_line(center, situation, report, answer)
   answer == policy.decide(center, situation, report)
     and @waiters.row(job)
@@ -132,7 +143,7 @@ pub fn more_unsaved_work_never_hurts(
 
   // allow(lost-edit): this only compares the two
   reply_to_more = with_more.ask(center, date, job, serial, more)
-  spec left = center.seconds_until_shutdown(date)
+  spec calendar = Calendar(center, date)
   spec others = state.without(job)
   spec is_no_worse = if reply_to_less is :answer(:save(rate, _)) {
     reply_to_more is :answer(:save(new_rate, _)) and new_rate >= rate
@@ -144,7 +155,7 @@ pub fn more_unsaved_work_never_hurts(
   }
 
   prove if not state.has_answered(job, serial) and reply_to_less is not :full { is_no_worse } by {
-    situation = state.situation_of(job, left)
+    situation = state.situation_of(job, calendar)
     prove reply_to_less == :answer(policy.decide(center, situation, less))
     prove reply_to_more == :answer(policy.decide(center, situation, more))
     policy.more_unsaved_work_never_hurts(center, situation, less, more)

@@ -18,10 +18,14 @@ pub type Rate = Int where 1 <= it <= 1_000_000_000
 // Seconds on the server's clock. A job's work may have begun before that started.
 pub type Time = Int where -100_000_000_000 <= it <= 100_000_000_000
 
+// A date in whole seconds. A duration, or a date in milliseconds, is out of range.
+pub type UnixTime = Int where 1_000_000_000 <= it <= 10_000_000_000
+
 // What a job says about itself at a pause.
 pub data Report {
   nodes: Nodes,
   unsaved: Seconds,  // since its last complete save, or since it started
   megabytes: Megabytes,
   next_pause: Seconds = 0,  // until it can next ask, or 0 if it can ask whenever it's told to
+  ends: UnixTime? = none,   // its time limit
 }

@@ -28,7 +28,7 @@ proof fn holds_what_is_owed(
 
 proof fn waits_no_longer(center: Center, situation: Situation, less: Report, more: Report) {
   require more == Report { ..less, unsaved: more.unsaved } and more.unsaved >= less.unsaved
-  require not is_too_late(center, situation.until_shutdown, less)
+  require not is_too_late(center, situation.time_left(less), less)
   claim if situation.seconds_until_turn(center, less) returns with_less {
     if situation.seconds_until_turn(center, more) returns with_more { with_more <= with_less }
   }
@@ -110,7 +110,7 @@ proof fn awaits_the_same(
 
 proof fn waits_the_same(center: Center, situation: Situation, without: Situation, report: Report) {
   require without.is_without_late_waiters(center, situation)
-  require not is_too_late(center, situation.until_shutdown, report)
+  require not is_too_late(center, situation.time_left(report), report)
   claim if situation.seconds_until_turn(center, report) returns wait {
     if without.seconds_until_turn(center, report) returns wait_without { wait == wait_without }
   }

@@ -1,0 +1,41 @@
+// How long a job has left, before the next shutdown or its own time limit.
+import ./center { Center }
+import ./units { Report }
+
+// The date, and what the config has planned from then on. It's the same for every job.
+pub data Calendar { date: Moment, until_shutdown: Size? }
+
+pub fn Calendar.new(center: Center, date: Moment) -> Calendar {
+  Calendar { date, until_shutdown: center.seconds_until_shutdown(date) }
+}
+
+// The whole seconds until a job's time limit, if that counts. It only does while it leaves fewer
+// than the next shutdown.
+pub fn Calendar.until_limit(self, report: Report) -> Size? {
+  claim if report.ends is some(ends) {
+    left = max((ends * 1_000_000 - @date.micros()) / 1_000_000, 0)
+    if @until_shutdown is some(sooner) and sooner <= left {
+      result is none
+    } else {
+      result is some(seconds) and seconds == left
+    }
+  } else {
+    result is none
+  }
+
+  left = max((Moment.from_seconds(try report.ends) - @date).seconds(), 0)
+  if @until_shutdown is some(sooner) and sooner <= left { none } else { left }
+}
+
+// The whole seconds in which a job's save has to finish.
+pub fn Calendar.until_deadline(self, report: Report) -> Size? {
+  // Neither the shutdown nor the limit is overlooked, whichever counts.
+  claim if @until_shutdown is some(seconds) { result is some(left) and left <= seconds }
+  claim if report.ends is some(ends) {
+    result is some(left) and left * 1_000_000 <= max(ends * 1_000_000 - @date.micros(), 0)
+  }
+
+  claim result == @until_shutdown or result == @until_limit(report)
+
+  @until_limit(report) else @until_shutdown
+}
