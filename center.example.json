@@ -8,5 +8,6 @@
   "shutdowns": [
     {"from": "2030-04-01T06:00:00Z", "until": "2030-04-01T18:00:00Z"}
   ],
-  "drain_seconds": 1800
+  "drain_seconds": 1800,
+  "limit_drain_seconds": 1800
 }

@@ -15,8 +15,9 @@ pub data Center is Json {
   storage_mb_per_second: Rate,  // what all saves together may write
   node_mb_per_second: Rate,     // what one node can write
   failure_history: History,
-  shutdowns: List<Shutdown> = [],  // in any order, and they may overlap
-  drain_seconds: Seconds = 1800,   // how long the storage needs to take a save from every job
+  shutdowns: List<Shutdown> = [],       // in any order, and they may overlap
+  drain_seconds: Seconds = 1800,        // how long the storage needs to take a save from every job
+  limit_drain_seconds: Seconds = 1800,  // the same, before a job's own time limit
 }
 
 // The latest good version of the config file.

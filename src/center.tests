@@ -41,6 +41,22 @@ test "a config needs a history" {
   expect json.decode<Center>(text) fails json.Error { path: "failure_history", .. }
 }
 
+test "a limit's drain is from 0 to 10^9 s, and 1800 by default" {
+  text = `{"storage_mb_per_second": 1, "node_mb_per_second": 1, "failure_history": [{"nodes": 1, "days": 1, "failures": 0}]`
+  expect json.decode<Center>(text + "}").limit_drain_seconds == 1800
+  for seconds in [0, 1_000_000_000] {
+    center = json.decode<Center>("{text}, \"limit_drain_seconds\": {seconds}}")
+    expect center.limit_drain_seconds == seconds
+  }
+
+  for seconds in [-1, 1_000_000_001] {
+    expect json.decode<Center>("{text}, \"limit_drain_seconds\": {seconds}}") fails json.Error {
+      path: "limit_drain_seconds",
+      ..,
+    }
+  }
+}
+
 test "the next shutdown is found among past, unsorted and overlapping ones" {
   start = Moment.epoch()
   center = Center {

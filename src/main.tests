@@ -162,13 +162,19 @@ test "the server's clock carries on after a restart" {
   })
 }
 
+// Edits the config file to have these fields too. Each ends in a comma.
+fn configure(fields: Str) {
+  config = center_json.replace(`"failure_history"`, "{fields} \"failure_history\"")
+  reload_config([("center.json", config)])
+}
+
 // Edits the config file to plan an hour's shutdown.
-fn announce_shutdown(after: Duration) {
+fn announce_shutdown(after: Duration, other_fields: Str = "") {
   from = Clock.now() + after
-  shutdowns = `"shutdowns": [{"from": "FROM", "until": "UNTIL"}], "failure_history"`
+  shutdowns = `"shutdowns": [{"from": "FROM", "until": "UNTIL"}],`
     .replace("FROM", "{from}")
     .replace("UNTIL", "{from + 1h}")
-  reload_config([("center.json", center_json.replace(`"failure_history"`, shutdowns))])
+  configure(shutdowns + other_fields)
 }
 
 test "a shutdown that's announced while the server runs brings final saves and warnings" {
@@ -298,8 +304,8 @@ fn send_at(epoch: Moment, second: Int, request: Str) -> Text {
 }
 
 // It begins just after that second's requests would come, so that the seconds left are whole.
-fn announce_shutdown_at(epoch: Moment, second: Int) {
-  announce_shutdown(epoch + Duration.from_seconds(second) + 900ms - Clock.now())
+fn announce_shutdown_at(epoch: Moment, second: Int, other_fields: Str = "") {
+  announce_shutdown(epoch + Duration.from_seconds(second) + 900ms - Clock.now(), other_fields)
 }
 
 // The storage is idle from 3 s on. "a" is expected back at 5 s, and "b" at 7 s.
@@ -412,13 +418,62 @@ fn expect_replies(epoch: Moment, exchanges: [(Int, Str, Str)]) {
   }
 }
 
+test "a job saves once in its limit's drain, and again at its last safe pause" {
+  with_server(() => {
+    epoch = Clock.now()
+    configure(`"limit_drain_seconds": 60,`)
+    expect_replies(epoch, [
+      (0, "ask a 1 10 100 20000 0 @200", "wait a 1 105 early"),
+      (105, "ask a 2 10 205 20000 0 @200", "save a 2 1000 35"),
+      (125, "ask a 3 10 0 20000 0 @200", "wait a 3 40 early"),
+      (165, "ask a 4 10 40 20000 0 @200", "save a 4 1000 35"),
+    ])
+  })
+}
+
+test "each question is answered by its own limit, which is checked" {
+  with_server(() => expect_replies(Clock.now(), [
+    (0, "ask a 1 10 100 20000 0 @1836", "wait a 1 1 early"),
+    (0, "ask a 2 10 100 20000 0 @1835", "save a 2 1000 35"),
+    (0, "ask a 3 10 100 20000 0 @20", "save a 3 1000 20"),
+    (0, "ask a 4 10 100 20000 0 @19", "warn a 4 900 too_late 19 limit"),
+    (0, "ask a 5 10 100 20000 0 @-5", "warn a 5 900 too_late 0 limit"),
+    (0, "ask a 6 10 100 20000", "wait a 6 900 early"),
+    (0, "ask a 7 10 100 20000 0 999999999", "invalid ends"),
+    (0, "ask a 7 10 100 20000 0 10000000001", "invalid ends"),
+    (0, "ask a 7 10 100 20000 0 10000000000", "wait a 7 900 early"),
+    (0, "ask a 8 10 100 20000 0 @200 1", "invalid fields"),
+  ]))
+}
+
+test "a limit that's no sooner than the shutdown brings no final save, and isn't warned of" {
+  with_server(() => {
+    epoch = Clock.now()
+    announce_shutdown_at(epoch, 1000, `"drain_seconds": 0,`)
+    expect_replies(epoch, [
+      (0, "ask a 1 10 1000 20000 0 @1000", "wait a 1 860 early"),
+      (0, "ask a 2 10 1000 20000 0 @999", "save a 2 1000 35"),
+      (0, "ask a 3 10 1000 2000000 0 @1000", "warn a 3 900 too_late 1000"),
+      (0, "ask a 4 10 1000 2000000 0 @999", "warn a 4 900 too_late 999 limit"),
+    ])
+  })
+}
+
+test "a shutdown's drain still brings a final save if the job's limit is sooner" {
+  with_server(() => {
+    epoch = Clock.now()
+    announce_shutdown_at(epoch, 1000, `"limit_drain_seconds": 0,`)
+    expect_replies(epoch, [(0, "ask a 1 10 1000 20000 0 @500", "save a 1 1000 35")])
+  })
+}
+
 test "a limit takes a shutdown's place in a job's rate, its warnings and its retransmissions" {
   with_server(() => expect_replies(Clock.now(), [
     (0, "ask x 1 4 90000 40000", "save x 1 400 135"),
-    (0, "ask a 1 10 3000 30000 0 @49", "warn a 1 5 busy 49 limit"),
-    (0, "ask a 2 10 3000 30000 0 @50", "save a 2 600 50"),
-    (1, "ask a 2 10 3000 30000 0 @50", "stale a 2 2"),
-    (21, "ask a 2 10 3000 30000 0 @50", "warn a 2 900 too_late 29 limit"),
+    (0, "ask a 1 10 2000 30000 0 @49", "warn a 1 5 busy 49 limit"),
+    (0, "ask a 2 10 2000 30000 0 @50", "save a 2 600 50"),
+    (1, "ask a 2 10 2000 30000 0 @50", "stale a 2 2"),
+    (21, "ask a 2 10 2000 30000 0 @50", "warn a 2 900 too_late 29 limit"),
   ]))
 }
 
@@ -474,7 +529,7 @@ test "a waiter isn't too late because of the asking job's limit" {
   with_server(() => {
     epoch = Clock.now()
     line_up(epoch, "ask big 1 10 900000 200000 40 @1000")
-    expect_replies(epoch, [(5, "ask small 1 10 3000 45000 0 @65", "wait small 1 5 busy")])
+    expect_replies(epoch, [(5, "ask small 1 10 100 45000 0 @65", "wait small 1 5 busy")])
   })
 }
 

@@ -3,7 +3,7 @@ part proofs/policy
 
 import ./calendar { Calendar }
 import ./center { Center }
-import ./units { Megabytes, Nodes, Rate, Report, Time }
+import ./units { Megabytes, Nodes, Rate, Report, Seconds, Time }
 
 const longest_wait = 900
 const shortest_busy_wait = 5
@@ -307,11 +307,11 @@ fn Situation.seconds_until_turn(self, center: Center, report: Report) -> Int {
   max(seconds_until_within(holds, center.storage_mb_per_second - rate), shortest_busy_wait)
 }
 
-// A shutdown is a failure that's sure to come. Each job saves once as the center drains, while
-// there's still time for them all to queue, and again at its last safe pause if there's room.
-fn seconds_until_final_save(center: Center, left: Size, report: Report) -> Int {
+// A shutdown or a time limit is a failure that's sure to come. A job saves once in its drain, while
+// there's still time to queue, and again at its last safe pause if there's room.
+fn seconds_until_final_save(center: Center, left: Size, drain: Seconds, report: Report) -> Int {
   needed = shortest_write(center, report)
-  until_drain = left - with_slack(needed) - center.drain_seconds
+  until_drain = left - with_slack(needed) - drain
   until_last_pause = left - with_slack(needed) - report.next_pause
   has_saved_in_drain = report.unsaved <= -until_drain
   until_wanted = if has_saved_in_drain {
@@ -328,9 +328,17 @@ fn seconds_until_final_save(center: Center, left: Size, report: Report) -> Int {
 fn seconds_until_due(center: Center, calendar: Calendar, report: Report) -> Int {
   claim (result <= 0) == is_due(center, calendar, report)
 
-  routine = center.save_interval(report.nodes, shortest_write(center, report)) - report.unsaved
-  left = calendar.until_shutdown else return routine
-  min(routine, seconds_until_final_save(center, left, report))
+  var seconds = center.save_interval(report.nodes, shortest_write(center, report)) - report.unsaved
+  if calendar.until_shutdown is some(left) {
+    seconds = min(seconds, seconds_until_final_save(center, left, center.drain_seconds, report))
+  }
+
+  if calendar.until_limit(report) is some(left) {
+    seconds =
+      min(seconds, seconds_until_final_save(center, left, center.limit_drain_seconds, report))
+  }
+
+  seconds
 }
 
 // Whether the saves under way may still be in a job's way, at the last moment that it could begin.
@@ -434,14 +442,21 @@ pub spec fn is_too_late(center: Center, until_deadline: Int?, report: Report) ->
       or report.megabytes > left * (report.nodes * center.node_mb_per_second))
 }
 
-// A save is due at Young's interval. Before a shutdown it's also due at the job's last safe pause,
-// and once in the drain, unless the write would take longer than the work that it saves.
+// A save is due at Young's interval, and before the next shutdown and a limit that counts.
 pub spec fn is_due(center: Center, calendar: Calendar, report: Report) -> Bool {
   write = report.megabytes.ceil_div(center.full_rate(report.nodes))
-  if report.unsaved >= center.save_interval(report.nodes, write) { return true }
-  left = calendar.until_shutdown else return false
+  report.unsaved >= center.save_interval(report.nodes, write)
+    or is_final_save_due(center, calendar.until_shutdown, center.drain_seconds, report)
+    or is_final_save_due(center, calendar.until_limit(report), center.limit_drain_seconds, report)
+}
+
+// It's due at the job's last safe pause, and once in the drain, unless the write would take longer
+// than the work that it saves.
+spec fn is_final_save_due(center: Center, until_end: Int?, drain: Int, report: Report) -> Bool {
+  left = until_end else return false
+  write = report.megabytes.ceil_div(center.full_rate(report.nodes))
   spare = left - (write + write / 4 + 10)
-  time_in_drain = center.drain_seconds - spare
+  time_in_drain = drain - spare
   report.unsaved >= write and (spare <= report.next_pause or 0 <= time_in_drain < report.unsaved)
 }
 
