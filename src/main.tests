@@ -533,6 +533,33 @@ test "a waiter isn't too late because of the asking job's limit" {
   })
 }
 
+test "a closing job goes before a waiter that isn't, whatever they have at risk" {
+  with_server(() => {
+    epoch = Clock.now()
+    line_up(epoch, "ask big 1 10 900000 200000 40")
+    expect_replies(epoch, [(5, "ask small 1 10 100 45000 0 @65", "save small 1 1000 60")])
+  })
+}
+
+test "a waiter may become closing while it's away" {
+  (second, reply) = each((4, "save big 1 1000 260"), (5, "wait big 1 26 busy"))
+  with_server(() => {
+    epoch = Clock.now()
+    configure(`"limit_drain_seconds": 60,`)
+    line_up(epoch, "ask small 1 10 2000 20000 30 @100")
+    expect_replies(epoch, [(second, "ask big 1 10 900000 200000", reply)])
+  })
+}
+
+test "a job with no limit is closing in a shutdown's drain, which begins sooner for a long write" {
+  with_server(() => {
+    epoch = Clock.now()
+    announce_shutdown_at(epoch, 300, `"drain_seconds": 60,`)
+    line_up(epoch, "ask a 1 10 900000 20000")
+    expect_replies(epoch, [(0, "ask b 1 10 1000 200000", "save b 1 1000 260")])
+  })
+}
+
 test "a waiter that moves or drops its limit keeps the priority that it has built up" {
   ends = each("", " 0 @9000")
   with_server(() => {

@@ -140,11 +140,32 @@ fn Situation.is_back_in_time(self, center: Center, waiter: Waiter) -> Bool {
   max(waiter.returns, @now) <= @now + left - shortest_write(center, report)
 }
 
-// A waiter that's in time holds up a job with less at risk, but only if that job's save at `rate`
+// Whether a job is in the drain before a shutdown or a limit, or at its last safe pause.
+fn is_near(center: Center, until_end: Size?, drain: Seconds, report: Report) -> Bool {
+  left = until_end else return false
+  left - with_slack(shortest_write(center, report)) <= max(drain, report.next_pause)
+}
+
+fn Situation.is_closing(self, center: Center, report: Report) -> Bool {
+  claim result == is_closing(center, @calendar, report)
+
+  is_near(center, @calendar.until_shutdown, center.drain_seconds, report)
+    or is_near(center, @calendar.until_limit(report), center.limit_drain_seconds, report)
+}
+
+// Work that isn't saved before a deadline is sure to be lost, so a closing job goes before any that
+// isn't. Otherwise the one with more at risk does.
+fn Situation.outranks(self, center: Center, waiter: Waiter, report: Report) -> Bool {
+  is_waiter_closing = waiter.report is some(question) and @is_closing(center, question)
+  if is_waiter_closing != @is_closing(center, report) { return is_waiter_closing }
+  waiter.priority_at(@now) > priority(report.nodes, @counted_unsaved(report))
+}
+
+// A waiter that's in time holds up a job that it outranks, but only if that job's save at `rate`
 // would still be running when the waiter is ready. Shorter saves use the storage meanwhile.
 fn Situation.is_ahead(self, center: Center, waiter: Waiter, report: Report, rate: Int) -> Bool {
-  waiter.priority_at(@now) > priority(report.nodes, @counted_unsaved(report))
-    and waiter.ready < @now + report.megabytes.ceil_div(rate)
+  waiter.ready < @now + report.megabytes.ceil_div(rate)
+    and @outranks(center, waiter, report)
     and @is_back_in_time(center, waiter)
 }
 
@@ -158,7 +179,7 @@ fn Situation.rate_held_ahead(self, center: Center, report: Report, rate: Int) ->
 
 // The rate that a job could have now, if there's one that's fast enough.
 fn Situation.offer(self, center: Center, report: Report) -> Rate? {
-  // Nobody jumps the queue: a save leaves room for every waiter with more at risk that will be
+  // Nobody jumps the queue: a save leaves room for every waiter that outranks it and will be
   // back in time for its deadline, and ready before that save is written.
   claim if result is some(rate) {
     rate
@@ -391,9 +412,29 @@ pub spec fn Situation.is_too_late_once_back(self, center: Center, waiter: Waiter
     and is_too_late(center, left - max(waiter.returns - @now, 0), report)
 }
 
-// Whether a waiter has more at risk than the asking job, and could still use its turn.
+pub spec fn is_closing(center: Center, calendar: Calendar, report: Report) -> Bool {
+  write = report.megabytes.ceil_div(center.full_rate(report.nodes))
+  needed = write + write / 4 + 10
+  (calendar.until_shutdown is some(left)
+      and left - needed <= max(center.drain_seconds, report.next_pause))
+    or (calendar.until_limit(report) is some(left)
+      and left - needed <= max(center.limit_drain_seconds, report.next_pause))
+}
+
+pub spec fn Waiter.is_closing(self, center: Center, calendar: Calendar) -> Bool {
+  @report is some(report) and is_closing(center, calendar, report)
+}
+
+// Whether a waiter goes before the asking job, and could still use its turn.
 pub spec fn Situation.goes_first(self, center: Center, waiter: Waiter, report: Report) -> Bool {
-  waiter.at_risk(@now) > @at_risk(report) and not @is_too_late_once_back(center, waiter)
+  has_more_at_risk = waiter.at_risk(@now) > @at_risk(report)
+  is_before = if is_closing(center, @calendar, report) {
+    waiter.is_closing(center, @calendar) and has_more_at_risk
+  } else {
+    waiter.is_closing(center, @calendar) or has_more_at_risk
+  }
+
+  is_before and not @is_too_late_once_back(center, waiter)
 }
 
 // The bandwidth that the asking job's save at `rate` has to leave for a waiter.
@@ -567,8 +608,8 @@ pub fn decide(center: Center, situation: Situation, report: Report) -> Answer {
       == not is_due(center, situation.calendar, report)
   }
 
-  // A save that's due gets all the room that it can use, if that's fast enough and nobody with more
-  // at risk is waiting and in time.
+  // A save that's due gets all the room that it can use, if that's fast enough and no waiter goes
+  // first.
   claim if is_due(center, situation.calendar, report)
       and situation.waiters.all(waiter => not situation.goes_first(center, waiter, report)) {
     room = room_for(center, situation.saves.sum(save => save.rate), report)
@@ -738,16 +779,33 @@ pub proof fn late_waiters_hold_up_nobody(
     if decide(center, without, report) returns answer_without { answer == answer_without }
   }
 
-  holds_the_same(center, situation, without, report, center.full_rate(report.nodes))
-  holds_the_same(center, situation, without, report, situation.slowest_rate(center, report))
-  if not is_too_late(center, situation.time_left(report), report) {
-    waits_the_same(center, situation, without, report)
-  }
+  answers_the_same(center, situation, without, report)
 }
 
 spec fn Situation.is_without_late_waiters(self, center: Center, whole: Situation) -> Bool {
   self == Situation { ..whole, waiters: @waiters }
     and @waiters == whole.waiters.filter(waiter => not whole.is_too_late_once_back(center, waiter))
+}
+
+// **Closing jobs.** One gets the answer that it would if only closing jobs were in line.
+pub proof fn closing_job_waits_only_for_closing_jobs(
+  center: Center,
+  situation: Situation,
+  without: Situation,
+  report: Report,
+) {
+  require is_closing(center, situation.calendar, report)
+  require without.has_only_closing_waiters(center, situation)
+  claim if decide(center, situation, report) returns answer {
+    if decide(center, without, report) returns answer_without { answer == answer_without }
+  }
+
+  answers_the_same(center, situation, without, report)
+}
+
+spec fn Situation.has_only_closing_waiters(self, center: Center, whole: Situation) -> Bool {
+  self == Situation { ..whole, waiters: @waiters }
+    and @waiters == whole.waiters.filter(waiter => waiter.is_closing(center, whole.calendar))
 }
 
 // **Priority.** If a job may save, then with more unsaved work it still may, and no slower.
@@ -806,6 +864,7 @@ pub spec fn Waiter.is_as_good_as(self, other: Waiter) -> Bool {
   @nodes == other.nodes
     and @report?.nodes == other.report?.nodes
     and @report?.megabytes == other.report?.megabytes
+    and @report?.next_pause == other.report?.next_pause
     and @report?.ends == other.report?.ends
     and @saved_at <= other.saved_at
     and @returns <= other.returns

@@ -9,8 +9,13 @@ const small_center = Center {
   failure_history: [Period { nodes: 100, days: 10, failures: 99 }],
 }
 
+// The Unix time at which the server's clock reads 0.
+const start = 1_800_000_000
+
+fn date_at(time: Int) -> Moment { Moment.from_seconds(start + time) }
+
 fn center_closing_at(time: Int) -> Center {
-  from = Moment.from_seconds(time)
+  from = date_at(time)
   Center { ..small_center, shutdowns: [Shutdown { from, until: from + 8h }] }
 }
 
@@ -24,8 +29,8 @@ fn State.ask_at(
 ) -> Answer {
   @advance_to(now)
   serial = (@questions.get(job)?.serial else 0) + 1
-  :answer(answer) = @ask(center, Moment.from_seconds(now), job, serial, report)
-    else panic("a new question is answered")
+  :answer(answer) =
+    @ask(center, date_at(now), job, serial, report) else panic("a new question is answered")
   answer
 }
 
@@ -33,7 +38,7 @@ fn State.ask_at(
 fn State.ask_again_at(edit self, now: Int, job: JobName, report: Report, center: Center) -> Reply {
   @advance_to(now)
   serial = @questions.get(job)?.serial else panic("it has asked")
-  @ask(center, Moment.from_seconds(now), job, serial, report)
+  @ask(center, date_at(now), job, serial, report)
 }
 
 // Each of these fills the storage for 100 s.
@@ -250,13 +255,14 @@ test "no room is kept for a waiter that a cut in the rates has made too late" {
 test "room is still kept for a place that an older server saved, whose size isn't known" {
   var state = State {}
   state.waiters.put("old", Waiter { nodes: 10, saved_at: -50_000, returns: 5, ready: 5 })
-  expect state.ask_at(0, "other", routine, center_closing_at(200)) == :wait(6, :busy)
+  center = Center { ..center_closing_at(200), drain_seconds: 0 }
+  expect state.ask_at(0, "other", routine, center) == :wait(6, :busy)
 }
 
 test "a retransmission is warned of a shutdown that was announced meanwhile" {
   var state = State {}
   expect state.ask_at(0, "a", routine) == :save(1000, 135)
-  expect state.ask(center_closing_at(99), Moment.epoch(), "a", 1, routine)
+  expect state.ask(center_closing_at(99), date_at(0), "a", 1, routine)
     == :answer(:warn(900, :too_late, 99))
 }
 
@@ -336,7 +342,7 @@ test "a job is remembered for a day after it was last heard, and for as long as 
     is :save(_, _)
   state.advance_to(86_400)
   expect state.questions.size() == 3
-  _ = state.ask(small_center, Moment.epoch(), "repeating", 1, steady)
+  _ = state.ask(small_center, date_at(0), "repeating", 1, steady)
   state.advance_to(86_401)
   expect state.questions.all().keys() == ["repeating", "saving"]
 }
@@ -348,7 +354,7 @@ test "a job that says `done` hasn't been silent, so a copy of its question still
   state.advance_to(100_000)
   state.finish("a", 1)
   state.advance_to(100_001)
-  expect state.ask(small_center, Moment.epoch(), "a", 1, huge) == :stale(1)
+  expect state.ask(small_center, date_at(0), "a", 1, huge) == :stale(1)
 }
 
 test "a full server refuses new jobs, and still answers those that it knows" {
@@ -357,9 +363,74 @@ test "a full server refuses new jobs, and still answers those that it knows" {
     state.questions.put("job-{i}", Question { serial: 1, answer: :wait(1, :early), last_heard: 0 })
   }
 
-  expect state.ask(small_center, Moment.epoch(), "new", 1, routine) == :full
+  expect state.ask(small_center, date_at(0), "new", 1, routine) == :full
   expect state.ask_at(0, "job-7", routine) == :save(1000, 135)
   expect state.ask_at(86_401, "new", routine) == :save(1000, 135)
+}
+
+// ## Closing jobs
+
+// Its limit's drain has begun.
+const closing = Report { ..routine, ends: start + 1000 }
+
+test "no permission is taken back for a closing job" {
+  var state = State {}
+  expect state.ask_at(0, "saving", routine) == :save(1000, 135)
+  expect state.ask_at(0, "a", closing) == :wait(100, :busy)
+  expect state.ask_again_at(1, "saving", routine, small_center) == :answer(:save(1000, 135))
+}
+
+test "of two closing jobs, the one with more at risk goes first, whichever limit is sooner" {
+  var state = state_with_waiter(closing)
+  sooner = Report { ..closing, ends: start + 500 }
+  expect state.ask_at(100, "other", Report { ..sooner, unsaved: 10_099 }) == :wait(5, :busy)
+  expect state.ask_at(100, "other", Report { ..sooner, unsaved: 10_100 }) == :save(1000, 135)
+}
+
+test "a closing job's wait isn't lengthened by a waiter that isn't closing" {
+  var state = state_with_waiter(Report { ..urgent, next_pause: 150 })
+  _ = state.ask_at(0, "saving", Report { ..urgent, unsaved: 90_000, megabytes: 50_000 })
+  (report, seconds) = each((routine, 151), (closing, 50))
+  expect state.ask_at(0, "other", Report { ..report, megabytes: 200_000 }) == :wait(seconds, :busy)
+}
+
+test "a job is closing at its last safe pause, even before the drain" {
+  var state = state_with_waiter(urgent)
+  (next_pause, answer) = each((2764, Answer.wait(5, :busy)), (2765, :save(1000, 135)))
+  report = Report { ..routine, next_pause, ends: start + 3000 }
+  expect state.ask_at(100, "other", report) == answer
+}
+
+test "a limit that doesn't count doesn't make a job closing" {
+  var state = state_with_waiter(urgent)
+  center = Center { ..center_closing_at(1000), drain_seconds: 0 }
+  expect state.ask_at(100, "other", closing, center) == :wait(5, :busy)
+  expect state.ask_at(100, "other", Report { ..closing, ends: start + 999 }, center) is :save(_, _)
+}
+
+test "a waiter that moves or drops its limit is no longer closing" {
+  var state = state_with_waiter(closing)
+  expect state.ask_at(50, "other", urgent) == :wait(51, :busy)
+  report = each(routine, Report { ..closing, ends: start + 9000 })
+  expect state.ask_at(100, "waiter", report) == :wait(5, :busy)
+  expect state.ask_at(101, "other", urgent) == :save(1000, 135)
+}
+
+test "a full line keeps the jobs with the most at risk, even if another is closing" {
+  var state = State {}
+  _ = state.ask_at(0, "saving", routine)
+  for i in 0..max_waiters {
+    state.waiters.put("job-{i}", Waiter { nodes: 10, saved_at: -20_000, returns: 100, ready: 100 })
+  }
+
+  expect state.ask_at(0, "a", closing) == :wait(100, :busy)
+  expect not state.waiters.has("a")
+}
+
+test "a place that an older server saved without its question isn't closing" {
+  var state = State {}
+  state.waiters.put("old", Waiter { nodes: 10, saved_at: -50_000, returns: 5, ready: 5 })
+  expect state.ask_at(0, "other", routine, center_closing_at(200)) == :save(1000, 135)
 }
 
 // ## The rules for every change, each broken on purpose
@@ -454,7 +525,7 @@ test "the permissions that jobs hold fit the bandwidth, and each is given once" 
         serial = sent.size
         sent.push(Sent { sender, serial, report })
         held.swap_remove(sender)
-        reply = state.ask(center, Moment.from_seconds(now), sender.name, serial, report)
+        reply = state.ask(center, date_at(now), sender.name, serial, report)
         if reply is :answer(:save(rate, seconds)) {
           held[sender] = Permission { serial, rate, ends: now + seconds }
           expect now + seconds <= shutdown or now >= shutdown + 8 * 3600
@@ -462,7 +533,7 @@ test "the permissions that jobs hold fit the bandwidth, and each is given once" 
       }
       :resend(index) => if sent.get(sent.size - 1 - index % 8) is some(earlier) {
         Sent { sender, serial, report } = earlier
-        reply = state.ask(center, Moment.from_seconds(now), sender.name, serial, report)
+        reply = state.ask(center, date_at(now), sender.name, serial, report)
         if reply is :answer(:save(rate, _)) {
           expect held.get(sender) is some(first) and first.serial == serial and first.rate == rate
         }
@@ -610,7 +681,7 @@ fn draw_center(edit rng: random.Rng) -> Center {
     storage_mb_per_second: [500, 1000, 1500][rng.below(3)],
     node_mb_per_second: [30, 100][rng.below(2)],
     shutdowns: List.filled_by(rng.below(3), _ => {
-      from = Moment.from_seconds(rng.below(400))
+      from = date_at(rng.below(400))
       Shutdown { from, until: from + [10s, 8h][rng.below(2)] }
     }),
   }

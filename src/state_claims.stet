@@ -77,8 +77,7 @@ spec fn State.room_for(self, center: Center, job: JobName, report: Report) -> In
   policy.room_for(center, @booked_rate() - (@saves.row(job)?.rate else 0), report)
 }
 
-// Rule 5: the save is due, there's room and time for it, and nobody with more at risk is waiting,
-// other than those that will be too late.
+// Rule 5: the save is due, there's room and time for it, and no waiter goes first.
 spec fn State.is_turn_of(
   self,
   center: Center,

@@ -83,6 +83,34 @@ proof fn returns_no_later(a: Report, b: Report, wait_a: Int, wait_b: Int) {
   }
 }
 
+spec fn Situation.lacks_only_harmless_waiters(
+  self,
+  center: Center,
+  whole: Situation,
+  report: Report,
+) -> Bool {
+  @is_without_late_waiters(center, whole)
+    or (is_closing(center, whole.calendar, report) and @has_only_closing_waiters(center, whole))
+}
+
+proof fn answers_the_same(
+  center: Center,
+  situation: Situation,
+  without: Situation,
+  report: Report,
+) {
+  require without.lacks_only_harmless_waiters(center, situation, report)
+  claim if decide(center, situation, report) returns answer {
+    if decide(center, without, report) returns answer_without { answer == answer_without }
+  }
+
+  holds_the_same(center, situation, without, report, center.full_rate(report.nodes))
+  holds_the_same(center, situation, without, report, situation.slowest_rate(center, report))
+  if not is_too_late(center, situation.time_left(report), report) {
+    waits_the_same(center, situation, without, report)
+  }
+}
+
 proof fn holds_the_same(
   center: Center,
   situation: Situation,
@@ -90,7 +118,7 @@ proof fn holds_the_same(
   report: Report,
   rate: Int,
 ) {
-  require rate > 0, without.is_without_late_waiters(center, situation)
+  require rate > 0, without.lacks_only_harmless_waiters(center, situation, report)
   claim situation.waiters.sum(waiter => situation.rate_held_for(center, waiter, report, rate))
     == without.waiters.sum(waiter => without.rate_held_for(center, waiter, report, rate))
 }
@@ -103,13 +131,13 @@ proof fn awaits_the_same(
   rate: Int,
   seconds: Int,
 ) {
-  require without.is_without_late_waiters(center, situation)
+  require without.lacks_only_harmless_waiters(center, situation, report)
   claim situation.rate_awaited_after(center, report, rate, seconds)
     == without.rate_awaited_after(center, report, rate, seconds)
 }
 
 proof fn waits_the_same(center: Center, situation: Situation, without: Situation, report: Report) {
-  require without.is_without_late_waiters(center, situation)
+  require without.lacks_only_harmless_waiters(center, situation, report)
   require not is_too_late(center, situation.time_left(report), report)
   claim if situation.seconds_until_turn(center, report) returns wait {
     if without.seconds_until_turn(center, report) returns wait_without { wait == wait_without }
