@@ -579,13 +579,14 @@ test "a waiter that moves or drops its limit keeps the priority that it has buil
 type Stop = kill | power_loss | sigterm
 
 type Event =
-  | ask(Sender, unsaved: Int, next_pause: Int, is_lost: Bool)
+  | ask(Sender, unsaved: Int, next_pause: Int, until_limit: Int?, is_lost: Bool)
   | resend(age: Int)
   | done(age: Int)
   | pass(seconds: Int)
   | restart(Stop, downtime: Int)
   | set_rates(bandwidth: Int, node_rate: Int)
   | plan_shutdown(after: Int?)
+  | set_drains(shutdown: Int, limit: Int)
 
 fn draw<T: Copy>(edit rng: random.Rng, choices: [T]) -> T {
   rng.choice(choices) else panic("there's a choice")
@@ -593,11 +594,12 @@ fn draw<T: Copy>(edit rng: random.Rng, choices: [T]) -> T {
 
 // Generated lists of events are mostly too short to fill the storage, so these come from a seed.
 fn draw_event(edit rng: random.Rng) -> Event {
-  match rng.below(20) {
+  match rng.below(21) {
     0..=8 => :ask(
       draw(edit rng, Sender.all),
       unsaved: draw(edit rng, [300, 2000, 6000, 10_000, 30_000, 60_000]),
       next_pause: draw(edit rng, [0, 0, 25, 120]),
+      until_limit: if rng.below(2) == 0 { none } else { some(rng.below(400) - 10) },
       is_lost: rng.below(8) == 0,
     )
     9..=12 => :resend(rng.below(5))
@@ -605,6 +607,7 @@ fn draw_event(edit rng: random.Rng) -> Event {
     14..=15 => :pass(rng.below(70))
     16..=17 => :restart(draw(edit rng, Stop.all), downtime: draw(edit rng, [0, 40]))
     18 => :set_rates(draw(edit rng, [500, 1000, 1500]), draw(edit rng, [60, 100]))
+    19 => :set_drains(draw(edit rng, [0, 100, 1800]), draw(edit rng, [0, 100, 1800]))
     else => :plan_shutdown(if rng.below(4) == 0 { none } else { some(rng.below(300)) })
   }
 }
@@ -625,7 +628,9 @@ fn write_config(witness: Witness, epoch: Moment) {
       "storage_mb_per_second": {witness.bandwidth},
       "node_mb_per_second": {witness.node_rate},
       "failure_history": [\{"nodes": 100, "days": 10, "failures": 99}],
-      "shutdowns": [{shutdowns}]
+      "shutdowns": [{shutdowns}],
+      "drain_seconds": {witness.drain},
+      "limit_drain_seconds": {witness.limit_drain}
     }
     """
   reload_config([("center.json", config)])
@@ -635,10 +640,11 @@ fn play(events: [Event]) {
   // The server starts on a whole second, and requests come halfway between two, so that the
   // witness knows what the server's clock reads.
   epoch = Clock.now()
+  unix_offset = limit_at(epoch, 0)
   var witness = Witness(), sent = List<Question>()
   for event in events {
     witness.pass(1)
-    is_request = event is :ask(_, _, _, _) | :resend(_) | :done(_)
+    is_request = event is :ask(_, _, _, _, _) | :resend(_) | :done(_)
     wait(
       epoch
         + Duration.from_seconds(witness.date)
@@ -646,13 +652,16 @@ fn play(events: [Event]) {
         - Clock.now()
     )
     match event {
-      :ask(sender, unsaved, next_pause, is_lost) => {
-        question = Question { sender, serial: sent.size, unsaved, next_pause }
+      :ask(sender, unsaved, next_pause, until_limit, is_lost) => {
+        ends = until_limit.map(seconds => witness.date + seconds)
+        question = Question { sender, serial: sent.size, unsaved, next_pause, ends }
         sent.push(question)
-        if not is_lost { witness.check_ask(question, send(question.line())) }
+        if not is_lost {
+          witness.check_ask(question, send(question.line(unix_offset)))
+        }
       }
       :resend(age) => if sent.get(sent.size - 1 - age) is some(question) {
-        witness.check_ask(question, send(question.line()))
+        witness.check_ask(question, send(question.line(unix_offset)))
       }
       :done(age) => if sent.get(sent.size - 1 - age) is some(question) {
         witness.check_done(question, send("done {question.sender.name} {question.serial}"))
@@ -672,6 +681,10 @@ fn play(events: [Event]) {
       }
       :set_rates(bandwidth, node_rate) => {
         (witness.bandwidth, witness.node_rate) = (bandwidth, node_rate)
+        write_config(witness, epoch)
+      }
+      :set_drains(shutdown, limit) => {
+        (witness.drain, witness.limit_drain) = (shutdown, limit)
         write_config(witness, epoch)
       }
       :plan_shutdown(after) => {

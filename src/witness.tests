@@ -8,15 +8,18 @@ pub table Sender | nodes: Int | megabytes: Int {
   large          | 10         | 90_000
 }
 
-pub data Question { sender: Sender, serial: Int, unsaved: Int, next_pause: Int }
+// `ends` is a date, in the witness's seconds.
+pub data Question { sender: Sender, serial: Int, unsaved: Int, next_pause: Int, ends: Int? }
 
-pub fn Question.line(self) -> Text {
-  "ask {@sender.name} {@serial} {@sender.nodes} {@unsaved} {@sender.megabytes} {@next_pause}"
+// `unix_offset` is what turns one of the witness's dates into a Unix time.
+pub fn Question.line(self, unix_offset: Int) -> Text {
+  limit = if @ends is some(date) { " {unix_offset + date}" } else { "" }
+  "ask {@sender.name} {@serial} {@sender.nodes} {@unsaved} {@sender.megabytes} {@next_pause}{limit}"
 }
 
 // `ends` is a date, and the other times are on the server's clock.
 data Permission { rate: Int, ends: Int, finishes: Int, expires: Int }
-data Place { sent: Int, saved_at: Int, returns: Int, ready: Int }
+data Place { question: Question, saved_at: Int, returns: Int, ready: Int }
 data Answered { serial: Int, reply: Text }
 
 pub const shutdown_seconds = 200
@@ -26,6 +29,8 @@ pub type Witness {
   pub bandwidth: Int = 1000,
   pub node_rate: Int = 100,
   pub shutdown: Int? = none,
+  pub drain: Int = 1800,
+  pub limit_drain: Int = 1800,
   pub readonly date: Int = 0,
   clock: Int = 0,
   saved_clock: Int = 0,
@@ -58,22 +63,61 @@ fn Witness.withdraw(edit self, sender: Sender) {
 
 fn Witness.full_rate(self, sender: Sender) -> Int { min(sender.nodes * @node_rate, @bandwidth) }
 
-fn Witness.left(self) -> Int? {
+fn Witness.until_shutdown(self) -> Int? {
   from = try @shutdown
   if @date >= from + shutdown_seconds { none } else { max(from - @date, 0) }
 }
 
-fn Witness.can_finish(self, sender: Sender, rate: Int, delay: Int = 0) -> Bool {
-  left = @left() else return true
-  sender.megabytes <= rate * (left - delay)
+// It's none unless the limit counts.
+fn Witness.until_limit(self, question: Question) -> Int? {
+  left = max(try question.ends - @date, 0)
+  if @until_shutdown() is some(seconds) and left >= seconds { none } else { left }
 }
 
-fn Witness.would_do(self, sender: Sender, rate: Int, delay: Int = 0) -> Bool {
-  2 * rate >= @full_rate(sender) and @can_finish(sender, rate, delay)
+fn Witness.left(self, question: Question) -> Int? { @until_limit(question) else @until_shutdown() }
+
+// The last words of a warning.
+fn Witness.deadline_words(self, question: Question) -> Text {
+  left = @left(question) else panic("there's a deadline")
+  if @until_limit(question) is none { "{left}" } else { "{left} limit" }
+}
+
+fn Witness.can_finish(self, question: Question, rate: Int, delay: Int = 0) -> Bool {
+  left = @left(question) else return true
+  question.sender.megabytes <= rate * (left - delay)
+}
+
+fn Witness.has_time(self, question: Question, delay: Int = 0) -> Bool {
+  @can_finish(question, @full_rate(question.sender), delay)
+}
+
+fn Witness.would_do(self, question: Question, rate: Int, delay: Int = 0) -> Bool {
+  2 * rate >= @full_rate(question.sender) and @can_finish(question, rate, delay)
+}
+
+fn Witness.write_time(self, sender: Sender) -> Int { sender.megabytes.ceil_div(@full_rate(sender)) }
+
+// The spare time and the drain, for the next shutdown and for a limit that counts.
+fn Witness.endings(self, question: Question) -> List<(Int, Int)> {
+  write = @write_time(question.sender)
+  [(@until_shutdown(), @drain), (@until_limit(question), @limit_drain)].filter_map(
+    ((left, drain)) => (try left - write - write / 4 - 10, drain)
+  )
+}
+
+fn Witness.is_closing(self, question: Question) -> Bool {
+  @endings(question).any(((spare, drain)) => spare <= drain or spare <= question.next_pause)
+}
+
+fn Witness.is_due(self, question: Question) -> Bool {
+  Question { sender, unsaved, next_pause, .. } = question
+  is_final = @endings(question)
+    .any(((spare, drain)) => spare <= next_pause or (spare <= drain and spare + unsaved > drain))
+  @is_worth_it(sender, unsaved) or (is_final and unsaved >= @write_time(sender))
 }
 
 fn Witness.is_worth_it(self, sender: Sender, unsaved: Int) -> Bool {
-  unsaved * unsaved * sender.nodes >= 2 * sender.megabytes.ceil_div(@full_rate(sender)) * 864_000
+  unsaved * unsaved * sender.nodes >= 2 * @write_time(sender) * 864_000
 }
 
 fn Witness.free_at(self, time: Int) -> Int {
@@ -81,8 +125,7 @@ fn Witness.free_at(self, time: Int) -> Int {
 }
 
 fn Witness.too_late_line(self, question: Question) -> Text {
-  left = @left() else panic("there's a shutdown")
-  "warn {question.sender.name} {question.serial} 900 too_late {left}"
+  "warn {question.sender.name} {question.serial} 900 too_late {@deadline_words(question)}"
 }
 
 fn number(word: Str) -> Int { word.to_int() else panic("not a number") }
@@ -103,7 +146,7 @@ pub fn Witness.check_ask(edit self, question: Question, reply: Str) {
   counted = @counted_unsaved(question)
   @withdraw(question.sender)
   @answers[question.sender] = Answered { serial: question.serial, reply }
-  if @can_finish(question.sender, @full_rate(question.sender)) {
+  if @has_time(question) {
     @check_answer(question, counted, reply)
   } else {
     expect reply == @too_late_line(question)
@@ -112,7 +155,7 @@ pub fn Witness.check_ask(edit self, question: Question, reply: Str) {
 
 fn Witness.counted_unsaved(self, question: Question) -> Int {
   place = @line.get(question.sender) else return question.unsaved
-  if question.unsaved < place.sent { return question.unsaved }
+  if question.unsaved < place.question.unsaved { return question.unsaved }
   max(question.unsaved, @clock - place.saved_at)
 }
 
@@ -120,24 +163,24 @@ fn Witness.check_copy(self, question: Question, latest: Answered, reply: Str) {
   Question { sender, serial, .. } = question
   permission = @permissions.get(sender)
   stale = "stale {sender.name} {serial} {latest.serial}"
-  if not @can_finish(sender, @full_rate(sender)) {
+  if not @has_time(question) {
     expect reply == @too_late_line(question)
   } else if serial < latest.serial or (latest.reply.starts_with("save") and permission is none) {
     expect reply == stale
   } else if permission is some(held) {
-    expect reply == if @can_finish(sender, held.rate) { latest.reply } else { stale }
+    expect reply == if @can_finish(question, held.rate) { latest.reply } else { stale }
   } else if latest.reply.contains("too_late") {
     expect reply == stale
   } else if reply == stale {
     // Its save has become due.
     expect latest.reply.contains("early")
-    expect @is_worth_it(sender, question.unsaved) or @left() is not none
+    expect @is_due(question)
   } else {
     @check_repeated_wait(question, latest.reply, reply)
   }
 }
 
-// It's only cut short for a shutdown, or to end just when the save is now due.
+// It's only cut short for a deadline, or to end just when the save is now due.
 fn Witness.check_repeated_wait(self, question: Question, first_reply: Str, reply: Str) {
   Question { sender, unsaved, .. } = question
   first = first_reply.words().list()
@@ -149,27 +192,29 @@ fn Witness.check_repeated_wait(self, question: Question, first_reply: Str, reply
   expect seconds <= number(first[3])
   is_early = words[4] == "early"
   if is_early { expect not @is_worth_it(sender, unsaved + seconds - 1) }
-  if seconds < number(first[3]) and @left() is none {
+  if seconds < number(first[3]) and @left(question) is none {
     expect is_early and @is_worth_it(sender, unsaved + seconds)
   }
 }
 
 // Checks the answer to a new question that isn't too late. Its priority goes by `counted`.
 fn Witness.check_answer(edit self, question: Question, counted: Int, reply: Str) {
-  Question { sender, serial, unsaved, .. } = question
+  Question { sender, serial, .. } = question
   words = reply.words().list()
   expect words[1] == sender.name and number(words[2]) == serial
 
   full_rate = @full_rate(sender)
   is_early = words[4] == "early"
-  is_worth_it = @is_worth_it(sender, unsaved)
-  if is_worth_it or @left() is none { expect is_early != is_worth_it }
+  expect is_early != @is_due(question)
 
   free = @bandwidth - @permissions.values().sum(permission => permission.rate)
+  rank = (@is_closing(question), sender.nodes * counted)
   ahead = @line.entry_list()
-    .filter(it => it.key.nodes * (@clock - it.value.saved_at) > sender.nodes * counted)
-    .filter(it => @can_finish(it.key, @full_rate(it.key), delay: max(it.value.returns - @clock, 0)))
-  if not is_early and ahead.is_empty() and @would_do(sender, free) {
+    .filter(
+      it => (@is_closing(it.value.question), it.key.nodes * (@clock - it.value.saved_at)) > rank
+    )
+    .filter(it => @has_time(it.value.question, delay: max(it.value.returns - @clock, 0)))
+  if not is_early and ahead.is_empty() and @would_do(question, free) {
     expect words[0] == "save" and number(words[3]) == min(free, full_rate)
   }
 
@@ -178,7 +223,7 @@ fn Witness.check_answer(edit self, question: Question, counted: Int, reply: Str)
     finishes = @clock + sender.megabytes.ceil_div(rate)
     expect rate + ahead.sum(it => if it.value.ready < finishes { @full_rate(it.key) } else { 0 })
       <= free
-    @check_permission(sender, rate, number(words[4]))
+    @check_permission(question, rate, number(words[4]))
     return
   }
 
@@ -188,25 +233,26 @@ fn Witness.check_answer(edit self, question: Question, counted: Int, reply: Str)
 
 // Checks a wait or a warning, and returns how long the job will be away.
 fn Witness.check_wait(self, question: Question, reply: Str) -> Int {
-  Question { sender, next_pause, .. } = question
+  next_pause = question.next_pause
   words = reply.words().list()
   seconds = number(words[3])
   expect 1 <= seconds <= 900 and (words[4] == "early" or words[4] == "busy")
   if words[0] == "warn" {
-    expect @left() == number(words[5])
+    expect words[5..].join(" ") == @deadline_words(question)
     return seconds
   }
 
   until_return = if next_pause > 0 { seconds.round_up(next_pause) } else { seconds }
-  expect words[0] == "wait" and @can_finish(sender, @full_rate(sender), delay: until_return)
+  expect words[0] == "wait" and @has_time(question, delay: until_return)
   until_return
 }
 
-fn Witness.check_permission(edit self, sender: Sender, rate: Int, seconds: Int) {
-  expect rate <= @full_rate(sender) and @would_do(sender, rate)
+fn Witness.check_permission(edit self, question: Question, rate: Int, seconds: Int) {
+  sender = question.sender
+  expect rate <= @full_rate(sender) and @would_do(question, rate)
   write = sender.megabytes.ceil_div(rate)
   usual = write + write / 4 + 10
-  expect seconds == min(usual, @left() else usual)
+  expect seconds == min(usual, @left(question) else usual)
   @permissions[sender] = Permission {
     rate,
     ends: @date + seconds,
@@ -221,14 +267,14 @@ fn Witness.join_line(edit self, question: Question, counted: Int, until_return: 
   sender = question.sender
   var until_room = until_return
   loop {
-    if not @can_finish(sender, @full_rate(sender), delay: until_room) { return }
+    if not @has_time(question, delay: until_room) { return }
     room = min(@free_at(@clock + until_room), @full_rate(sender))
-    if @would_do(sender, room, delay: until_room) { break }
+    if @would_do(question, room, delay: until_room) { break }
     until_room += 1
   }
 
   @line[sender] = Place {
-    sent: question.unsaved,
+    question,
     saved_at: @clock - counted,
     returns: @clock + until_return,
     ready: @clock + until_room,
