@@ -1,7 +1,7 @@
 # Notes
 
 ## Open questions
-There are none.
+- Should a job that keeps moving its limit be able to stall the line? The ticket has each question stand alone, and lets a waiter become closing while it's away. So a job whose limit moves with each question can be closing whenever others ask and never when it does, and nobody saves. That breaks rule 6, so rule 6 was kept, by the rule below on backing out. It applies only on idle storage. While any save is booked, such a job can still keep the rest of the bandwidth unused.
 
 ## Rules that must always hold
 1. The saves that are approved at any moment never add up to more than the storage's bandwidth, even across a crash.
@@ -25,6 +25,7 @@ There are none.
 - A wait is 1 to 900 s. A `busy` job is called back when it would fit beside the saves still running and the waiters ahead of it that are still to come, or sooner for its deadline.
 - A job that's told `busy` gets a place in line, unless, once it's back, the saves under way leave it no chance before its deadline. It's *ready* from its first chance. It loses the place if it's over 30 s later than expected, or is forgotten. The line holds the 1,000 jobs with the most at risk, closing or not, and on a tie for the last place, the job that has it keeps it.
 - A waiter's priority grows while it's away. On a tie, the job that's asking goes first.
+- A job *backs out* if its place is closing and its new question isn't. If it does so again before it has left the line, and no save is booked, it ranks as closing for that question.
 - A place keeps its job's limit, also across a restart. Whether a waiter is closing, or will be too late, goes by the question that gave it its place, and by the date and the config when another job asks.
 - What a waiter has built up goes with its place, and survives a restart or a move of its limit. It's lost by `done`, by being over 30 s late, and by any answer to a new question that brings no new place.
 - A place that was saved before the server kept each waiter's question carries no priority over to that job's next question, is never closing, and has room kept for it even if it will be too late.

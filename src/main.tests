@@ -574,6 +574,20 @@ test "a waiter that moves or drops its limit keeps the priority that it has buil
   })
 }
 
+test "a job that keeps moving its limit doesn't keep itself and another off idle storage" {
+  // "a" is 2 s short of closing whenever it asks, so it's closing whenever "b" does.
+  with_server(() => {
+    epoch = Clock.now()
+    line_up(epoch, "ask a 1 10 2000 20000 0 @1837")
+    expect_replies(epoch, [
+      (2, "ask b 1 10 90000 20000", "wait b 1 5 busy"),
+      (5, "ask a 2 10 2000 20000 0 @1842", "wait a 2 5 busy"),
+      (7, "ask b 2 10 90000 20000", "wait b 2 5 busy"),
+      (10, "ask a 3 10 2000 20000 0 @1847", "save a 3 1000 35"),
+    ])
+  })
+}
+
 // ## What the jobs see, through lost and repeated datagrams, restarts and changes of the config
 
 type Stop = kill | power_loss | sigterm

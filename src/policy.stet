@@ -33,6 +33,10 @@ pub data Waiter {
 
   // The question that gave it this place, as sent. It's none in a place that an older server saved.
   report: Report? = none,
+
+  // Whether, since it joined the line, its job has had a closing place and asked a question that
+  // wasn't closing, as it does by moving its limit.
+  has_backed_out: Bool = false,
 }
 
 // What the other jobs are doing, and how long they all have.
@@ -153,11 +157,30 @@ fn Situation.is_closing(self, center: Center, report: Report) -> Bool {
     or is_near(center, @calendar.until_limit(report), center.limit_drain_seconds, report)
 }
 
+fn Situation.is_place_closing(self, center: Center, place: Waiter) -> Bool {
+  place.report is some(report) and @is_closing(center, report)
+}
+
+// A job that keeps moving its limit can be closing whenever others ask, and never when it does, so
+// that nobody saves. On idle storage it can only back out once, and after that it takes its turn.
+fn Situation.ranks_as_closing(self, center: Center, report: Report) -> Bool {
+  @is_closing(center, report)
+    or (@own_place is some(place)
+      and place.has_backed_out
+      and @saves.is_empty()
+      and @is_place_closing(center, place))
+}
+
+fn Situation.has_backed_out(self, center: Center, report: Report) -> Bool {
+  place = @own_place else return false
+  place.has_backed_out or (@is_place_closing(center, place) and not @is_closing(center, report))
+}
+
 // Work that isn't saved before a deadline is sure to be lost, so a closing job goes before any that
 // isn't. Otherwise the one with more at risk does.
 fn Situation.outranks(self, center: Center, waiter: Waiter, report: Report) -> Bool {
-  is_waiter_closing = waiter.report is some(question) and @is_closing(center, question)
-  if is_waiter_closing != @is_closing(center, report) { return is_waiter_closing }
+  is_waiter_closing = @is_place_closing(center, waiter)
+  if is_waiter_closing != @ranks_as_closing(center, report) { return is_waiter_closing }
   waiter.priority_at(@now) > priority(report.nodes, @counted_unsaved(report))
 }
 
@@ -425,10 +448,18 @@ pub spec fn Waiter.is_closing(self, center: Center, calendar: Calendar) -> Bool 
   @report is some(report) and is_closing(center, calendar, report)
 }
 
+// Whether the storage is idle, and the asking job has a closing place after backing out of one.
+spec fn Situation.is_held_to_its_place(self, center: Center) -> Bool {
+  @saves.size == 0
+    and @own_place is some(place)
+    and place.has_backed_out
+    and place.is_closing(center, @calendar)
+}
+
 // Whether a waiter goes before the asking job, and could still use its turn.
 pub spec fn Situation.goes_first(self, center: Center, waiter: Waiter, report: Report) -> Bool {
   has_more_at_risk = waiter.at_risk(@now) > @at_risk(report)
-  is_before = if is_closing(center, @calendar, report) {
+  is_before = if is_closing(center, @calendar, report) or @is_held_to_its_place(center) {
     waiter.is_closing(center, @calendar) and has_more_at_risk
   } else {
     waiter.is_closing(center, @calendar) or has_more_at_risk
@@ -744,6 +775,15 @@ pub fn place_in_line(
       and waiter.at_risk(situation.now) == situation.at_risk(report)
   }
 
+  // Only a job that had a place can have backed out.
+  claim if result is some(waiter) {
+    waiter.has_backed_out
+      == (situation.own_place is some(place)
+        and (place.has_backed_out
+          or (place.is_closing(center, situation.calendar)
+            and not is_closing(center, situation.calendar, report))))
+  }
+
   // A place is only given to a job that could use it.
   claim if result is some(waiter) {
     situation.could_begin_after(center, report, waiter.ready - situation.now)
@@ -764,6 +804,7 @@ pub fn place_in_line(
     returns: situation.now + until_return,
     ready: situation.now + until_room,
     report,
+    has_backed_out: situation.has_backed_out(center, report),
   }
 }
 
@@ -866,6 +907,7 @@ pub spec fn Waiter.is_as_good_as(self, other: Waiter) -> Bool {
     and @report?.megabytes == other.report?.megabytes
     and @report?.next_pause == other.report?.next_pause
     and @report?.ends == other.report?.ends
+    and @has_backed_out == other.has_backed_out
     and @saved_at <= other.saved_at
     and @returns <= other.returns
     and @ready <= other.ready

@@ -1,5 +1,5 @@
 import random
-import ./units { Megabytes, Nodes, Rate, Seconds }
+import ./units { Megabytes, Nodes, Rate, Seconds, UnixTime }
 import ./center { Period, Shutdown }
 
 // Ten nodes can fill the storage, and a job of that size fails once a day.
@@ -416,6 +416,21 @@ test "a waiter that moves or drops its limit is no longer closing" {
   expect state.ask_at(101, "other", urgent) == :save(1000, 135)
 }
 
+test "a job that backs out of closing again ranks as closing only on idle storage" {
+  var state = state_with_waiter(closing)
+  later = Report { ..closing, ends: start + 2036 }  // It's closing from 101 s on.
+  expect state.ask_at(50, "other", urgent) == :wait(51, :busy)
+  expect state.ask_at(100, "waiter", later) == :wait(5, :busy)
+  is_idle = each(true, false)
+  if not is_idle {
+    brief = Report { nodes: 1, unsaved: 900_000, megabytes: 100 }
+    expect state.ask_at(100, "brief", brief) == :save(100, 11)
+  }
+
+  answer = state.ask_at(105, "waiter", Report { ..later, ends: start + 2041 })
+  expect answer == if is_idle { Answer.save(1000, 135) } else { :wait(5, :busy) }
+}
+
 test "a full line keeps the jobs with the most at risk, even if another is closing" {
   var state = State {}
   _ = state.ask_at(0, "saving", routine)
@@ -619,7 +634,14 @@ test "in a crowded center, every job saves during the drain" {
 
 // ## Jobs that stay paused until they may save
 
-data PausedJob { name: JobName, report: Report, counted_percent: Int, since: Int, asks_at: Int }
+data PausedJob {
+  name: JobName,
+  report: Report,
+  counted_percent: Int,
+  since: Int,
+  asks_at: Int,
+  until_limit: Int? = none,  // Its limit doesn't count paused time, so it moves with each question.
+}
 
 // It has about as much at risk as the others, so that the order of the line is close.
 fn draw_paused_job(edit rng: random.Rng, name: JobName, since: Int) -> PausedJob {
@@ -637,7 +659,8 @@ fn draw_paused_job(edit rng: random.Rng, name: JobName, since: Int) -> PausedJob
 // Returns whether it may save. If not, it will ask again when it's told to.
 fn PausedJob.ask(edit self, edit state: State) -> Bool {
   unsaved = @report.unsaved + (@asks_at - @since) * @counted_percent / 100
-  answer = state.ask_at(@asks_at, @name, Report { ..@report, unsaved })
+  ends = @until_limit.map(seconds => UnixTime(start + @asks_at + seconds))
+  answer = state.ask_at(@asks_at, @name, Report { ..@report, unsaved, ends })
   :wait(seconds, :busy) = answer else {
     expect answer is :save(_, _)
     return true
@@ -654,10 +677,21 @@ test "waiting jobs never keep each other off idle storage, however they count pa
   expect state.ask_at(0, "first", Report { ..urgent, megabytes: 2000 }) is :save(1000, _)
   count = 2 + rng.below(4)
   var jobs = List.filled_by(count, i => draw_paused_job(edit rng, "job-{i}", since: i))
-  for edit job in jobs { expect not job.ask(edit state) }
+  has_limits = each(false, true)
+  for edit job in jobs {
+    if has_limits and rng.below(3) > 0 {
+      // It's closing, or soon will be.
+      write = job.report.megabytes.ceil_div(small_center.full_rate(job.report.nodes))
+      job.until_limit = 1800 + write + write / 4 + 10 + rng.below(12) - 2
+    }
+
+    expect not job.ask(edit state)
+  }
+
   state.finish("first", 1)
 
-  // In a round, every job asks. One can only pass with no save if a larger job takes the lead.
+  // In a round, every job asks. One can only pass with no save if a larger job takes the lead,
+  // or a job with a limit does so by becoming closing, or backs out of that for the first time.
   var idle_rounds = 0, refused = Set<JobName>()
   while jobs.find_min_by(job => job.asks_at) is some(next) {
     if jobs[next].ask(edit state) {
@@ -667,7 +701,8 @@ test "waiting jobs never keep each other off idle storage, however they count pa
     } else {
       refused.add(jobs[next].name)
       if refused.size == jobs.size { (idle_rounds, refused) = (idle_rounds + 1, Set()) }
-      expect idle_rounds < Set.of(jobs.map(job => job.report.nodes)).size
+      sizes = Set.of(jobs.map(job => job.report.nodes)).size
+      expect idle_rounds < sizes + 2 * jobs.count(job => job.until_limit is not none)
     }
   }
 }

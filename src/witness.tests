@@ -19,7 +19,10 @@ pub fn Question.line(self, unix_offset: Int) -> Text {
 
 // `ends` is a date, and the other times are on the server's clock.
 data Permission { rate: Int, ends: Int, finishes: Int, expires: Int }
-data Place { question: Question, saved_at: Int, returns: Int, ready: Int }
+data Place { question: Question, saved_at: Int, returns: Int, ready: Int, back_outs: Int }
+
+// What a new question is judged by, given the place that its job had.
+data Standing { counted: Int, back_outs: Int, is_closing: Bool }
 data Answered { serial: Int, reply: Text }
 
 pub const shutdown_seconds = 200
@@ -143,11 +146,11 @@ pub fn Witness.check_ask(edit self, question: Question, reply: Str) {
     return
   }
 
-  counted = @counted_unsaved(question)
+  standing = @standing(question)
   @withdraw(question.sender)
   @answers[question.sender] = Answered { serial: question.serial, reply }
   if @has_time(question) {
-    @check_answer(question, counted, reply)
+    @check_answer(question, standing, reply)
   } else {
     expect reply == @too_late_line(question)
   }
@@ -157,6 +160,17 @@ fn Witness.counted_unsaved(self, question: Question) -> Int {
   place = @line.get(question.sender) else return question.unsaved
   if question.unsaved < place.question.unsaved { return question.unsaved }
   max(question.unsaved, @clock - place.saved_at)
+}
+
+fn Witness.standing(self, question: Question) -> Standing {
+  place = @line.get(question.sender)
+  backs_out = place is some(it) and @is_closing(it.question) and not @is_closing(question)
+  back_outs = (place?.back_outs else 0) + (if backs_out { 1 } else { 0 })
+  Standing {
+    counted: @counted_unsaved(question),
+    back_outs,
+    is_closing: @is_closing(question) or (backs_out and back_outs > 1 and @permissions.size == 0),
+  }
 }
 
 fn Witness.check_copy(self, question: Question, latest: Answered, reply: Str) {
@@ -197,8 +211,8 @@ fn Witness.check_repeated_wait(self, question: Question, first_reply: Str, reply
   }
 }
 
-// Checks the answer to a new question that isn't too late. Its priority goes by `counted`.
-fn Witness.check_answer(edit self, question: Question, counted: Int, reply: Str) {
+// Checks the answer to a new question that isn't too late.
+fn Witness.check_answer(edit self, question: Question, standing: Standing, reply: Str) {
   Question { sender, serial, .. } = question
   words = reply.words().list()
   expect words[1] == sender.name and number(words[2]) == serial
@@ -208,7 +222,7 @@ fn Witness.check_answer(edit self, question: Question, counted: Int, reply: Str)
   expect is_early != @is_due(question)
 
   free = @bandwidth - @permissions.values().sum(permission => permission.rate)
-  rank = (@is_closing(question), sender.nodes * counted)
+  rank = (standing.is_closing, sender.nodes * standing.counted)
   ahead = @line.entry_list()
     .filter(
       it => (@is_closing(it.value.question), it.key.nodes * (@clock - it.value.saved_at)) > rank
@@ -228,7 +242,7 @@ fn Witness.check_answer(edit self, question: Question, counted: Int, reply: Str)
   }
 
   until_return = @check_wait(question, reply)
-  if not is_early { @join_line(question, counted, until_return) }
+  if not is_early { @join_line(question, standing, until_return) }
 }
 
 // Checks a wait or a warning, and returns how long the job will be away.
@@ -263,7 +277,7 @@ fn Witness.check_permission(edit self, question: Question, rate: Int, seconds: I
   expect @permissions.values().sum(it => if it.ends >= @date { it.rate } else { 0 }) <= @bandwidth
 }
 
-fn Witness.join_line(edit self, question: Question, counted: Int, until_return: Int) {
+fn Witness.join_line(edit self, question: Question, standing: Standing, until_return: Int) {
   sender = question.sender
   var until_room = until_return
   loop {
@@ -275,8 +289,9 @@ fn Witness.join_line(edit self, question: Question, counted: Int, until_return: 
 
   @line[sender] = Place {
     question,
-    saved_at: @clock - counted,
+    saved_at: @clock - standing.counted,
     returns: @clock + until_return,
     ready: @clock + until_room,
+    back_outs: standing.back_outs,
   }
 }
