@@ -76,6 +76,12 @@ fn warning_for(center: Center, date: Moment, command: Command) -> Answer? {
     result is none
   }
 
+  // Whatever the shutdowns, a job is warned once its limit would cut its save off.
+  claim if command is :ask(report) and report.ends is some(ends) {
+    write = report.megabytes.ceil_div(center.full_rate(report.nodes))
+    if date.micros() + write * 1_000_000 > ends * 1_000_000 { result is not none }
+  }
+
   :ask(report) = command else return none
   policy.too_late_warning(center, Calendar(center, date), report)
 }

@@ -287,6 +287,14 @@ pub fn State.ask(
     report.megabytes <= rate * seconds
   }
 
+  // **Limits.** Whatever the shutdowns, no job is told to start a save that its limit would cut
+  // off.
+  claim if result is :answer(:save(rate, seconds)) and report.ends is some(ends) {
+    micros_left = ends * 1_000_000 - date.micros()
+    report.megabytes.ceil_div(rate) * 1_000_000 <= micros_left
+      and (not is_new or seconds * 1_000_000 <= micros_left)
+  }
+
   calendar = Calendar(center, date)
   if @questions.get(job) is some(latest) and serial <= latest.serial {
     @questions.put(job, Question { ..latest, last_heard: @now })

@@ -54,6 +54,9 @@ fn main() {
     "save {id} 100000 12500010",
   )
   check(socket, "done {id}", "ok {id}")
+  largest = "ask {id} 10000000 1000000000 1000000000000 1000000000"
+  check(socket, "{largest} 10000000000", "stale {id} {Int.max_value()}")
+  check(socket, "{largest} 1000000000", "warn {id} 900 too_late 0 limit")
 
   var saves = List<Text>(), waits = 0
   for first in 1..max_jobs by batch_size {
@@ -73,5 +76,11 @@ fn main() {
   job = saves[999].words().list()[1]
   check(socket, "ask {job} 1 1 9000000 1000000", saves[999])
   check(socket, "ask job-99999 2 1 900000000 1000000", "wait job-99999 2 900 busy")
+
+  // With room for one more save, a closing job goes before the whole line.
+  check(socket, "done {job} 1", "ok {job} 1")
+  check(socket, "ask job-99998 2 1 8000000 1000000", "wait job-99998 2 900 busy")
+  ends = Clock.now().seconds() + 14_000
+  check(socket, "ask job-99998 3 1 8000000 1000000 0 {ends}", "save job-99998 3 100 12510")
   if exec.stop(restarted, :term, 10s) is not :exited(0) { panic("the server didn't stop cleanly") }
 }
