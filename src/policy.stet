@@ -176,28 +176,45 @@ fn Situation.has_backed_out(self, center: Center, report: Report) -> Bool {
   place.has_backed_out or (@is_place_closing(center, place) and not @is_closing(center, report))
 }
 
-// Work that isn't saved before a deadline is sure to be lost, so a closing job goes before any that
-// isn't. Otherwise the one with more at risk does.
-fn Situation.outranks(self, center: Center, waiter: Waiter, report: Report) -> Bool {
-  is_waiter_closing = @is_place_closing(center, waiter)
-  if is_waiter_closing != @ranks_as_closing(center, report) { return is_waiter_closing }
-  waiter.priority_at(@now) > priority(report.nodes, @counted_unsaved(report))
+// What each waiter is compared with: the asking job's rank, and when its save would be written.
+data Bid { is_closing: Bool, priority: Int, finishes: Int }
+
+fn Situation.bid(self, center: Center, report: Report, rate: Int) -> Bid {
+  Bid {
+    is_closing: @ranks_as_closing(center, report),
+    priority: priority(report.nodes, @counted_unsaved(report)),
+    finishes: @now + report.megabytes.ceil_div(rate),
+  }
 }
 
-// A waiter that's in time holds up a job that it outranks, but only if that job's save at `rate`
-// would still be running when the waiter is ready. Shorter saves use the storage meanwhile.
-fn Situation.is_ahead(self, center: Center, waiter: Waiter, report: Report, rate: Int) -> Bool {
-  waiter.ready < @now + report.megabytes.ceil_div(rate)
-    and @outranks(center, waiter, report)
+// Work that isn't saved before a deadline is sure to be lost, so a closing job goes before any that
+// isn't. Otherwise the one with more at risk does.
+fn Situation.outranks(self, center: Center, waiter: Waiter, bid: Bid) -> Bool {
+  if waiter.priority_at(@now) > bid.priority {
+    not bid.is_closing or @is_place_closing(center, waiter)
+  } else {
+    not bid.is_closing and @is_place_closing(center, waiter)
+  }
+}
+
+// A waiter that's in time holds up a job that it outranks, but only if that job's save would still
+// be running when the waiter is ready. Shorter saves use the storage meanwhile.
+fn Situation.is_ahead(self, center: Center, waiter: Waiter, bid: Bid) -> Bool {
+  waiter.ready < bid.finishes
+    and @outranks(center, waiter, bid)
     and @is_back_in_time(center, waiter)
 }
 
-fn Situation.rate_held_for(self, center: Center, waiter: Waiter, report: Report, rate: Int) -> Int {
-  if @is_ahead(center, waiter, report, rate) { center.full_rate(waiter.nodes) } else { 0 }
+fn Situation.rate_held_for(self, center: Center, waiter: Waiter, bid: Bid) -> Int {
+  if @is_ahead(center, waiter, bid) { center.full_rate(waiter.nodes) } else { 0 }
 }
 
 fn Situation.rate_held_ahead(self, center: Center, report: Report, rate: Int) -> Int {
-  @waiters.sum(waiter => @rate_held_for(center, waiter, report, rate))
+  require rate > 0
+  claim result == @waiters.sum(waiter => @rate_owed(center, waiter, report, rate))
+
+  bid = @bid(center, report, rate)
+  @waiters.sum(waiter => @rate_held_for(center, waiter, bid))
 }
 
 // The rate that a job could have now, if there's one that's fast enough.
@@ -286,8 +303,9 @@ fn Situation.holds_of_waiters(self, center: Center, report: Report, rate: Int) -
     held_after(result, seconds) == @rate_awaited_after(center, report, rate, seconds)
   }
 
+  bid = @bid(center, report, rate)
   @waiters
-    .filter(waiter => @is_ahead(center, waiter, report, rate))
+    .filter(waiter => @is_ahead(center, waiter, bid))
     .map(waiter => Hold { rate: center.full_rate(waiter.nodes), seconds: waiter.ready - @now + 1 })
 }
 

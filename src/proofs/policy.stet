@@ -10,8 +10,8 @@ proof fn holds_no_more(
 ) {
   require rate > 0
   require more == Report { ..less, unsaved: more.unsaved } and more.unsaved >= less.unsaved
-  claim situation.waiters.sum(waiter => situation.rate_held_for(center, waiter, more, rate))
-    <= situation.waiters.sum(waiter => situation.rate_held_for(center, waiter, less, rate))
+  claim situation.waiters.sum(waiter => situation.rate_owed(center, waiter, more, rate))
+    <= situation.waiters.sum(waiter => situation.rate_owed(center, waiter, less, rate))
 }
 
 proof fn holds_what_is_owed(
@@ -23,7 +23,7 @@ proof fn holds_what_is_owed(
 ) {
   require 0 < slowest <= rate
   claim situation.waiters.sum(waiter => situation.rate_owed(center, waiter, report, rate))
-    <= situation.waiters.sum(waiter => situation.rate_held_for(center, waiter, report, slowest))
+    <= situation.waiters.sum(waiter => situation.rate_owed(center, waiter, report, slowest))
 }
 
 proof fn waits_no_longer(center: Center, situation: Situation, less: Report, more: Report) {
@@ -119,8 +119,8 @@ proof fn holds_the_same(
   rate: Int,
 ) {
   require rate > 0, without.lacks_only_harmless_waiters(center, situation, report)
-  claim situation.waiters.sum(waiter => situation.rate_held_for(center, waiter, report, rate))
-    == without.waiters.sum(waiter => without.rate_held_for(center, waiter, report, rate))
+  claim situation.waiters.sum(waiter => situation.rate_owed(center, waiter, report, rate))
+    == without.waiters.sum(waiter => without.rate_owed(center, waiter, report, rate))
 }
 
 proof fn awaits_the_same(
