@@ -6,6 +6,8 @@ import ./units { Report }
 pub data Calendar { date: Moment, until_shutdown: Size? }
 
 pub fn Calendar.new(center: Center, date: Moment) -> Calendar {
+  claim result.date == date and result.until_shutdown == center.seconds_until_shutdown(date)
+
   Calendar { date, until_shutdown: center.seconds_until_shutdown(date) }
 }
 
