@@ -1,5 +1,4 @@
-// Tries the built server on real sockets: the largest numbers, a full line, and a kill.
-// slow/most_jobs.sh runs it with the most jobs.
+// Tries the built server on real sockets: the largest numbers, the most jobs, and a kill.
 import exec
 import io
 import net
@@ -7,7 +6,6 @@ import settings
 import tasks
 
 const max_jobs = 100_000
-const usual_jobs = 10_000
 const batch_size = 50
 
 // The storage has room for 1,000 jobs of one node.
@@ -45,7 +43,6 @@ fn check(socket: net.Socket, request: Str, expected: Str) {
 
 fn main() {
   port = settings.port("PORT") else panic("PORT isn't set")
-  jobs = if Env.get("MOST_JOBS") is none { usual_jobs } else { max_jobs }
   io.save("center.json", center_json)
   server = start_server(port)
   :ok(socket) = Udp.connect("127.0.0.1", port) else panic("no socket")
@@ -62,8 +59,8 @@ fn main() {
   check(socket, "{largest} 1000000000", "warn {id} 900 too_late 0 limit")
 
   var saves = List<Text>(), waits = 0
-  for first in 1..jobs by batch_size {
-    size = min(batch_size, jobs - first)
+  for first in 1..max_jobs by batch_size {
+    size = min(batch_size, max_jobs - first)
     requests = List.filled_by(size, i => "ask job-{first + i} 1 1 9000000 1000000")
     for reply in exchange(socket, requests) {
       if reply.ends_with(" 100 12510") { saves.push(reply) }
@@ -71,21 +68,19 @@ fn main() {
     }
   }
 
-  if saves.size != 1000 or waits != jobs - 1001 { panic("{saves.size} saves, {waits} waits") }
-  if jobs == max_jobs {
-    check(socket, "ask extra 1 1 9000000 1000000", "error extra 1 full")
-  }
+  if saves.size != 1000 or waits != max_jobs - 1001 { panic("{saves.size} saves, {waits} waits") }
+  check(socket, "ask extra 1 1 9000000 1000000", "error extra 1 full")
 
   _ = exec.stop(server, :kill, 10s)
   restarted = start_server(port)
   job = saves[999].words().list()[1]
   check(socket, "ask {job} 1 1 9000000 1000000", saves[999])
-  check(socket, "ask job-9999 2 1 900000000 1000000", "wait job-9999 2 900 busy")
+  check(socket, "ask job-99999 2 1 900000000 1000000", "wait job-99999 2 900 busy")
 
   // With room for one more save, a closing job goes before the whole line.
   check(socket, "done {job} 1", "ok {job} 1")
-  check(socket, "ask job-9998 2 1 8000000 1000000", "wait job-9998 2 900 busy")
+  check(socket, "ask job-99998 2 1 8000000 1000000", "wait job-99998 2 900 busy")
   ends = Clock.now().seconds() + 14_000
-  check(socket, "ask job-9998 3 1 8000000 1000000 0 {ends}", "save job-9998 3 100 12510")
+  check(socket, "ask job-99998 3 1 8000000 1000000 0 {ends}", "save job-99998 3 100 12510")
   if exec.stop(restarted, :term, 10s) is not :exited(0) { panic("the server didn't stop cleanly") }
 }
