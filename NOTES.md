@@ -1,7 +1,8 @@
 # Notes
 
 ## Open questions
-- Should a job that keeps moving its limit be able to stall the line? The ticket has each question stand alone, and lets a waiter become closing while it's away. So a job whose limit moves with each question can be closing whenever others ask and never when it does, and nobody saves. That breaks rule 6, so rule 6 was kept, by the rule below on backing out. It applies only on idle storage. While any save is booked, such a job can still keep the rest of the bandwidth unused.
+- What should `more` get when there's no room for it? The ticket always gives the time, but in the 30 s after a permission its bandwidth may have gone to another job, and the config may have cut the bandwidth. That would break rule 1, so rule 1 was kept, by the rule below on room. Holding the bandwidth for those 30 s would go against the ticket's first case.
+- May a permission that an older server gave be lengthened? Its question's `ENDS` wasn't saved, so that could break rule 11, and it isn't.
 
 ## Rules that must always hold
 1. The saves that are approved at any moment never add up to more than the storage's bandwidth, even across a crash.
@@ -13,13 +14,20 @@
 7. I'm never held up for a waiter that will be too late when it's back.
 8. If I give my time limit, I'm never told to start a save that can't finish before it, and I'm told when mine no longer can.
 9. When I'm closing, I'm never held up for a waiter that isn't.
+10. Asking for more time never shortens my permission or changes its rate.
+11. I'm never given more time that runs past my deadline.
+12. Time that I'm given stays mine across a crash.
 
 ## Other rules
 - A job's time limit *counts* while it leaves fewer whole seconds than the next shutdown, or there's none. The job's *deadline* is a limit that counts, or else the next shutdown.
 - A limit that counts brings final saves as a shutdown does, with a drain of its own. The shutdown's final saves are still due.
 - A job is *closing* when its spare time before the next shutdown, or before a limit that counts, is no more than the greater of that one's drain and its `NEXT_PAUSE`. Spare time is the time left, less the write at its full rate, a quarter of that, and 10 s.
 - A job's full rate is what its nodes can write, up to the whole bandwidth. It may be given as little as half of that, if it can still finish before its deadline.
-- A permission lasts for the write, plus a quarter, plus 10 s, but ends by the job's deadline.
+- A permission first lasts for the write, plus a quarter, plus 10 s, but ends by the job's deadline.
+- `more` lengthens it to at most three times that, counted from its question, until 30 s after the last second that it then has. The save is then expected to write until its new end.
+- There's *room* for more time if the save's rate and those of all the other booked saves fit in the bandwidth, whoever is waiting. Without room, a permission that still holds is repeated at the length that it has, and one that has run out is `stale`. The same goes for a permission that an older server gave.
+- A `more` for no longer than the permission already has gets that length, even if its own `SECONDS` have passed. Only its own `SECONDS`, up to three times the first length, are compared with the deadline.
+- For that comparison, the time since the question goes by the date, so it includes the time that the server was down. If the server's clock shows that the date has been set, it goes by that clock's whole seconds.
 - Neither a closing job nor a change of the config ever takes a permission back. If the bandwidth is cut, the saves under way may exceed the new figure, and nothing more is approved until they fit.
 - The failure rate pools all the periods, and counts one more failure than they list.
 - A wait is 1 to 900 s. A `busy` job is called back when it would fit beside the saves still running and the waiters ahead of it that are still to come, or sooner for its deadline.
@@ -33,11 +41,11 @@
 - A job isn't called for a final save while its unsaved time is shorter than the write would take.
 - During a shutdown, every question is answered `too_late`, with 0 seconds left.
 - A retransmission gets its first answer, unless the save can no longer finish (`too_late`). It's `stale` if that answer is a permission that has ended or is now too slow for the deadline, or an `early` or a `too_late` that's no longer true. A repeated wait or warning is brought up to date: it keeps its reason, is never longer, and gives the time left now. The serial alone makes it a retransmission, and its deadline goes by the `ENDS` in that copy.
-- A job that's too late is warned at once, whatever its serial, and even when the server is full or its writes fail or hang.
+- A job that's too late is warned at once, whatever its serial, and even when the server is full or its writes fail or hang. So is a `more` that would run past its deadline, unless it's `stale`.
 - Up to 1,024 requests wait for the disk. Any more get no reply, unless they're too late.
-- The time from the last request before a restart until the server is up again doesn't count toward a booking. So a restart may lengthen one, and on a quiet server, a dead job's booking that ran out hours before is held again in full.
+- The time from the last request before a restart until the server is up again doesn't count toward a booking, or the 30 s after it. So a restart may lengthen one, and on a quiet server, a dead job's booking that ran out hours before is held again in full.
 - Nor does the line count that time. It adds to a waiter's priority only if the job includes it in `UNSAVED`. A waiter is expected back that much later, also in judging whether it will be too late.
-- The server knows up to 100,000 jobs, and forgets one that has sent neither `ask` nor `done` for a day and has no save under way.
+- The server knows up to 100,000 jobs, and forgets one that has sent no request for a day, has no save under way and can't still ask for more time.
 - A job has 1 to 10^7 nodes and 1 to 10^12 MB to write, and its durations are at most 10^9 s.
-- A datagram that's over 512 bytes, or doesn't begin with `ask` or `done`, gets no reply.
-- Each approval is logged with its job and serial, so the operator can end a dead job's save with `done`.
+- A datagram that's over 512 bytes, or doesn't begin with `ask`, `more` or `done`, gets no reply.
+- Each approval and each lengthening is logged with its job and serial, so the operator can end a dead job's save with `done`.
