@@ -1,6 +1,6 @@
 // How long a job has left, before the next shutdown or its own time limit.
 import ./center { Center }
-import ./units { Report }
+import ./units { Report, UnixTime }
 
 // The date, and what the config has planned from then on. It's the same for every job.
 pub data Calendar { date: Moment, until_shutdown: Size? }
@@ -13,8 +13,8 @@ pub fn Calendar.new(center: Center, date: Moment) -> Calendar {
 
 // The whole seconds until a job's time limit, if that counts. It only does while it leaves fewer
 // than the next shutdown.
-pub fn Calendar.until_limit(self, report: Report) -> Size? {
-  claim if report.ends is some(ends) {
+pub fn Calendar.until_ends(self, limit: UnixTime?) -> Size? {
+  claim if limit is some(ends) {
     left = max((ends * 1_000_000 - @date.micros()) / 1_000_000, 0)
     if @until_shutdown is some(sooner) and sooner <= left {
       result is none
@@ -25,9 +25,11 @@ pub fn Calendar.until_limit(self, report: Report) -> Size? {
     result is none
   }
 
-  left = max((Moment.from_seconds(try report.ends) - @date).seconds(), 0)
+  left = max((Moment.from_seconds(try limit) - @date).seconds(), 0)
   if @until_shutdown is some(sooner) and sooner <= left { none } else { left }
 }
+
+pub fn Calendar.until_limit(self, report: Report) -> Size? { @until_ends(report.ends) }
 
 // The whole seconds in which a job's save has to finish.
 pub fn Calendar.until_deadline(self, report: Report) -> Size? {

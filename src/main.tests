@@ -588,6 +588,129 @@ test "a job that keeps moving its limit doesn't keep itself and another off idle
   })
 }
 
+// ## Saves that ask for more time
+
+// "a" has the whole bandwidth until 35 s. `limit` goes at the end of its question.
+fn begin_save(epoch: Moment, limit: Str = "") {
+  expect_replies(epoch, [(0, "ask a 1 10 90000 20000 {limit}", "save a 1 1000 35")])
+}
+
+// Checks the replies to the requests that follow that permission.
+fn expect_after_save(exchanges: [(Int, Str, Str)]) {
+  with_server(() => {
+    epoch = Clock.now()
+    begin_save(epoch)
+    expect_replies(epoch, exchanges)
+  })
+}
+
+test "a lengthened save keeps its bandwidth, and is expected to write, until its new end" {
+  expect_after_save([
+    (30, "more a 1 80", "save a 1 1000 80"),
+    (30, "ask b 1 10 90000 20000", "wait b 1 50 busy"),
+    (80, "ask b 2 10 90050 20000", "wait b 2 5 busy"),
+    (81, "ask b 3 10 90051 20000", "save b 3 1000 35"),
+  ])
+}
+
+test "a permission only grows, up to three times, and a copy of its question gets the first" {
+  expect_after_save([
+    (10, "more a 1 20", "save a 1 1000 35"),
+    (10, "more a 1 60", "save a 1 1000 60"),
+    (10, "more a 1 50", "save a 1 1000 60"),
+    (10, "more a 1 106", "save a 1 1000 105"),
+    (10, "more a 1 1000000000", "save a 1 1000 105"),
+    (10, "ask a 1 10 90000 20000", "save a 1 1000 35"),
+    (100, "more a 1 60", "save a 1 1000 105"),
+  ])
+}
+
+test "a save that isn't lengthened is still expected to end when it was" {
+  expect_after_save([
+    (10, "more a 1 35", "save a 1 1000 35"),
+    (10, "ask b 1 10 90000 20000", "wait b 1 10 busy"),
+  ])
+}
+
+test "more time never runs past the question's limit, or a shutdown that was announced since" {
+  has_limit = each(true, false)
+  with_server(() => {
+    epoch = Clock.now()
+    begin_save(epoch, if has_limit { "0 @60" } else { "" })
+    if not has_limit { announce_shutdown_at(epoch, 60) }
+    warning = if has_limit { "warn a 1 900 too_late 30 limit" } else { "warn a 1 900 too_late 30" }
+    expect_replies(epoch, [
+      (30, "more a 1 61", warning),
+      (30, "more a 1 60", "save a 1 1000 60"),
+      (30, "more a 1 61", warning),
+      (30, "more a 1 1", "save a 1 1000 60"),
+    ])
+  })
+}
+
+test "only the time that counts is compared with the deadline" {
+  with_server(() => {
+    epoch = Clock.now()
+    begin_save(epoch, "0 @105")
+    expect_replies(epoch, [(30, "more a 1 5000", "save a 1 1000 105")])
+  })
+}
+
+test "more time is only for a job's latest question, if that got a permission and isn't done" {
+  expect_after_save([
+    (0, "more a 2 80", "stale a 2 1"),
+    (0, "more z 7 80", "stale z 7 7"),
+    (0, "ask c 1 10 100 20000", "wait c 1 900 early"),
+    (0, "more c 1 80", "stale c 1 1"),
+    (40, "done a 1", "ok a 1"),
+    (40, "more a 1 80", "stale a 1 1"),
+    (40, "ask a 2 10 90000 20000", "save a 2 1000 35"),
+    (40, "more a 1 80", "stale a 1 2"),
+    (40, "done a 2", "ok a 2"),
+    (40, "more a 2 80", "stale a 2 2"),
+  ])
+}
+
+test "a bad request for more time is told what's wrong" {
+  expect_after_save([
+    (0, "more a 1 0", "invalid seconds"),
+    (0, "more a 1 1000000001", "invalid seconds"),
+    (0, "more a 1", "invalid fields"),
+    (0, "more a 1 80 1", "invalid fields"),
+  ])
+}
+
+test "more time is given whoever is waiting, is logged, and is kept across a crash" {
+  loses_power = each(false, true)
+  with_server(() => {
+    epoch = Clock.now()
+    begin_save(epoch)
+    since = checkpoint()
+    expect_replies(epoch, [
+      (0, "ask b 1 10 900000 20000 0 @100", "wait b 1 20 busy"),
+      (10, "more a 1 50", "save a 1 1000 50"),
+    ])
+    expect since.was_logged("approved a 1: 1000 MB/s for 50 s")
+    if loses_power { power_loss() } else { kill() }
+    start([])
+
+    // The server's clock carries on from just 10 s, so this is at 20 s by that clock.
+    question = "ask b 2 10 900020 20000 0 {limit_at(epoch, 100)}"
+    expect send_at(Clock.now(), 10, question) == "wait b 2 30 busy"
+  })
+}
+
+test "when the bandwidth is cut, no save is lengthened until they all fit in it" {
+  with_server(() => {
+    expect send("ask a 1 5 90000 50000") == "save a 1 500 135"
+    expect send("ask b 1 5 90000 50000") == "save b 1 500 135"
+    reload_config([("center.json", center_json.replace("1000", "500"))])
+    expect send("more a 1 200") == "save a 1 500 135"
+    expect send("done b 1") == "ok b 1"
+    expect send("more a 1 200") == "save a 1 500 200"
+  })
+}
+
 // ## What the jobs see, through lost and repeated datagrams, restarts and changes of the config
 
 type Stop = kill | power_loss | sigterm

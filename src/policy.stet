@@ -5,7 +5,7 @@ import ./calendar { Calendar }
 import ./center { Center }
 import ./units { Megabytes, Nodes, Rate, Report, Seconds, Time }
 
-const longest_wait = 900
+pub const longest_wait = 900
 const shortest_busy_wait = 5
 
 pub type Reason = early | busy | too_late

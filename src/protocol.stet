@@ -1,11 +1,11 @@
 // The text of requests and replies, which README.md describes.
 import ./state { Reply }
-import ./units { JobName, Megabytes, Nodes, Report, Seconds, Serial, UnixTime }
+import ./units { JobName, Length, Megabytes, Nodes, Report, Seconds, Serial, UnixTime }
 
-pub type Command = ask(Report) | done
+pub type Command = ask(Report) | more(seconds: Length) | done
 pub data Request { job: JobName, serial: Serial, command: Command }
 
-pub type Field = fields | job | serial | nodes | unsaved | megabytes | next_pause | ends
+pub type Field = fields | job | serial | nodes | unsaved | megabytes | next_pause | ends | seconds
 pub type ParseError = not_a_request | invalid(Field)
 
 fn number(word: [u8], field: Field) -> Int fails ParseError {
@@ -32,8 +32,10 @@ pub fn parse(datagram: [u8]) -> Request fails ParseError {
       ..parse_report(nodes, unsaved, megabytes, next_pause),
       ends: UnixTime.of(number(ends, :ends)) else fail :invalid(:ends),
     })
+    ["more", _, _, seconds] =>
+      :more(Length.of(number(seconds, :seconds)) else fail :invalid(:seconds))
     ["done", _, _] => :done
-    ["ask", ..] | ["done", ..] => fail :invalid(:fields)
+    ["ask", ..] | ["more", ..] | ["done", ..] => fail :invalid(:fields)
     else => fail :not_a_request
   }
 

@@ -20,6 +20,10 @@ test "any request reads back as it was written" (serial: Serial, report: Report)
   expect parse("done {job} {serial}\r\n") == Request { job, serial, command: :done }
 }
 
+test "a request for more time reads back as it was written" (serial: Serial, seconds: Length) {
+  expect parse("more a {serial} {seconds}") == Request { job: "a", serial, command: :more(seconds) }
+}
+
 test "each reply is written as README.md says" {
   for (reply, line) in [
     (Reply.answer(:save(500, 135)), "save a 7 500 135\n"),
@@ -48,6 +52,13 @@ test "each field is checked" {
     ("ask a 1 1 1 1 0 noon", :ends),
     ("ask a 1 1 1 1 soon", :next_pause),
     ("ask a 1 1 1 1 1000000001", :next_pause),
+    ("more a 1", :fields),
+    ("more a 1 80 1", :fields),
+    ("more a 1 0", :seconds),
+    ("more a 1 1000000001", :seconds),
+    ("more a 1 -5", :seconds),
+    ("more a x 80", :serial),
+    ("more a/b 1 80", :job),
     ("done a", :fields),
     ("done a x", :serial),
     ("ask a/b 1 1 1 1", :job),

@@ -36,6 +36,7 @@ fn carry_out(center: Center, clock: ServerClock, request: Request) -> Reply {
     state.advance_to(clock.now())
     match command {
       :ask(report) => state.ask(center, tx.now, job, serial, report)
+      :more(seconds) => state.lengthen(center, tx.now, job, serial, seconds)
       :done => {
         tx.allow_when_full()
         state.finish(job, serial)

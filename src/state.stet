@@ -5,8 +5,9 @@ import server/saved_state
 import server/store
 import ./calendar { Calendar }
 import ./center { Center }
+import ./permission { Permission }
 import ./policy { Answer, Save, Situation, Waiter }
-import ./units { JobName, Rate, Report, Serial, Time }
+import ./units { JobName, Length, Rate, Report, Serial, Time }
 
 // How late a waiter may be before it loses its place, so that a dead job can't idle the storage.
 const waiter_grace = 30
@@ -19,6 +20,9 @@ const max_jobs = 100_000
 // Every request looks at the whole line. A job that doesn't fit in it still waits for those that
 // do, and joins them once it has more at risk than the last.
 const max_waiters = 1000
+
+// A permission can grow to this many times its first length.
+const max_growth = 3
 
 // A job's latest question, which is kept so that a retransmission isn't decided again.
 data Question { serial: Serial, answer: Answer, last_heard: Int }
@@ -49,6 +53,8 @@ pub type State {
   questions: store.Table<JobName, Question, store.InMemory, QuestionIndexes> = store.Table(),
   saves: store.Table<JobName, Save, store.InMemory, SaveIndexes> = store.Table(),
   waiters: store.Table<JobName, Waiter, store.InMemory, WaiterIndexes> = store.Table(),
+  // One for each job whose latest question was told to save, until it says `done`.
+  permissions: store.Table<JobName, Permission> = store.Table(),
 }
 
 pub type Reply = answer(Answer) | stale(latest: Serial) | ok | full | unavailable
@@ -66,9 +72,11 @@ pub State is saved_state.Stored {
 
     approved = after.saves.all_changes(
       before.saves,
-      (job, _, save) => save is none or after.has_just_approved(before, job),
+      (job, _, save) => save is none
+        or after.has_just_approved(before, job)
+        or after.has_just_lengthened(before, job),
     )
-    kept_approved = tx.keeps_rule("a save is booked as a new question was answered", approved)
+    kept_approved = tx.keeps_rule("a save is booked only as it's approved or lengthened", approved)
     proved require kept_approved
 
     held = after.saves.all_changes(before.saves, (job, save, _) => after.may_end(job, save))
@@ -105,6 +113,16 @@ fn State.has_just_approved(self, before: State, job: JobName) -> Bool {
     and answer is :save(rate, seconds)
     and save.rate == rate
     and save.expires == @now + seconds
+}
+
+fn State.has_just_lengthened(self, before: State, job: JobName) -> Bool {
+  save = @saves.get(job) else return false
+  Question { serial, answer, .. } = before.questions.get(job) else return false
+  earlier = before.permissions.get(job) else return false
+  @questions.get(job)?.serial == serial
+    and answer is :save(rate, first_seconds)
+    and save.rate == rate
+    and @now <= earlier.expires() < save.expires <= earlier.asked_at + 3 * first_seconds
 }
 
 fn keeps_answer(earlier: Question?, later: Question?, now: Time) -> Bool {
@@ -179,6 +197,7 @@ pub fn State.advance_to(edit self, now: Time) {
   for job in @questions.all_by(it => it.last_heard).before(now - memory_seconds).keys() {
     if not @saves.has(job) {
       @questions.remove(job)
+      @permissions.remove(job)
       @waiters.remove(job)
     }
   }
@@ -348,6 +367,8 @@ fn State.decide(
     finishes = @now + policy.write_seconds(report.megabytes, rate)
     @bandwidth = center.storage_mb_per_second
     @saves.insert(job, Save { rate, finishes, expires: @now + seconds })
+    permission = Permission { asked_at: @now, asked_on: calendar.date, ends: report.ends, seconds }
+    @permissions.insert(job, permission)
   }
 
   if policy.place_in_line(center, situation, report, answer) is some(waiter) {
@@ -389,6 +410,40 @@ fn State.join_line(edit self, job: JobName, waiter: Waiter) {
   @waiters.insert(job, waiter)
 }
 
+// Gives a job's permission the length that it asks for, if that's longer and there's room.
+pub fn State.lengthen(
+  edit self,
+  center: Center,
+  date: Moment,
+  job: JobName,
+  serial: Serial,
+  seconds: Length,
+) -> Reply {
+  latest = @questions.get(job) else return :stale(serial)
+  @questions.put(job, Question { ..latest, last_heard: @now })
+  :save(rate, first_seconds) = latest.answer else return :stale(latest.serial)
+  permission = @permissions.get(job) else return :stale(latest.serial)
+  if serial != latest.serial or permission.expires() < @now { return :stale(latest.serial) }
+
+  wanted = min(seconds, max_growth * first_seconds)
+  if permission.overrun_warning(center, date, wanted) is some(warning) { return :answer(warning) }
+  if wanted <= permission.seconds or not @has_room(center, job, rate) {
+    return :answer(:save(rate, permission.seconds))
+  }
+
+  longer = Permission { ..permission, seconds: wanted }
+  @bandwidth = center.storage_mb_per_second
+  @permissions.put(job, longer)
+  @saves.put(job, Save { rate, finishes: longer.expires(), expires: longer.expires() })
+  :answer(:save(rate, wanted))
+}
+
+// Whether a job's save at `rate` fits beside those of the other jobs.
+fn State.has_room(self, center: Center, job: JobName, rate: Rate) -> Bool {
+  others = @saves.all().values().sum(save => save.rate) - (@saves.get(job)?.rate else 0)
+  others + rate <= center.storage_mb_per_second
+}
+
 // Frees a save's bandwidth early, or gives up a place in line. A late copy of this request can't
 // end the job's next save.
 pub fn State.finish(edit self, job: JobName, serial: Serial) {
@@ -414,6 +469,7 @@ pub fn State.finish(edit self, job: JobName, serial: Serial) {
 
 fn State.withdraw(edit self, job: JobName) {
   @saves.remove(job)
+  @permissions.remove(job)
   @waiters.remove(job)
 }
 

@@ -476,10 +476,23 @@ test "no change books more than the bandwidth" {
 }
 
 test "no change books an old question, or a rate that its job wasn't told" {
-  rule = "a save is booked as a new question was answered"
+  rule = "a save is booked only as it's approved or lengthened"
   expect broken_rule((edit state) => state.book("a", 2, 400, told: 400)) is none
   expect broken_rule((edit state) => state.book("a", 1, 400, told: 400)) == rule
   expect broken_rule((edit state) => state.book("a", 2, 400, told: 500)) == rule
+}
+
+test "no change lengthens a save at another rate or to over three times, or shortens it" {
+  rule = "a save is booked only as it's approved or lengthened"
+  (rate, expires, is_allowed) = each(
+    (600, 136, true),
+    (600, 405, true),
+    (600, 406, false),
+    (600, 134, false),
+    (599, 200, false),
+  )
+  broken = broken_rule((edit state) => state.saves.put("a", Save { rate, finishes: 100, expires }))
+  expect if is_allowed { broken is none } else { broken == rule }
 }
 
 test "no change takes a permission away" {
@@ -520,14 +533,14 @@ table Sender | nodes: Nodes | megabytes: Megabytes {
 
 type Event = ask(Sender, unsaved: u16) | resend(u8) | done(u8) | pass(seconds: u8)
 data Sent { sender: Sender, serial: Serial, report: Report }
-data Permission { serial: Serial, rate: Rate, ends: Int }
+data Held { serial: Serial, rate: Rate, ends: Int }
 
 test "the permissions that jobs hold fit the bandwidth, and each is given once" (
   events: List<Event>,
   shutdown: u16,
 ) {
   center = center_closing_at(shutdown)
-  var state = State {}, now = 0, sent = List<Sent>(), held = Map<Sender, Permission>()
+  var state = State {}, now = 0, sent = List<Sent>(), held = Map<Sender, Held>()
   for event in events {
     match event {
       :pass(seconds) => {
@@ -542,7 +555,7 @@ test "the permissions that jobs hold fit the bandwidth, and each is given once" 
         held.swap_remove(sender)
         reply = state.ask(center, date_at(now), sender.name, serial, report)
         if reply is :answer(:save(rate, seconds)) {
-          held[sender] = Permission { serial, rate, ends: now + seconds }
+          held[sender] = Held { serial, rate, ends: now + seconds }
           expect now + seconds <= shutdown or now >= shutdown + 8 * 3600
         }
       }

@@ -12,6 +12,9 @@ pub type Nodes = Int where 1 <= it <= 10_000_000
 pub type Megabytes = Int where 1 <= it <= 1_000_000_000_000
 pub type Seconds = Int where 0 <= it <= 1_000_000_000
 
+// How long a job wants its permission to last, in seconds from its question.
+pub type Length = Int where 1 <= it <= 1_000_000_000
+
 // In megabytes a second.
 pub type Rate = Int where 1 <= it <= 1_000_000_000
 
