@@ -632,6 +632,59 @@ test "a save that isn't lengthened is still expected to end when it was" {
   ])
 }
 
+test "a job may ask for more time until 30 s after its permission's last second" {
+  expect_after_save(
+    each(
+      [(65, "more a 1 100", "save a 1 1000 100"), (66, "more a 1 100", "save a 1 1000 100")],
+      [(66, "more a 1 100", "stale a 1 1"), (66, "ask b 1 10 90000 20000", "save b 1 1000 35")],
+      [(65, "more a 1 70", "save a 1 1000 70"), (100, "more a 1 105", "save a 1 1000 105")],
+      [(65, "more a 1 70", "save a 1 1000 70"), (101, "more a 1 105", "stale a 1 1")],
+    )
+  )
+}
+
+test "a permission that has ended is booked again only for a length that hasn't run out" {
+  expect_after_save([
+    (40, "more a 1 39", "stale a 1 1"),
+    (40, "more a 1 40", "save a 1 1000 40"),
+    (40, "ask b 1 10 90000 20000", "wait b 1 5 busy"),
+    (41, "more a 1 40", "stale a 1 1"),
+  ])
+}
+
+test "a permission that has ended isn't lengthened while another job has its bandwidth" {
+  expect_after_save([
+    (36, "ask b 1 1 90000 2000", "save b 1 100 35"),
+    (40, "more a 1 80", "stale a 1 1"),
+    (40, "ask a 1 10 90000 20000", "stale a 1 1"),
+    (50, "done b 1", "ok b 1"),
+    (50, "more a 1 80", "save a 1 1000 80"),
+  ])
+}
+
+test "of a late request for more time and another job's question, only one gets the bandwidth" {
+  with_server(() => {
+    begin_save(Clock.now())
+    wait(40s)
+    replies = simulate(only: [], () => send_together(["more a 1 80", "ask b 1 10 90000 20000"]))
+    expect replies == ["save a 1 1000 80", "wait b 1 40 busy"]
+      or replies == ["stale a 1 1", "save b 1 1000 35"]
+  })
+}
+
+test "whatever fails, more time that was given is kept, and nobody else gets its bandwidth" {
+  with_server(() => {
+    expect send("ask a 1 10 90000 2000000") == "save a 1 1000 2510"
+    wait(2515s)
+    requests = ["more a 1 7000", "ask b 1 10 90000 2000000"]
+    first_replies = simulate(() => send_together(requests))
+    replies = [send("more a 1 1"), send("ask b 2 10 90000 2000000")]
+    expect replies.count(reply => reply.starts_with("save")) == 1
+    if first_replies[0] == "save a 1 1000 7000" { expect replies[0] == first_replies[0] }
+    if first_replies[1].starts_with("save") { expect replies[0] == "stale a 1 1" }
+  })
+}
+
 test "more time never runs past the question's limit, or a shutdown that was announced since" {
   has_limit = each(true, false)
   with_server(() => {

@@ -4,6 +4,9 @@ import ./center { Center }
 import ./policy { Answer, longest_wait }
 import ./units { Time, UnixTime }
 
+// A job often notices that it's slow only as its time runs out, so it may ask this much later.
+const grace_seconds = 30
+
 // What's kept of a question that was told to save.
 pub data Permission {
   asked_at: Time,    // on the server's clock
@@ -14,6 +17,9 @@ pub data Permission {
 
 // Its last second, on the server's clock.
 pub fn Permission.expires(self) -> Int { @asked_at + @seconds }
+
+// Whether its job may still ask for more time.
+pub fn Permission.is_open(self, now: Time) -> Bool { now <= @expires() + grace_seconds }
 
 // The warning for a job that wants this to last `seconds`, if that would run past its deadline.
 pub fn Permission.overrun_warning(self, center: Center, date: Moment, seconds: Int) -> Answer? {

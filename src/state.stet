@@ -12,8 +12,8 @@ import ./units { JobName, Length, Rate, Report, Serial, Time }
 // How late a waiter may be before it loses its place, so that a dead job can't idle the storage.
 const waiter_grace = 30
 
-// A job is forgotten once it has been silent for this long, and has no save under way. No network
-// delays a datagram for anything like a day.
+// A job is forgotten once it has been silent for this long, has no save under way and can't ask
+// for more time. No network delays a datagram for anything like a day.
 const memory_seconds = 86_400
 const max_jobs = 100_000
 
@@ -122,7 +122,8 @@ fn State.has_just_lengthened(self, before: State, job: JobName) -> Bool {
   @questions.get(job)?.serial == serial
     and answer is :save(rate, first_seconds)
     and save.rate == rate
-    and @now <= earlier.expires() < save.expires <= earlier.asked_at + 3 * first_seconds
+    and @now <= earlier.expires() + 30
+    and earlier.expires() < save.expires <= earlier.asked_at + 3 * first_seconds
 }
 
 fn keeps_answer(earlier: Question?, later: Question?, now: Time) -> Bool {
@@ -195,7 +196,8 @@ pub fn State.advance_to(edit self, now: Time) {
   }
 
   for job in @questions.all_by(it => it.last_heard).before(now - memory_seconds).keys() {
-    if not @saves.has(job) {
+    may_ask_for_more = @permissions.get(job) is some(permission) and permission.is_open(now)
+    if not @saves.has(job) and not may_ask_for_more {
       @questions.remove(job)
       @permissions.remove(job)
       @waiters.remove(job)
@@ -423,12 +425,16 @@ pub fn State.lengthen(
   @questions.put(job, Question { ..latest, last_heard: @now })
   :save(rate, first_seconds) = latest.answer else return :stale(latest.serial)
   permission = @permissions.get(job) else return :stale(latest.serial)
-  if serial != latest.serial or permission.expires() < @now { return :stale(latest.serial) }
-
   wanted = min(seconds, max_growth * first_seconds)
+  has_run_out = permission.asked_at + max(wanted, permission.seconds) < @now
+  if serial != latest.serial or not permission.is_open(@now) or has_run_out {
+    return :stale(latest.serial)
+  }
+
   if permission.overrun_warning(center, date, wanted) is some(warning) { return :answer(warning) }
   if wanted <= permission.seconds or not @has_room(center, job, rate) {
-    return :answer(:save(rate, permission.seconds))
+    // A permission that has ended isn't repeated, since its bandwidth may be another job's.
+    return if @saves.has(job) { :answer(:save(rate, permission.seconds)) } else { :stale(serial) }
   }
 
   longer = Permission { ..permission, seconds: wanted }

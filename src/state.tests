@@ -357,6 +357,19 @@ test "a job that says `done` hasn't been silent, so a copy of its question still
   expect state.ask(small_center, date_at(0), "a", 1, huge) == :stale(1)
 }
 
+test "a job whose save took over a day is remembered for as long as it may ask for more time" {
+  var state = State {}
+  huge = Report { ..urgent, unsaved: 900_000, megabytes: 100_000_000 }
+  expect state.ask_at(0, "a", huge) == :save(1000, 125_010)
+  var forgotten = copy state
+  forgotten.advance_to(125_041)
+  expect forgotten.questions.size() == 0 and forgotten.permissions.size() == 0
+
+  state.advance_to(125_040)
+  expect state.lengthen(small_center, date_at(125_040), "a", 1, 130_000)
+    == :answer(:save(1000, 130_000))
+}
+
 test "a full server refuses new jobs, and still answers those that it knows" {
   var state = State {}
   for i in 0..max_jobs {
@@ -493,6 +506,18 @@ test "no change lengthens a save at another rate or to over three times, or shor
   )
   broken = broken_rule((edit state) => state.saves.put("a", Save { rate, finishes: 100, expires }))
   expect if is_allowed { broken is none } else { broken == rule }
+}
+
+test "no change books a save again over 30 s after its permission" {
+  for now in [165, 166] {
+    broken = broken_rule((edit state) => {
+      state.now = now
+      state.questions.put("a", Question { serial: 1, answer: :save(600, 135), last_heard: now })
+      state.saves.put("a", Save { rate: 600, finishes: 200, expires: 200 })
+    })
+
+    expect (broken is none) == (now == 165)
+  }
 }
 
 test "no change takes a permission away" {
