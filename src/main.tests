@@ -701,6 +701,52 @@ test "more time never runs past the question's limit, or a shutdown that was ann
   })
 }
 
+test "more time is compared with the deadline by the date, even if that has been set since" {
+  (step, restarts) = (each(3600, -3600), each(false, true))
+  with_server(() => {
+    epoch = Clock.now()
+    begin_save(epoch)
+    if restarts {
+      kill()
+      start([])
+    }
+
+    move_clock(Duration.from_seconds(step))
+    announce_shutdown_at(epoch, step + 60)
+    expect_replies(epoch + 200ms, [
+      (step + 30, "more a 1 61", "warn a 1 900 too_late 30"),
+      (step + 30, "more a 1 60", "save a 1 1000 60"),
+    ])
+  })
+}
+
+test "after a restart, more time is still counted from its question, up to the same limit" {
+  with_server(() => {
+    epoch = Clock.now()
+    begin_save(epoch, "0 @60")
+    wait(15s)
+    kill()
+    wait(10s)
+    start([])
+    expect_replies(epoch, [
+      (30, "more a 1 61", "warn a 1 900 too_late 30 limit"),
+      (30, "more a 1 60", "save a 1 1000 60"),
+    ])
+  })
+}
+
+test "more time doesn't run past a deadline by even part of a second" {
+  with_server(() => {
+    epoch = Clock.now()
+    announce_shutdown(60.4s)
+    begin_save(epoch)
+    expect_replies(epoch - 300ms, [
+      (30, "more a 1 60", "warn a 1 900 too_late 30"),
+      (30, "more a 1 59", "save a 1 1000 59"),
+    ])
+  })
+}
+
 test "only the time that counts is compared with the deadline" {
   with_server(() => {
     epoch = Clock.now()

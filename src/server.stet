@@ -7,6 +7,7 @@ import server/rules
 import server/saved_state
 import ./calendar { Calendar }
 import ./center { Center, Config }
+import ./permission { Clocks }
 import ./policy { Answer }
 import ./protocol { Command, Request }
 import ./state { Reply, State, database }
@@ -22,7 +23,7 @@ data Datagram { sender: net.Peer, bytes: List<u8> }
 
 // Carries the saved clock on from where it stopped. Time that the server was down doesn't count,
 // which can only hold bandwidth for longer than it was needed.
-type ServerClock { saved: Int, started: MonotonicTime }
+type ServerClock { saved: Int, started: MonotonicTime, up_since: Moment }
 
 fn ServerClock.now(self) -> Int { @saved + (Clock.monotonic() - @started).seconds() }
 
@@ -36,7 +37,10 @@ fn carry_out(center: Center, clock: ServerClock, request: Request) -> Reply {
     state.advance_to(clock.now())
     match command {
       :ask(report) => state.ask(center, tx.now, job, serial, report)
-      :more(seconds) => state.lengthen(center, tx.now, job, serial, seconds)
+      :more(seconds) => {
+        clocks = Clocks { now: state.now, date: tx.now, up_since: clock.up_since }
+        state.lengthen(center, clocks, job, serial, seconds)
+      }
       :done => {
         tx.allow_when_full()
         state.finish(job, serial)
@@ -119,7 +123,12 @@ fn next_datagram(socket: net.Socket) -> tasks.Next<Datagram> {
 
 // Returns true if it was canceled, and false if the socket failed.
 pub fn serve(socket: net.Socket) -> Bool {
-  clock = ServerClock { saved: database.state().now, started: Clock.monotonic() }
+  clock = ServerClock {
+    saved: database.state().now,
+    started: Clock.monotonic(),
+    up_since: Clock.now(),
+  }
+
   with DiskQueue = semaphore.Semaphore.new(max_requests_at_once) {
     tasks.workers<Datagram>(
       max_tasks: 2 * max_requests_at_once,  // so that some are always free to send warnings

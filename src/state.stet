@@ -5,7 +5,7 @@ import server/saved_state
 import server/store
 import ./calendar { Calendar }
 import ./center { Center }
-import ./permission { Permission }
+import ./permission { Clocks, Permission }
 import ./policy { Answer, Save, Situation, Waiter }
 import ./units { JobName, Length, Rate, Report, Serial, Time }
 
@@ -416,11 +416,13 @@ fn State.join_line(edit self, job: JobName, waiter: Waiter) {
 pub fn State.lengthen(
   edit self,
   center: Center,
-  date: Moment,
+  clocks: Clocks,
   job: JobName,
   serial: Serial,
   seconds: Length,
 ) -> Reply {
+  require clocks.now == @now
+
   latest = @questions.get(job) else return :stale(serial)
   @questions.put(job, Question { ..latest, last_heard: @now })
   :save(rate, first_seconds) = latest.answer else return :stale(latest.serial)
@@ -431,7 +433,7 @@ pub fn State.lengthen(
     return :stale(latest.serial)
   }
 
-  if permission.overrun_warning(center, date, wanted) is some(warning) { return :answer(warning) }
+  if permission.overrun_warning(center, clocks, wanted) is some(warning) { return :answer(warning) }
   if wanted <= permission.seconds or not @has_room(center, job, rate) {
     // A permission that has ended isn't repeated, since its bandwidth may be another job's.
     return if @saves.has(job) { :answer(:save(rate, permission.seconds)) } else { :stale(serial) }

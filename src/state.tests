@@ -41,6 +41,19 @@ fn State.ask_again_at(edit self, now: Int, job: JobName, report: Report, center:
   @ask(center, date_at(now), job, serial, report)
 }
 
+// Asks for more time for the job's latest question.
+fn State.more_at(
+  edit self,
+  now: Int,
+  job: JobName,
+  seconds: Length,
+  center: Center = small_center,
+) -> Reply {
+  @advance_to(now)
+  serial = @questions.get(job)?.serial else panic("it has asked")
+  @lengthen(center, Clocks { now, date: date_at(now), up_since: date_at(0) }, job, serial, seconds)
+}
+
 // Each of these fills the storage for 100 s.
 const routine = Report { nodes: 10, unsaved: 10_000, megabytes: 100_000 }
 const urgent = Report { ..routine, unsaved: 50_000 }
@@ -365,9 +378,7 @@ test "a job whose save took over a day is remembered for as long as it may ask f
   forgotten.advance_to(125_041)
   expect forgotten.questions.size() == 0 and forgotten.permissions.size() == 0
 
-  state.advance_to(125_040)
-  expect state.lengthen(small_center, date_at(125_040), "a", 1, 130_000)
-    == :answer(:save(1000, 130_000))
+  expect state.more_at(125_040, "a", 130_000) == :answer(:save(1000, 130_000))
 }
 
 test "a full server refuses new jobs, and still answers those that it knows" {
