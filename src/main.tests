@@ -747,6 +747,42 @@ test "more time doesn't run past a deadline by even part of a second" {
   })
 }
 
+test "a job that wants time past its deadline is warned at once, whatever the disk does" {
+  fault = each(scenarios.DiskFault.full, :error, :slow(10m))
+  with_server(() => {
+    epoch = Clock.now()
+    begin_save(epoch, "0 @60")
+    set_disk_fault(fault, optional: true)
+    expect_replies(epoch, [
+      (30, "more a 1 61", "warn a 1 900 too_late 30 limit"),
+      (50, "more a 1 61", "warn a 1 900 too_late 10 limit"),
+    ])
+  })
+}
+
+test "a request for more time that's stale isn't warned, and a warning books nothing" {
+  with_server(() => {
+    epoch = Clock.now()
+    begin_save(epoch, "0 @60")
+    expect_replies(epoch, [
+      (30, "more a 2 100", "stale a 2 1"),
+      (40, "more a 1 100", "warn a 1 900 too_late 20 limit"),
+      (40, "ask b 1 10 90000 20000", "save b 1 1000 35"),
+      (65, "more a 1 100", "warn a 1 900 too_late 0 limit"),
+      (66, "more a 1 100", "stale a 1 1"),
+    ])
+  })
+}
+
+test "no more time is given before it's on disk" {
+  (fault, reply) = each((scenarios.DiskFault.full, "error a 1 unavailable"), (:slow(10s), ""))
+  with_server(() => {
+    begin_save(Clock.now())
+    set_disk_fault(fault)
+    for _ in 0..2 { expect send("more a 1 80") == reply }
+  })
+}
+
 test "only the time that counts is compared with the deadline" {
   with_server(() => {
     epoch = Clock.now()

@@ -91,6 +91,13 @@ fn warning_for(center: Center, date: Moment, command: Command) -> Answer? {
   policy.too_late_warning(center, Calendar(center, date), report)
 }
 
+// This goes by what's already on disk.
+fn overrun_warning(center: Center, clock: ServerClock, request: Request) -> Answer? {
+  :more(seconds) = request.command else return none
+  clocks = Clocks { now: clock.now(), date: Clock.now(), up_since: clock.up_since }
+  database.state().overrun_warning(center, clocks, request.job, request.serial, seconds)
+}
+
 // If it's lost, the job asks again.
 fn send(socket: net.Socket, to: net.Peer, line: Str) { _ = Udp.reply(socket, to, line) }
 
@@ -102,9 +109,11 @@ fn respond(socket: net.Socket, clock: ServerClock, datagram: Datagram) {
   }
 
   center = Config.center()
-  if warning_for(center, Clock.now(), request.command) is some(warning) {
-    // This needs nothing saved, so it doesn't wait for the disk. The question is carried out
-    // afterward, to end the job's last save and give up its place in line.
+  too_late =
+    warning_for(center, Clock.now(), request.command) else overrun_warning(center, clock, request)
+  if too_late is some(warning) {
+    // This needs nothing saved, so it doesn't wait for the disk. The request is carried out
+    // afterward, since a question ends the job's last save and gives up its place in line.
     send(socket, datagram.sender, protocol.reply_line(request, :answer(warning)))
     _ = reply_to(center, clock, request)
   } else if reply_to(center, clock, request) is some(reply) {

@@ -412,6 +412,32 @@ fn State.join_line(edit self, job: JobName, waiter: Waiter) {
   @waiters.insert(job, waiter)
 }
 
+// A request for more time that isn't stale, and the length that it counts as.
+data Extension { permission: Permission, rate: Rate, wanted: Int }
+
+fn State.extension(self, now: Time, job: JobName, serial: Serial, seconds: Length) -> Extension? {
+  latest = try @questions.get(job)
+  :save(rate, first_seconds) = latest.answer else return none
+  permission = try @permissions.get(job)
+  wanted = min(seconds, max_growth * first_seconds)
+  has_run_out = permission.asked_at + max(wanted, permission.seconds) < now
+  if serial != latest.serial or not permission.is_open(now) or has_run_out { return none }
+  Extension { permission, rate, wanted }
+}
+
+// The warning that `lengthen` would give, if any, with no need to change anything first.
+pub fn State.overrun_warning(
+  self,
+  center: Center,
+  clocks: Clocks,
+  job: JobName,
+  serial: Serial,
+  seconds: Length,
+) -> Answer? {
+  Extension { permission, wanted, .. } = try @extension(clocks.now, job, serial, seconds)
+  permission.overrun_warning(center, clocks, wanted)
+}
+
 // Gives a job's permission the length that it asks for, if that's longer and there's room.
 pub fn State.lengthen(
   edit self,
@@ -425,14 +451,8 @@ pub fn State.lengthen(
 
   latest = @questions.get(job) else return :stale(serial)
   @questions.put(job, Question { ..latest, last_heard: @now })
-  :save(rate, first_seconds) = latest.answer else return :stale(latest.serial)
-  permission = @permissions.get(job) else return :stale(latest.serial)
-  wanted = min(seconds, max_growth * first_seconds)
-  has_run_out = permission.asked_at + max(wanted, permission.seconds) < @now
-  if serial != latest.serial or not permission.is_open(@now) or has_run_out {
-    return :stale(latest.serial)
-  }
-
+  Extension { permission, rate, wanted } =
+    @extension(@now, job, serial, seconds) else return :stale(latest.serial)
   if permission.overrun_warning(center, clocks, wanted) is some(warning) { return :answer(warning) }
   if wanted <= permission.seconds or not @has_room(center, job, rate) {
     // A permission that has ended isn't repeated, since its bandwidth may be another job's.
