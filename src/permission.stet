@@ -22,6 +22,9 @@ pub data Clocks {
   up_since: Moment,  // the date on which it last started
 }
 
+// The date of an earlier time on the server's clock, as far as that clock can tell.
+pub fn Clocks.date_at(self, time: Time) -> Moment { @date - Duration.from_seconds(@now - time) }
+
 // Its last second, on the server's clock.
 pub fn Permission.expires(self) -> Int { @asked_at + @seconds }
 
@@ -32,7 +35,7 @@ pub fn Permission.is_open(self, now: Time) -> Bool { now <= @expires() + grace_s
 // counts whole seconds, and may have missed any time from the question to a restart. So the date
 // that was saved is used, unless that clock contradicts it.
 fn Permission.began(self, clocks: Clocks) -> Moment {
-  by_clock = clocks.date - Duration.from_seconds(clocks.now - @asked_at)
+  by_clock = clocks.date_at(@asked_at)
   missed = max(clocks.up_since - @asked_on, 0s)
   if by_clock - missed - 1s < @asked_on < by_clock + 1s { @asked_on } else { by_clock }
 }

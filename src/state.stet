@@ -53,7 +53,8 @@ pub type State {
   questions: store.Table<JobName, Question, store.InMemory, QuestionIndexes> = store.Table(),
   saves: store.Table<JobName, Save, store.InMemory, SaveIndexes> = store.Table(),
   waiters: store.Table<JobName, Waiter, store.InMemory, WaiterIndexes> = store.Table(),
-  // One for each job whose latest question was told to save, until it says `done`.
+  // One for each job whose latest question was told to save, until it says `done`. An older server
+  // kept none.
   permissions: store.Table<JobName, Permission> = store.Table(),
 }
 
@@ -415,14 +416,28 @@ fn State.join_line(edit self, job: JobName, waiter: Waiter) {
 // A request for more time that isn't stale, and the length that it counts as.
 data Extension { permission: Permission, rate: Rate, wanted: Int }
 
-fn State.extension(self, now: Time, job: JobName, serial: Serial, seconds: Length) -> Extension? {
+fn State.extension(
+  self,
+  clocks: Clocks,
+  job: JobName,
+  serial: Serial,
+  seconds: Length,
+) -> Extension? {
   latest = try @questions.get(job)
   :save(rate, first_seconds) = latest.answer else return none
-  permission = try @permissions.get(job)
+  permission = try (@permissions.get(job) else @older_permission(clocks, job, first_seconds))
   wanted = min(seconds, max_growth * first_seconds)
-  has_run_out = permission.asked_at + max(wanted, permission.seconds) < now
-  if serial != latest.serial or not permission.is_open(now) or has_run_out { return none }
+  has_run_out = permission.asked_at + max(wanted, permission.seconds) < clocks.now
+  if serial != latest.serial or not permission.is_open(clocks.now) or has_run_out { return none }
   Extension { permission, rate, wanted }
+}
+
+// What's known of a permission that an older server gave, for as long as it's booked.
+fn State.older_permission(self, clocks: Clocks, job: JobName, seconds: Int) -> Permission? {
+  save = try @saves.get(job)
+  if save.expires < clocks.now { return none }
+  asked_at = save.expires - seconds
+  Permission { asked_at, asked_on: clocks.date_at(asked_at), ends: none, seconds }
 }
 
 // The warning that `lengthen` would give, if any, with no need to change anything first.
@@ -434,7 +449,7 @@ pub fn State.overrun_warning(
   serial: Serial,
   seconds: Length,
 ) -> Answer? {
-  Extension { permission, wanted, .. } = try @extension(clocks.now, job, serial, seconds)
+  Extension { permission, wanted, .. } = try @extension(clocks, job, serial, seconds)
   permission.overrun_warning(center, clocks, wanted)
 }
 
@@ -452,9 +467,12 @@ pub fn State.lengthen(
   latest = @questions.get(job) else return :stale(serial)
   @questions.put(job, Question { ..latest, last_heard: @now })
   Extension { permission, rate, wanted } =
-    @extension(@now, job, serial, seconds) else return :stale(latest.serial)
+    @extension(clocks, job, serial, seconds) else return :stale(latest.serial)
   if permission.overrun_warning(center, clocks, wanted) is some(warning) { return :answer(warning) }
-  if wanted <= permission.seconds or not @has_room(center, job, rate) {
+
+  // An older server didn't keep the question's limit, so any more time might run past it.
+  is_limit_known = @permissions.has(job)
+  if wanted <= permission.seconds or not is_limit_known or not @has_room(center, job, rate) {
     // A permission that has ended isn't repeated, since its bandwidth may be another job's.
     return if @saves.has(job) { :answer(:save(rate, permission.seconds)) } else { :stale(serial) }
   }

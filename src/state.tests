@@ -381,6 +381,18 @@ test "a job whose save took over a day is remembered for as long as it may ask f
   expect state.more_at(125_040, "a", 130_000) == :answer(:save(1000, 130_000))
 }
 
+test "a permission that an older server gave holds, but isn't lengthened past an unknown limit" {
+  var state = State {}
+  state.questions.put("a", Question { serial: 1, answer: :save(1000, 35), last_heard: 0 })
+  state.saves.put("a", Save { rate: 1000, finishes: 20, expires: 35 })
+  expect state.more_at(30, "a", 61, center_closing_at(60)) == :answer(:warn(900, :too_late, 30))
+  expect state.more_at(30, "a", 60, center_closing_at(60)) == :answer(:save(1000, 35))
+  expect state.more_at(35, "a", 80) == :answer(:save(1000, 35))
+  expect state.more_at(36, "a", 80) == :stale(1)
+  expect state.ask_at(36, "a", routine) == :save(1000, 135)
+  expect state.more_at(40, "a", 200) == :answer(:save(1000, 200))
+}
+
 test "a full server refuses new jobs, and still answers those that it knows" {
   var state = State {}
   for i in 0..max_jobs {
