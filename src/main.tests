@@ -853,6 +853,7 @@ type Stop = kill | power_loss | sigterm
 type Event =
   | ask(Sender, unsaved: Int, next_pause: Int, until_limit: Int?, is_lost: Bool)
   | resend(age: Int)
+  | more(age: Int, seconds: Int)
   | done(age: Int)
   | pass(seconds: Int)
   | restart(Stop, downtime: Int)
@@ -866,7 +867,7 @@ fn draw<T: Copy>(edit rng: random.Rng, choices: [T]) -> T {
 
 // Generated lists of events are mostly too short to fill the storage, so these come from a seed.
 fn draw_event(edit rng: random.Rng) -> Event {
-  match rng.below(21) {
+  match rng.below(28) {
     0..=8 => :ask(
       draw(edit rng, Sender.all),
       unsaved: draw(edit rng, [300, 2000, 6000, 10_000, 30_000, 60_000]),
@@ -880,6 +881,7 @@ fn draw_event(edit rng: random.Rng) -> Event {
     16..=17 => :restart(draw(edit rng, Stop.all), downtime: draw(edit rng, [0, 40]))
     18 => :set_rates(draw(edit rng, [500, 1000, 1500]), draw(edit rng, [60, 100]))
     19 => :set_drains(draw(edit rng, [0, 100, 1800]), draw(edit rng, [0, 100, 1800]))
+    21..=27 => :more(rng.below(6), seconds: 1 + rng.below(400))
     else => :plan_shutdown(if rng.below(4) == 0 { none } else { some(rng.below(300)) })
   }
 }
@@ -916,7 +918,7 @@ fn play(events: [Event]) {
   var witness = Witness(), sent = List<Question>()
   for event in events {
     witness.pass(1)
-    is_request = event is :ask(_, _, _, _, _) | :resend(_) | :done(_)
+    is_request = event is :ask(_, _, _, _, _) | :resend(_) | :more(_, _) | :done(_)
     wait(
       epoch
         + Duration.from_seconds(witness.date)
@@ -934,6 +936,10 @@ fn play(events: [Event]) {
       }
       :resend(age) => if sent.get(sent.size - 1 - age) is some(question) {
         witness.check_ask(question, send(question.line(unix_offset)))
+      }
+      :more(age, seconds) => if sent.get(sent.size - 1 - age) is some(question) {
+        reply = send("more {question.sender.name} {question.serial} {seconds}")
+        witness.check_more(question, seconds, reply)
       }
       :done(age) => if sent.get(sent.size - 1 - age) is some(question) {
         witness.check_done(question, send("done {question.sender.name} {question.serial}"))
@@ -970,6 +976,6 @@ fn play(events: [Event]) {
 test "every reply keeps the rules, across restarts and changes of the config" (seed: u32) {
   set_time_limit(120s)
   var rng = random.new(seed)
-  events = List.filled_by(60, _ => draw_event(edit rng))
+  events = List.filled_by(80, _ => draw_event(edit rng))
   with_server(() => play(events))
 }

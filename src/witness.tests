@@ -19,6 +19,9 @@ pub fn Question.line(self, unix_offset: Int) -> Text {
 
 // `ends` is a date, and the other times are on the server's clock.
 data Permission { rate: Int, ends: Int, finishes: Int, expires: Int }
+
+// A permission, for as long as its question is its job's latest and isn't done.
+data Grant { question: Question, rate: Int, first: Int, length: Int, date: Int, clock: Int }
 data Place { question: Question, saved_at: Int, returns: Int, ready: Int, back_outs: Int }
 
 // What a new question is judged by, given the place that its job had.
@@ -39,6 +42,7 @@ pub type Witness {
   saved_clock: Int = 0,
   answers: Map<Sender, Answered> = Map(),
   permissions: Map<Sender, Permission> = Map(),
+  grants: Map<Sender, Grant> = Map(),
   line: Map<Sender, Place> = Map(),
 }
 
@@ -61,6 +65,7 @@ fn Witness.hear_request(edit self) {
 
 fn Witness.withdraw(edit self, sender: Sender) {
   @permissions.swap_remove(sender)
+  @grants.swap_remove(sender)
   @line.swap_remove(sender)
 }
 
@@ -137,6 +142,45 @@ pub fn Witness.check_done(edit self, question: Question, reply: Str) {
   @hear_request()
   expect reply == "ok {question.sender.name} {question.serial}"
   if @answers.get(question.sender)?.serial == question.serial { @withdraw(question.sender) }
+}
+
+pub fn Witness.check_more(edit self, question: Question, seconds: Int, reply: Str) {
+  @hear_request()
+  Question { sender, serial, .. } = question
+  stale = "stale {sender.name} {serial} {@answers.get(sender)?.serial else serial}"
+  grant = @grants.get(sender) else {
+    expect reply == stale
+    return
+  }
+
+  counted = min(seconds, 3 * grant.first)
+  length = max(counted, grant.length)
+  age = @clock - grant.clock
+  others = @permissions.entry_list().sum(it => if it.key == sender { 0 } else { it.value.rate })
+  permitted = "save {sender.name} {serial} {grant.rate}"
+  if serial != grant.question.serial or age > grant.length + 30 or age > length {
+    expect reply == stale
+  } else if @is_past_deadline(grant.question, grant.date + counted) {
+    expect reply == @too_late_line(grant.question)
+  } else if length > grant.length and others + grant.rate <= @bandwidth {
+    expect reply == "{permitted} {length}"
+    last = grant.clock + length
+    @permissions[sender] = Permission {
+      rate: grant.rate,
+      ends: grant.date + length,
+      finishes: last,
+      expires: last,
+    }
+
+    @grants[sender] = Grant { ..grant, length }
+  } else {
+    expect reply == if age <= grant.length { "{permitted} {grant.length}" } else { stale }
+  }
+}
+
+fn Witness.is_past_deadline(self, question: Question, date: Int) -> Bool {
+  (question.ends is some(limit) and date > limit)
+    or (@until_shutdown() is not none and @shutdown is some(from) and date > from)
 }
 
 pub fn Witness.check_ask(edit self, question: Question, reply: Str) {
@@ -267,6 +311,15 @@ fn Witness.check_permission(edit self, question: Question, rate: Int, seconds: I
   write = sender.megabytes.ceil_div(rate)
   usual = write + write / 4 + 10
   expect seconds == min(usual, @left(question) else usual)
+  @grants[sender] = Grant {
+    question,
+    rate,
+    first: seconds,
+    length: seconds,
+    date: @date,
+    clock: @clock,
+  }
+
   @permissions[sender] = Permission {
     rate,
     ends: @date + seconds,
