@@ -34,14 +34,24 @@ pub fn Permission.is_open(self, now: Time) -> Bool { now <= @expires() + grace_s
 // When its question came, by the date as that's now set. The server's clock can't be set, but it
 // counts whole seconds, and may have missed any time from the question to a restart. So the date
 // that was saved is used, unless that clock contradicts it.
-fn Permission.began(self, clocks: Clocks) -> Moment {
-  by_clock = clocks.date_at(@asked_at)
+pub fn Permission.began(self, clocks: Clocks) -> Moment {
+  claim if @agrees_with(clocks) { result == @asked_on }
+
+  // With no restart since, it's within a second of the server's clock, however the date was set.
+  claim if clocks.up_since <= @asked_on and @asked_at <= clocks.now {
+    result.micros() > clocks.date.micros() - (clocks.now - @asked_at + 1) * 1_000_000
+  }
+
+  drift = (clocks.date - @asked_on) - Duration.from_seconds(clocks.now - @asked_at)
   missed = max(clocks.up_since - @asked_on, 0s)
-  if by_clock - missed - 1s < @asked_on < by_clock + 1s { @asked_on } else { by_clock }
+  if drift > -1s and drift - missed < 1s { @asked_on } else { clocks.date_at(@asked_at) }
 }
 
 // The warning for a job that wants this to last `seconds`, if that would run past its deadline.
 pub fn Permission.overrun_warning(self, center: Center, clocks: Clocks, seconds: Int) -> Answer? {
+  claim if seconds >= 0 { (result is none) == @ends_in_time(center, clocks, seconds) }
+  claim if result is some(warning) { @is_warned_by(warning, Calendar(center, clocks.date)) }
+
   end = @began(clocks) + Duration.from_seconds(seconds)
   overruns = (@ends is some(ends) and Moment.from_seconds(ends) < end)
     or center.shutdowns.any(shutdown => clocks.date < shutdown.until and shutdown.from < end)
@@ -53,4 +63,31 @@ pub fn Permission.overrun_warning(self, center: Center, clocks: Clocks, seconds:
   }
 
   :warn(longest_wait, :too_late, calendar.until_shutdown else panic("it overruns a shutdown"))
+}
+
+// Whether the date has moved as the server's clock has since the question, give or take its part of
+// a second and the time up to a restart. It has unless the date was set.
+pub spec fn Permission.agrees_with(self, clocks: Clocks) -> Bool {
+  by_date = clocks.date.micros() - @asked_on.micros()
+  by_clock = (clocks.now - @asked_at) * 1_000_000
+  before_restart = max(clocks.up_since.micros() - @asked_on.micros(), 0)
+  -1_000_000 < by_date - by_clock < 1_000_000 + before_restart
+}
+
+// Whether `seconds` from its question end by its limit, and by every shutdown that isn't over.
+pub spec fn Permission.ends_in_time(self, center: Center, clocks: Clocks, seconds: Int) -> Bool {
+  end = @began(clocks).micros() + seconds * 1_000_000
+  (if @ends is some(ends) { end <= ends * 1_000_000 } else { true })
+    and every shutdown in center.shutdowns {
+      if clocks.date < shutdown.until { end <= shutdown.from.micros() }
+    }
+}
+
+// Whether an answer is the `too_late` that gives the time until its deadline, and says which it is.
+pub spec fn Permission.is_warned_by(self, answer: Answer, calendar: Calendar) -> Bool {
+  if calendar.until_ends(@ends) is some(left) {
+    answer is :warn_of_limit(900, :too_late, told) and told == left
+  } else {
+    answer is :warn(900, :too_late, told) and calendar.until_shutdown == told
+  }
 }

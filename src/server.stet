@@ -93,6 +93,8 @@ fn warning_for(center: Center, date: Moment, command: Command) -> Answer? {
 
 // This goes by what's already on disk.
 fn overrun_warning(center: Center, clock: ServerClock, request: Request) -> Answer? {
+  claim if result is some(warning) { warning.is_too_late() }
+
   :more(seconds) = request.command else return none
   clocks = Clocks { now: clock.now(), date: Clock.now(), up_since: clock.up_since }
   database.state().overrun_warning(center, clocks, request.job, request.serial, seconds)

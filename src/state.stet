@@ -149,6 +149,20 @@ pub fn State.advance_to(edit self, now: Time) {
     }
   }
 
+  // A permission is kept, and so is its question, until 30 s after its last second.
+  claim every job: JobName {
+    if (old @permissions).row(job) is some(permission)
+        and now <= permission.asked_at + permission.seconds + 30 {
+      @permissions.row(job) == permission and @questions.row(job) == (old @questions).row(job)
+    }
+  }
+
+  // Neither is ever altered.
+  claim every job: JobName {
+    (@permissions.row(job) is none or @permissions.row(job) == (old @permissions).row(job))
+      and (@questions.row(job) is none or @questions.row(job) == (old @questions).row(job))
+  }
+
   // A waiter keeps its place until it's over 30 s late, or its job is forgotten.
   claim every job: JobName {
     is_forgotten = (old @questions).row(job) is not none and @questions.row(job) is none
@@ -248,11 +262,22 @@ pub fn State.ask(
       }
   }
 
+  // A permission is kept with its question's time and limit, and takes the place of the last.
+  claim if is_new and result is not :full {
+    @permissions.row(job)
+      == if result is :answer(:save(_, seconds)) {
+        some(Permission { asked_at: @now, asked_on: date, ends: report.ends, seconds })
+      } else {
+        none
+      }
+  }
+
+  claim @permissions.differs_only_at(old @permissions, job)
   claim @questions.differs_only_at(old @questions, job) and @now == old @now
 
   // **Retransmissions.** A copy of a question, however late, changes only when its job was heard.
   claim if (old @questions).row(job) is some(latest) and not is_new {
-    identical(@saves, old @saves)
+    @has_same_bookings(old self)
       and identical(@waiters, old @waiters)
       and @questions.row(job) == Question { ..latest, last_heard: @now }
   }
@@ -463,6 +488,77 @@ pub fn State.lengthen(
   seconds: Length,
 ) -> Reply {
   require clocks.now == @now
+  spec counted = (old self).counted_length(job, serial, seconds)
+
+  // **Bandwidth.** A save that's lengthened leaves them all within the bandwidth.
+  claim @has_same_bookings(old self) or @booked_rate() <= @bandwidth == center.storage_mb_per_second
+
+  // Nothing of another job's changes, and nor does the answer that a copy of the question gets.
+  claim @saves.differs_only_at(old @saves, job)
+    and @permissions.differs_only_at(old @permissions, job)
+  claim identical(@waiters, old @waiters) and @now == old @now
+  claim @questions.differs_only_at(old @questions, job)
+  claim @questions.row(job)
+    == if (old @questions).row(job) is some(latest) {
+      some(Question { ..latest, last_heard: @now })
+    } else {
+      none
+    }
+
+  // **No harm.** A booking is never shortened, and keeps its rate.
+  claim if (old self).is_valid() { @is_valid() }
+  claim if (old self).is_valid() and (old @saves).row(job) is some(earlier) {
+    @saves.row(job) is some(save) and save.rate == earlier.rate and save.expires >= earlier.expires
+  }
+
+  // A job is told the rate that it first was and the length that it now has, and has a booking.
+  claim if result is :answer(:save(rate, length)) {
+    @saves.row(job) is not none
+      and @questions.row(job) is some(latest)
+      and latest.serial == serial
+      and latest.answer is :save(first_rate, first_length)
+      and rate == first_rate
+      and length == (@permissions.row(job)?.seconds else first_length)
+  }
+
+  // **More time.** It's given exactly if it's wanted in time, ends by the deadline and has room.
+  claim if counted is some(length)
+      and (old @permissions).row(job) is some(permission)
+      and length > permission.seconds
+      and permission.ends_in_time(center, clocks, length)
+      and (old self).fits_again(center, job) {
+    result is :answer(:save(_, _))
+      and @permissions.row(job) == Permission { ..permission, seconds: length }
+      and @saves.row(job) is some(save)
+      and save.finishes == save.expires == permission.asked_at + length
+  } else {
+    @has_same_bookings(old self)
+  }
+
+  // Unless the date has been set, it ends by the question's limit and before any shutdown.
+  claim if not @has_same_bookings(old self) {
+    @permissions.row(job) is some(permission)
+      and if permission.agrees_with(clocks) {
+        end = permission.asked_on.micros() + permission.seconds * 1_000_000
+        (if permission.ends is some(ends) { end <= ends * 1_000_000 } else { true })
+          and center.shutdowns.all(it => it.until <= clocks.date or end <= it.from.micros())
+      } else {
+        true
+      }
+  }
+
+  // **Refusals,** of all but a save that an older server booked.
+  claim if counted is some(length) and (old @permissions).row(job) is some(permission) {
+    if not permission.ends_in_time(center, clocks, length) {
+      result is :answer(answer) and permission.is_warned_by(answer, Calendar(center, clocks.date))
+    } else if @saves.row(job) is none {
+      result == :stale(serial)
+    } else {
+      result is :answer(:save(_, _))
+    }
+  } else if (old @permissions).row(job) is not none or (old @saves).row(job) is none {
+    result == :stale((old @questions).row(job)?.serial else serial)
+  }
 
   latest = @questions.get(job) else return :stale(serial)
   @questions.put(job, Question { ..latest, last_heard: @now })
@@ -507,6 +603,9 @@ pub fn State.finish(edit self, job: JobName, serial: Serial) {
     == if @questions.row(job)?.serial == serial { none } else { (old @waiters).row(job) }
   claim @saves.row(job)
     == if @questions.row(job)?.serial == serial { none } else { (old @saves).row(job) }
+  claim @permissions.differs_only_at(old @permissions, job)
+  claim @permissions.row(job)
+    == if @questions.row(job)?.serial == serial { none } else { (old @permissions).row(job) }
 
   latest = @questions.get(job) else return
   @questions.put(job, Question { ..latest, last_heard: @now })

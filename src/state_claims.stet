@@ -14,16 +14,46 @@ spec fn State.has_no_new_save(self, before: State) -> Bool {
   }
 }
 
-// Each booking is for its job's latest question, at the rate that the job was told.
+// Each booking is for its job's latest question, at the rate and for the time that the job was
+// told.
 spec fn State.is_valid(self) -> Bool {
   every job: JobName {
     if @saves.row(job) is some(save) {
-      @questions.row(job) is some(latest) and latest.answer is :save(rate, _) and rate == save.rate
+      @questions.row(job) is some(latest)
+        and latest.answer is :save(rate, _)
+        and rate == save.rate
+        and if @permissions.row(job) is some(permission) {
+          save.expires == permission.asked_at + permission.seconds
+        } else {
+          true
+        }
     }
   }
 }
 
 pub proof fn new_state_is_valid() { claim State {}.is_valid() }
+
+// The length that a request for more time counts as, or none if the request is stale.
+spec fn State.counted_length(self, job: JobName, serial: Serial, seconds: Length) -> Int? {
+  latest = try @questions.row(job)
+  permission = try @permissions.row(job)
+  :save(_, first) = latest.answer else return none
+  counted = min(seconds, 3 * first)
+  age = @now - permission.asked_at
+  is_in_time = age <= permission.seconds or age <= min(permission.seconds + 30, counted)
+  if serial == latest.serial and is_in_time { counted } else { none }
+}
+
+// Whether the rate that a job was told fits beside the other jobs' saves.
+spec fn State.fits_again(self, center: Center, job: JobName) -> Bool {
+  @questions.row(job) is some(latest)
+    and latest.answer is :save(rate, _)
+    and @booked_rate() - (@saves.row(job)?.rate else 0) + rate <= center.storage_mb_per_second
+}
+
+spec fn State.has_same_bookings(self, before: State) -> Bool {
+  identical(@saves, before.saves) and identical(@permissions, before.permissions)
+}
 
 spec fn State.all_risk_at_least(self, at_risk: Int) -> Bool {
   every job: JobName {
