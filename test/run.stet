@@ -53,6 +53,7 @@ fn main() {
     "ask {id} 10000000 1000000000 1000000000000 1000000000",
     "save {id} 100000 12500010",
   )
+  check(socket, "more {id} 1000000000", "save {id} 100000 37500030")
   check(socket, "done {id}", "ok {id}")
   largest = "ask {id} 10000000 1000000000 1000000000000 1000000000"
   check(socket, "{largest} 10000000000", "stale {id} {Int.max_value()}")
@@ -71,9 +72,18 @@ fn main() {
   if saves.size != 1000 or waits != max_jobs - 1001 { panic("{saves.size} saves, {waits} waits") }
   check(socket, "ask extra 1 1 9000000 1000000", "error extra 1 full")
 
+  // Every save is lengthened, with the storage and the line both full.
+  jobs = saves.map(reply => "{reply.words().list()[1]}")
+  for batch in jobs.chunks(batch_size) {
+    for reply in exchange(socket, batch.map(job => "more {job} 1 1000000000")) {
+      if not reply.ends_with(" 1 100 37530") { panic("`more` got `{reply}`") }
+    }
+  }
+
   _ = exec.stop(server, :kill, 10s)
   restarted = start_server(port)
-  job = saves[999].words().list()[1]
+  job = jobs[999]
+  check(socket, "more {job} 1 1", "save {job} 1 100 37530")
   check(socket, "ask {job} 1 1 9000000 1000000", saves[999])
   check(socket, "ask job-99999 2 1 900000000 1000000", "wait job-99999 2 900 busy")
 
