@@ -29,7 +29,11 @@ pub fn Calendar.until_ends(self, limit: UnixTime?) -> Size? {
   if @until_shutdown is some(sooner) and sooner <= left { none } else { left }
 }
 
-pub fn Calendar.until_limit(self, report: Report) -> Size? { @until_ends(report.ends) }
+pub fn Calendar.until_limit(self, report: Report) -> Size? {
+  claim result == @until_ends(report.ends)
+
+  @until_ends(report.ends)
+}
 
 // The whole seconds in which a job's save has to finish.
 pub fn Calendar.until_deadline(self, report: Report) -> Size? {
