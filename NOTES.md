@@ -3,6 +3,7 @@
 ## Open questions
 - What should `more` get when there's no room for it? The ticket always gives the time, but in the 30 s after a permission its bandwidth may have gone to another job, and the config may have cut the bandwidth. That would break rule 1, so rule 1 was kept, by the rule below on room. Holding the bandwidth for those 30 s would go against the ticket's first case.
 - May a permission that an older server gave be lengthened? Its question's `ENDS` wasn't saved, so that could break rule 11, and it isn't.
+- What if the date is set forward between a question and a restart? The server can't tell that from time that it was down, and takes it for that, so `more` may then run past a deadline (rule 11). Assuming the worst would refuse time that fits after any ordinary restart, even time that had been given (rule 12).
 
 ## Rules that must always hold
 1. The saves that are approved at any moment never add up to more than the storage's bandwidth, even across a crash.
