@@ -6,6 +6,7 @@ import server/scenarios {
   udp_connect_to, wait, write_bytes,
 }
 
+import ./jobs { Job }
 import ./witness { Question, Sender, Witness, shutdown_seconds }
 
 with scenarios
@@ -163,18 +164,20 @@ test "the server's clock carries on after a restart" {
 }
 
 // Edits the config file to have these fields too. Each ends in a comma.
-fn configure(fields: Str) {
-  config = center_json.replace(`"failure_history"`, "{fields} \"failure_history\"")
+fn configure(fields: Str, base: Str = center_json) {
+  config = base.replace(`"failure_history"`, "{fields} \"failure_history\"")
   reload_config([("center.json", config)])
 }
 
-// Edits the config file to plan an hour's shutdown.
-fn announce_shutdown(after: Duration, other_fields: Str = "") {
-  from = Clock.now() + after
-  shutdowns = `"shutdowns": [{"from": "FROM", "until": "UNTIL"}],`
+// The config's field for an hour's shutdown.
+fn shutdown_field(from: Moment) -> Text {
+  `"shutdowns": [{"from": "FROM", "until": "UNTIL"}],`
     .replace("FROM", "{from}")
     .replace("UNTIL", "{from + 1h}")
-  configure(shutdowns + other_fields)
+}
+
+fn announce_shutdown(after: Duration, other_fields: Str = "") {
+  configure(shutdown_field(Clock.now() + after) + other_fields)
 }
 
 test "a shutdown that's announced while the server runs brings final saves and warnings" {
@@ -586,6 +589,73 @@ test "a job that keeps moving its limit doesn't keep itself and another off idle
       (10, "ask a 3 10 2000 20000 0 @1847", "save a 3 1000 35"),
     ])
   })
+}
+
+// ## Whole drains, whose jobs do as they're told
+
+type Deadline = shutdown | shared_limit
+
+// Plays a job on a socket of its own until `end`, and returns whether it saved.
+fn saves_in_time(take job: Job, epoch: Moment, end: Int) -> Bool {
+  udp_connect_to(job.name, 8090)
+  while job.acts_at <= Duration.from_seconds(end) {
+    wait(max(epoch + 500ms + job.acts_at - Clock.now(), 0s))
+    job.obey(send(job.request(), job.name), delay: 0s)
+  }
+
+  job.saved_at is not none
+}
+
+// The deadline is at `end`, and nodes fail so seldom that only final saves are due.
+fn expect_all_to_save(jobs: [Job], deadline: Deadline, end: Int, drain: Int) {
+  with_server(() => {
+    epoch = Clock.now()
+    ends = if deadline is :shared_limit { some(limit_at(epoch, end)) } else { none }
+    fields = match deadline {
+      :shutdown =>
+        shutdown_field(epoch + Duration.from_seconds(end) + 900ms) + "\"drain_seconds\": {drain},"
+      :shared_limit => "\"limit_drain_seconds\": {drain},"
+    }
+
+    history = `100000, "days": 1000, "failures": 9`
+    configure(fields, base: center_json.replace(`100, "days": 10, "failures": 99`, history))
+    have_saved = tasks.map(jobs, job => saves_in_time(Job { ..job, ends }, epoch, end))
+    expect have_saved.count(it => it) == jobs.size
+  })
+}
+
+test "thirty jobs that pause at about the same moments all get a final save" {
+  set_time_limit(120s)
+  (deadline, spread) = (each(Deadline.all), each(0s, 10s, 300s))
+  jobs = List.filled_by(30, i => Job {
+    name: "job-{i}",
+    nodes: 10,
+    unsaved: 5000s,
+    megabytes: 20_000,
+    next_pause: 300,
+    acts_at: spread * i / 30,
+  })
+
+  expect_all_to_save(jobs, deadline, end: 1835, drain: 1800)
+}
+
+test "ten jobs that pause together all save in a drain of three pauses" {
+  jobs = List.filled_by(10, i => Job {
+    name: "job-{i}",
+    nodes: 10,
+    unsaved: 5000s,
+    megabytes: 6000,
+    next_pause: 60,
+  })
+
+  expect_all_to_save(jobs, each(Deadline.all), end: 197, drain: 180)
+}
+
+test "a job that isn't closing computes until its next pause, and waits for at least 5 s" {
+  with_server(() => expect_replies(Clock.now(), [
+    (0, "ask x 1 10 90000 2000", "save x 1 1000 12"),
+    (1, "ask b 1 10 90000 20000 300", "wait b 1 5 busy"),
+  ]))
 }
 
 // ## Saves that ask for more time
