@@ -657,6 +657,11 @@ pub fn decide(center: Center, situation: Situation, report: Report) -> Answer {
       == not is_due(center, situation.calendar, report)
   }
 
+  // A closing job that finds no room doesn't compute past the time that it's called back.
+  claim if is_closing(center, situation.calendar, report) and result is :wait(seconds, :busy) {
+    seconds_until_return(report, seconds) == seconds
+  }
+
   // A save that's due gets all the room that it can use, if that's fast enough and no waiter goes
   // first.
   claim if is_due(center, situation.calendar, report)

@@ -1,6 +1,8 @@
 import random
 import ./units { Megabytes, Nodes, Rate, Seconds, UnixTime }
 import ./center { Period, Shutdown }
+import ./jobs
+import ./protocol
 
 // Ten nodes can fill the storage, and a job of that size fails once a day.
 const small_center = Center {
@@ -691,6 +693,80 @@ test "in a crowded center, every job saves during the drain" {
     expect not job.is_saving
     expect shutdown - job.saved_at <= center.drain_seconds + 100
   }
+}
+
+// ## Drains that are as long as README.md advises
+
+fn draw(edit rng: random.Rng, choices: [Int]) -> Int { choices[rng.below(choices.size)] }
+
+fn shortest_write(job: jobs.Job) -> Int {
+  job.megabytes.ceil_div(small_center.full_rate(job.nodes))
+}
+
+// Either a job array, whose jobs are all alike, or a mix. They first ask within `spread` seconds.
+fn draw_jobs(edit rng: random.Rng, spread: Int) -> List<jobs.Job> {
+  is_array = rng.below(2) == 0
+  nodes = 1 + rng.below(12)
+  megabytes = draw(edit rng, [6000, 20_000])
+  List.filled_by(draw(edit rng, [2, 5, 10, 30]), i => jobs.Job {
+    name: "job-{i}",
+    nodes: if is_array { nodes } else { 1 + rng.below(12) },
+    unsaved: Duration.from_seconds(if is_array { 0 } else { rng.below(3000) }),
+    megabytes: if is_array { megabytes } else { megabytes + rng.below(3 * megabytes) },
+    acts_at: Duration.from_ms(rng.below(1000 * spread + 1)),
+  })
+}
+
+// Carries out a job's next request, and returns the reply.
+fn State.hear(edit self, center: Center, job: jobs.Job) -> Text {
+  request = protocol.parse(job.request())
+  @advance_to(job.acts_at.seconds())
+  reply = if request.command is :ask(report) {
+    @ask(center, date_at(0) + job.acts_at, request.job, request.serial, report)
+  } else {
+    @finish(request.job, request.serial)
+    Reply.ok
+  }
+
+  protocol.reply_line(request, reply)
+}
+
+test "every job that does as it's told saves in a drain of the advised length" (seed: u32) {
+  set_time_limit(120s)
+  var rng = random.new(seed), state = State {}
+  spread = draw(edit rng, [0, 1, 10, 300])
+  var crowd = draw_jobs(edit rng, spread)
+  all_writes = crowd.sum(job => job.megabytes).ceil_div(1000)
+  pause = draw(edit rng, [0, 7, all_writes / 2, all_writes, 3 * all_writes, 6 * all_writes])
+  drain = 3 * all_writes + (if pause > all_writes / 2 { pause } else { 0 })
+
+  // Every job has asked by the time that its drain begins, which may be just after a pause.
+  longest = crowd.map(shortest_write).max() else panic("there are jobs")
+  end = spread + rng.below(pause + 2) + drain + longest + longest / 4 + 10
+  has_limit = rng.below(2) == 0
+  has_one_pause = rng.below(3) > 0
+  for edit job in crowd {
+    job.unsaved += Duration.from_seconds(shortest_write(job))
+    job.next_pause = if has_one_pause { pause } else { rng.below(pause + 1) }
+    if has_limit { job.ends = start + end }
+  }
+
+  // Nodes fail so seldom that only final saves are due.
+  center = Center {
+    ..if has_limit { small_center } else { center_closing_at(end) },
+    failure_history: [Period { nodes: 100_000, days: 1000, failures: 9 }],
+    drain_seconds: if has_limit { 0 } else { drain },
+    limit_drain_seconds: if has_limit { drain } else { 0 },
+  }
+
+  longest_delay = draw(edit rng, [0, 5, 200])
+  while crowd.find_min_by(job => job.acts_at) is some(next)
+      and crowd[next].acts_at <= Duration.from_seconds(end) {
+    reply = state.hear(center, crowd[next])
+    crowd[next].obey(reply, delay: Duration.from_ms(rng.below(longest_delay + 1)))
+  }
+
+  expect crowd.count(job => job.saved_at is not none) == crowd.size
 }
 
 // ## Jobs that stay paused until they may save
