@@ -502,11 +502,10 @@ test "a limit goes by the date, even if that's set forward" {
 }
 
 // The storage is idle, and the job that sent `question` is in line.
-fn line_up(epoch: Moment, question: Str) {
-  job = question.words().list()[1]
+fn line_up(epoch: Moment, question: Str, reply: Str) {
   expect_replies(epoch, [
     (0, "ask x 1 10 90000 2000", "save x 1 1000 12"),
-    (0, question, "wait {job} 1 5 busy"),
+    (0, question, reply),
     (0, "done x 1", "ok x 1"),
   ])
 }
@@ -515,15 +514,15 @@ test "room is kept for a waiter only while it could finish before its limit, eve
   restarts = each(false, true)
   with_server(() => {
     epoch = Clock.now()
-    line_up(epoch, "ask big 1 10 900000 200000 40 @245")
+    line_up(epoch, "ask big 1 10 900000 200000 40 @225", "warn big 1 5 busy 225 limit")
     if restarts {
       kill()
       start([])
     }
 
     expect_replies(epoch, [
-      (45, "ask small 1 10 90045 45000", "wait small 1 5 busy"),
-      (46, "ask small 2 10 90046 45000", "save small 2 1000 66"),
+      (25, "ask small 1 10 90025 45000", "wait small 1 5 busy"),
+      (26, "ask small 2 10 90026 45000", "save small 2 1000 66"),
     ])
   })
 }
@@ -531,7 +530,7 @@ test "room is kept for a waiter only while it could finish before its limit, eve
 test "a waiter isn't too late because of the asking job's limit" {
   with_server(() => {
     epoch = Clock.now()
-    line_up(epoch, "ask big 1 10 900000 200000 40 @1000")
+    line_up(epoch, "ask big 1 10 900000 200000 40 @1000", "warn big 1 5 busy 1000 limit")
     expect_replies(epoch, [(5, "ask small 1 10 100 45000 0 @65", "wait small 1 5 busy")])
   })
 }
@@ -539,7 +538,7 @@ test "a waiter isn't too late because of the asking job's limit" {
 test "a closing job goes before a waiter that isn't, whatever they have at risk" {
   with_server(() => {
     epoch = Clock.now()
-    line_up(epoch, "ask big 1 10 900000 200000 40")
+    line_up(epoch, "ask big 1 10 900000 200000 40", "wait big 1 5 busy")
     expect_replies(epoch, [(5, "ask small 1 10 100 45000 0 @65", "save small 1 1000 60")])
   })
 }
@@ -549,7 +548,7 @@ test "a waiter may become closing while it's away" {
   with_server(() => {
     epoch = Clock.now()
     configure(`"limit_drain_seconds": 60,`)
-    line_up(epoch, "ask small 1 10 2000 20000 30 @100")
+    line_up(epoch, "ask small 1 10 2000 20000 30 @100", "wait small 1 5 busy")
     expect_replies(epoch, [(second, "ask big 1 10 900000 200000", reply)])
   })
 }
@@ -558,7 +557,7 @@ test "a job with no limit is closing in a shutdown's drain, which begins sooner 
   with_server(() => {
     epoch = Clock.now()
     announce_shutdown_at(epoch, 300, `"drain_seconds": 60,`)
-    line_up(epoch, "ask a 1 10 900000 20000")
+    line_up(epoch, "ask a 1 10 900000 20000", "wait a 1 5 busy")
     expect_replies(epoch, [(0, "ask b 1 10 1000 200000", "save b 1 1000 260")])
   })
 }
@@ -581,7 +580,7 @@ test "a job that keeps moving its limit doesn't keep itself and another off idle
   // "a" is 2 s short of closing whenever it asks, so it's closing whenever "b" does.
   with_server(() => {
     epoch = Clock.now()
-    line_up(epoch, "ask a 1 10 2000 20000 0 @1837")
+    line_up(epoch, "ask a 1 10 2000 20000 0 @1837", "wait a 1 5 busy")
     expect_replies(epoch, [
       (2, "ask b 1 10 90000 20000", "wait b 1 5 busy"),
       (5, "ask a 2 10 2000 20000 0 @1842", "wait a 2 5 busy"),

@@ -421,7 +421,11 @@ fn Situation.put_off(self, center: Center, report: Report, wanted: Int, reason: 
   last_start = left - needed
   latest = max(left - with_slack(needed), last_start.clamp(1, shortest_busy_wait))
   seconds = min(min(wanted, longest_wait), latest)
-  if seconds_until_return(report, seconds) > last_start
+
+  // Closing jobs that compute on would leave the storage idle, and may all be back together.
+  should_stay_paused = reason is :busy and report.next_pause > 0 and @is_closing(center, report)
+  if should_stay_paused
+      or seconds_until_return(report, seconds) > last_start
       or @may_be_shut_out(center, report, last_start) {
     warning(@calendar, report, seconds, reason, left)
   } else {

@@ -203,9 +203,24 @@ test "a job is warned if its next pause would be too late" {
   var state = State {}
   center = center_closing_at(1000)
   _ = state.ask_at(0, "a", routine, center)
-  expect state.ask_at(0, "b", Report { ..routine, next_pause: 900 }, center) == :wait(100, :busy)
   expect state.ask_at(0, "b", Report { ..routine, next_pause: 901 }, center)
     == :warn(100, :busy, 1000)
+
+  just_saved = Report { ..routine, unsaved: 0 }
+  expect state.ask_at(0, "c", Report { ..just_saved, next_pause: 900 }, center)
+    == :wait(100, :early)
+  expect state.ask_at(0, "c", Report { ..just_saved, next_pause: 901 }, center)
+    == :warn(100, :early, 1000)
+}
+
+test "a closing job that finds no room is warned if it would compute on, and so is a copy" {
+  var state = State {}
+  center = Center { ..center_closing_at(1000), drain_seconds: 0 }
+  _ = state.ask_at(0, "a", routine, center)
+  report = Report { ..routine, next_pause: 864 }  // It's closing from 1 s on.
+  expect state.ask_at(0, "b", report, center) == :wait(100, :busy)
+  expect state.ask_again_at(1, "b", report, center) == :answer(:warn(100, :busy, 999))
+  expect state.ask_at(1, "b", report, center) == :warn(99, :busy, 999)
 }
 
 test "a job that other saves shut out is warned, and doesn't hold up one that can finish" {
@@ -321,7 +336,7 @@ test "a repeated wait warns of the time that's left now" {
   center = center_closing_at(1000)
   report = Report { ..routine, next_pause: 880 }
   _ = state.ask_at(0, "saving", routine, center)
-  expect state.ask_at(0, "a", report, center) == :wait(100, :busy)
+  expect state.ask_at(0, "a", report, center) == :warn(100, :busy, 1000)
   expect state.ask_again_at(30, "a", report, center) == :answer(:warn(100, :busy, 970))
 
   expect state.ask_at(30, "a", report, center) == :warn(70, :busy, 970)
@@ -798,6 +813,11 @@ fn PausedJob.ask(edit self, edit state: State) -> Bool {
   unsaved = @report.unsaved + (@asks_at - @since) * @counted_percent / 100
   ends = @until_limit.map(seconds => UnixTime(start + @asks_at + seconds))
   answer = state.ask_at(@asks_at, @name, Report { ..@report, unsaved, ends })
+  if answer is :warn_of_limit(seconds, :busy, _) {
+    @asks_at += seconds
+    return false
+  }
+
   :wait(seconds, :busy) = answer else {
     expect answer is :save(_, _)
     return true

@@ -302,6 +302,7 @@ fn Witness.check_wait(self, question: Question, reply: Str) -> Int {
 
   until_return = if next_pause > 0 { seconds.round_up(next_pause) } else { seconds }
   expect words[0] == "wait" and @has_time(question, delay: until_return)
+  if words[4] == "busy" and @is_closing(question) { expect until_return == seconds }
   until_return
 }
 
