@@ -7,7 +7,8 @@ pub data Job {
   unsaved: Duration,  // when it next acts
   megabytes: Int,
   next_pause: Int = 0,
-  ends: Int? = none,  // a Unix time
+  ends: Int? = none,                // a Unix time
+  counts_paused_time: Bool = true,  // If not, it sends the same figure while it's told `busy`.
   acts_at: Duration = 0s,
   serial: Int = 1,
   is_writing: Bool = false,
@@ -45,7 +46,7 @@ pub fn Job.obey(edit self, reply: Str, delay: Duration) {
   }
 
   away = delay + Duration.from_seconds(seconds)
-  @unsaved += away
+  if @counts_paused_time or not words.has("busy") { @unsaved += away }
   @acts_at += away
   @serial += 1
 }

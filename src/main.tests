@@ -650,6 +650,48 @@ test "ten jobs that pause together all save in a drain of three pauses" {
   expect_all_to_save(jobs, each(Deadline.all), end: 197, drain: 180)
 }
 
+test "ten paused jobs that keep sending the same unsaved time all get a final save" {
+  jobs = List.filled_by(10, i => Job {
+    name: "job-{i}",
+    nodes: 10,
+    unsaved: 25s,
+    megabytes: 6000,
+    counts_paused_time: false,
+    acts_at: 2s + 100ms * i,
+  })
+
+  expect_all_to_save(jobs, each(Deadline.all), end: 199, drain: 180)
+}
+
+test "a waiter hasn't saved in the drain unless it sends less time, even after a restart" {
+  (has_limit, restarts, starts_afresh) = (each(false, true), each(false, true), each(false, true))
+  with_server(() => {
+    epoch = Clock.now()
+    if not has_limit { announce_shutdown_at(epoch, 1835) }
+    limit = if has_limit { "0 @1835" } else { "" }
+    expect_replies(epoch, [
+      (0, "ask a 1 10 90000 60000", "save a 1 1000 85"),
+      (0, "ask b 1 10 50 20000 {limit}", "wait b 1 60 busy"),
+    ])
+    if restarts {
+      wait(epoch + 59s - Clock.now())
+      kill()
+      start([])
+    }
+
+    expect_replies(epoch, [(60, "done a 1", "ok a 1")])
+    if starts_afresh {
+      expect_replies(epoch, [(60, "ask b 2 10 49 20000 {limit}", "wait b 2 900 early")])
+    } else {
+      expect_replies(epoch, [
+        (60, "ask b 2 10 50 20000 {limit}", "save b 2 1000 35"),
+        (80, "done b 2", "ok b 2"),
+        (110, "ask b 3 10 30 20000 {limit}", "wait b 3 900 early"),
+      ])
+    }
+  })
+}
+
 test "a job that isn't closing computes until its next pause, and waits for at least 5 s" {
   with_server(() => expect_replies(Clock.now(), [
     (0, "ask x 1 10 90000 2000", "save x 1 1000 12"),
