@@ -388,7 +388,7 @@ fn seconds_until_final_save(center: Center, left: Size, drain: Seconds, report: 
 
 // Zero or less if a save is due now.
 fn seconds_until_due(center: Center, calendar: Calendar, report: Report) -> Int {
-  claim (result <= 0) == is_due(center, calendar, report)
+  claim (result <= 0) == is_due(center, calendar, report, keeps_priority: false)
 
   var seconds = center.save_interval(report.nodes, shortest_write(center, report)) - report.unsaved
   if calendar.until_shutdown is some(left) {
@@ -437,11 +437,19 @@ pub spec fn Answer.is_too_late(self) -> Bool {
   self is :warn(_, :too_late, _) | :warn_of_limit(_, :too_late, _)
 }
 
+spec fn Answer.is_early(self) -> Bool {
+  self is :wait(_, :early) | :warn(_, :early, _) | :warn_of_limit(_, :early, _)
+}
+
 pub spec fn Waiter.at_risk(self, now: Time) -> Int { @nodes * (now - @saved_at) }
 
 // Whether its job keeps what this place has built up, if it asks a new question with `report`.
 pub spec fn Waiter.is_continued_by(self, report: Report) -> Bool {
   @report is some(earlier) and report.nodes == @nodes and report.unsaved >= earlier.unsaved
+}
+
+pub spec fn Situation.keeps_priority(self, report: Report) -> Bool {
+  @own_place is some(place) and place.is_continued_by(report)
 }
 
 // What the asking job has at risk.
@@ -537,21 +545,37 @@ pub spec fn is_too_late(center: Center, until_deadline: Int?, report: Report) ->
 }
 
 // A save is due at Young's interval, and before the next shutdown and a limit that counts.
-pub spec fn is_due(center: Center, calendar: Calendar, report: Report) -> Bool {
+pub spec fn is_due(
+  center: Center,
+  calendar: Calendar,
+  report: Report,
+  keeps_priority: Bool,
+) -> Bool {
   write = report.megabytes.ceil_div(center.full_rate(report.nodes))
+  until_limit = calendar.until_limit(report)
   report.unsaved >= center.save_interval(report.nodes, write)
-    or is_final_save_due(center, calendar.until_shutdown, center.drain_seconds, report)
-    or is_final_save_due(center, calendar.until_limit(report), center.limit_drain_seconds, report)
+    or is_final_save_due(
+      center, calendar.until_shutdown, center.drain_seconds, report, keeps_priority,
+    )
+    or is_final_save_due(center, until_limit, center.limit_drain_seconds, report, keeps_priority)
 }
 
 // It's due at the job's last safe pause, and once in the drain, unless the write would take longer
-// than the work that it saves.
-spec fn is_final_save_due(center: Center, until_end: Int?, drain: Int, report: Report) -> Bool {
+// than the work that it saves. A job that keeps its priority in line hasn't yet saved in the drain.
+spec fn is_final_save_due(
+  center: Center,
+  until_end: Int?,
+  drain: Int,
+  report: Report,
+  keeps_priority: Bool,
+) -> Bool {
   left = until_end else return false
   write = report.megabytes.ceil_div(center.full_rate(report.nodes))
   spare = left - (write + write / 4 + 10)
   time_in_drain = drain - spare
-  report.unsaved >= write and (spare <= report.next_pause or 0 <= time_in_drain < report.unsaved)
+  is_yet_to_save = keeps_priority or time_in_drain < report.unsaved
+  report.unsaved >= write
+    and (spare <= report.next_pause or (time_in_drain >= 0 and is_yet_to_save))
 }
 
 // The most that a job could write beside saves that take up `booked`.
@@ -640,6 +664,7 @@ spec fn Situation.is_first_chance(
 }
 
 pub fn decide(center: Center, situation: Situation, report: Report) -> Answer {
+  spec is_due_now = is_due(center, situation.calendar, report, situation.keeps_priority(report))
   claim if result is :save(rate, _) {
     rate + situation.saves.sum(save => save.rate) <= center.storage_mb_per_second
       and situation.offer(center, report) == rate
@@ -657,8 +682,12 @@ pub fn decide(center: Center, situation: Situation, report: Report) -> Answer {
 
   // Otherwise it's told that it's early exactly when its save isn't due.
   claim if not is_too_late(center, situation.time_left(report), report) {
-    (result is :wait(_, :early) | :warn(_, :early, _) | :warn_of_limit(_, :early, _))
-      == not is_due(center, situation.calendar, report)
+    result.is_early() == not is_due_now
+  }
+
+  // However long a closing job waits in line, it isn't sent away with work that's worth its write.
+  claim if situation.keeps_priority(report) and is_closing(center, situation.calendar, report) {
+    not result.is_early() or report.unsaved * center.full_rate(report.nodes) < report.megabytes
   }
 
   // A closing job that finds no room doesn't compute past the time that it's called back.
@@ -668,7 +697,7 @@ pub fn decide(center: Center, situation: Situation, report: Report) -> Answer {
 
   // A save that's due gets all the room that it can use, if that's fast enough and no waiter goes
   // first.
-  claim if is_due(center, situation.calendar, report)
+  claim if is_due_now
       and situation.waiters.all(waiter => not situation.goes_first(center, waiter, report)) {
     room = room_for(center, situation.saves.sum(save => save.rate), report)
     if is_fast_enough(center, situation.time_left(report), report, room) {
@@ -741,8 +770,8 @@ pub spec fn is_out_of_date(
   match answer {
     :save(rate, _) =>
       calendar.until_deadline(report) is some(left) and report.megabytes > rate * left
-    :wait(_, reason) | :warn(_, reason, _) | :warn_of_limit(_, reason, _) =>
-      reason is :too_late or (reason is :early and is_due(center, calendar, report))
+    :wait(_, reason) | :warn(_, reason, _) | :warn_of_limit(_, reason, _) => reason is :too_late
+      or (reason is :early and is_due(center, calendar, report, keeps_priority: false))
   }
 }
 

@@ -760,9 +760,11 @@ test "every job that does as it's told saves in a drain of the advised length" (
   end = spread + rng.below(pause + 2) + drain + longest + longest / 4 + 10
   has_limit = rng.below(2) == 0
   has_one_pause = rng.below(3) > 0
+  percent_that_count = draw(edit rng, [0, 50, 100])
   for edit job in crowd {
     job.unsaved += Duration.from_seconds(shortest_write(job))
     job.next_pause = if has_one_pause { pause } else { rng.below(pause + 1) }
+    job.counts_paused_time = rng.below(100) < percent_that_count
     if has_limit { job.ends = start + end }
   }
 

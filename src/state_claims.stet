@@ -116,7 +116,7 @@ spec fn State.is_turn_of(
   report: Report,
 ) -> Bool {
   situation = @situation_of(job, calendar)
-  policy.is_due(center, calendar, report)
+  policy.is_due(center, calendar, report, situation.keeps_priority(report))
     and policy.is_fast_enough(
       center,
       calendar.until_deadline(report),

@@ -25,7 +25,7 @@ data Grant { question: Question, rate: Int, first: Int, length: Int, date: Int, 
 data Place { question: Question, saved_at: Int, returns: Int, ready: Int, back_outs: Int }
 
 // What a new question is judged by, given the place that its job had.
-data Standing { counted: Int, back_outs: Int, is_closing: Bool }
+data Standing { keeps_priority: Bool, counted: Int, back_outs: Int, is_closing: Bool }
 data Answered { serial: Int, reply: Text }
 
 pub const shutdown_seconds = 200
@@ -117,10 +117,12 @@ fn Witness.is_closing(self, question: Question) -> Bool {
   @endings(question).any(((spare, drain)) => spare <= drain or spare <= question.next_pause)
 }
 
-fn Witness.is_due(self, question: Question) -> Bool {
+fn Witness.is_due(self, question: Question, keeps_priority: Bool) -> Bool {
   Question { sender, unsaved, next_pause, .. } = question
-  is_final = @endings(question)
-    .any(((spare, drain)) => spare <= next_pause or (spare <= drain and spare + unsaved > drain))
+  is_final = @endings(question).any(
+    ((spare, drain)) => spare <= next_pause
+      or (spare <= drain and (keeps_priority or spare + unsaved > drain))
+  )
   @is_worth_it(sender, unsaved) or (is_final and unsaved >= @write_time(sender))
 }
 
@@ -211,6 +213,7 @@ fn Witness.standing(self, question: Question) -> Standing {
   backs_out = place is some(it) and @is_closing(it.question) and not @is_closing(question)
   back_outs = (place?.back_outs else 0) + (if backs_out { 1 } else { 0 })
   Standing {
+    keeps_priority: place is some(it) and question.unsaved >= it.question.unsaved,
     counted: @counted_unsaved(question),
     back_outs,
     is_closing: @is_closing(question) or (backs_out and back_outs > 1 and @permissions.size == 0),
@@ -232,7 +235,7 @@ fn Witness.check_copy(self, question: Question, latest: Answered, reply: Str) {
   } else if reply == stale {
     // Its save has become due.
     expect latest.reply.contains("early")
-    expect @is_due(question)
+    expect @is_due(question, keeps_priority: false)
   } else {
     @check_repeated_wait(question, latest.reply, reply)
   }
@@ -263,7 +266,7 @@ fn Witness.check_answer(edit self, question: Question, standing: Standing, reply
 
   full_rate = @full_rate(sender)
   is_early = words[4] == "early"
-  expect is_early != @is_due(question)
+  expect is_early != @is_due(question, standing.keeps_priority)
 
   free = @bandwidth - @permissions.values().sum(permission => permission.rate)
   rank = (standing.is_closing, sender.nodes * standing.counted)
