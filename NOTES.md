@@ -18,6 +18,7 @@
 10. Asking for more time never shortens my permission or changes its rate.
 11. I'm never given more time that runs past my deadline.
 12. Time that I'm given stays mine across a crash.
+13. While I keep my priority in line, I'm never taken to have saved in the drain.
 
 ## Other rules
 - A job's time limit *counts* while it leaves fewer whole seconds than the next shutdown, or there's none. The job's *deadline* is a limit that counts, or else the next shutdown.

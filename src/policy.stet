@@ -55,19 +55,21 @@ fn priority(nodes: Nodes, unsaved: Int) -> Int { nodes * unsaved }
 
 pub fn Waiter.priority_at(self, now: Time) -> Int { priority(@nodes, now - @saved_at) }
 
+// The asking job's place, if it keeps its priority. It does unless it sends less time or other
+// nodes.
+fn Situation.continued_place(self, report: Report) -> Waiter? {
+  place = try @own_place
+  earlier = try place.report
+  if report.nodes == place.nodes and report.unsaved >= earlier.unsaved { place } else { none }
+}
+
 // The unsaved time that the asking job's priority goes by. A job that stays paused may not count
-// that time, so the line goes on counting for it, unless it sends less time or other nodes.
+// that time, so the line goes on counting for it.
 fn Situation.counted_unsaved(self, report: Report) -> Int {
   claim report.nodes * result == @at_risk(report)
 
-  if @own_place is some(place)
-      and place.report is some(earlier)
-      and report.nodes == place.nodes
-      and report.unsaved >= earlier.unsaved {
-    max(report.unsaved, @now - place.saved_at)
-  } else {
-    report.unsaved
-  }
+  place = @continued_place(report) else return report.unsaved
+  max(report.unsaved, @now - place.saved_at)
 }
 
 // When a job that's told to wait will ask again, which is at its first pause after that.
@@ -371,11 +373,19 @@ fn Situation.seconds_until_turn(self, center: Center, report: Report) -> Int {
 
 // A shutdown or a time limit is a failure that's sure to come. A job saves once in its drain, while
 // there's still time to queue, and again at its last safe pause if there's room.
-fn seconds_until_final_save(center: Center, left: Size, drain: Seconds, report: Report) -> Int {
+fn seconds_until_final_save(
+  center: Center,
+  left: Size,
+  drain: Seconds,
+  report: Report,
+  keeps_priority: Bool,
+) -> Int {
   needed = shortest_write(center, report)
   until_drain = left - with_slack(needed) - drain
   until_last_pause = left - with_slack(needed) - report.next_pause
-  has_saved_in_drain = report.unsaved <= -until_drain
+
+  // A waiter may leave paused time out, so its unsaved time doesn't show when it last saved.
+  has_saved_in_drain = not keeps_priority and report.unsaved <= -until_drain
   until_wanted = if has_saved_in_drain {
     until_last_pause
   } else {
@@ -387,17 +397,23 @@ fn seconds_until_final_save(center: Center, left: Size, drain: Seconds, report: 
 }
 
 // Zero or less if a save is due now.
-fn seconds_until_due(center: Center, calendar: Calendar, report: Report) -> Int {
-  claim (result <= 0) == is_due(center, calendar, report, keeps_priority: false)
+fn seconds_until_due(
+  center: Center,
+  calendar: Calendar,
+  report: Report,
+  keeps_priority: Bool,
+) -> Int {
+  claim (result <= 0) == is_due(center, calendar, report, keeps_priority)
 
   var seconds = center.save_interval(report.nodes, shortest_write(center, report)) - report.unsaved
   if calendar.until_shutdown is some(left) {
-    seconds = min(seconds, seconds_until_final_save(center, left, center.drain_seconds, report))
+    drain = center.drain_seconds
+    seconds = min(seconds, seconds_until_final_save(center, left, drain, report, keeps_priority))
   }
 
   if calendar.until_limit(report) is some(left) {
-    seconds =
-      min(seconds, seconds_until_final_save(center, left, center.limit_drain_seconds, report))
+    drain = center.limit_drain_seconds
+    seconds = min(seconds, seconds_until_final_save(center, left, drain, report, keeps_priority))
   }
 
   seconds
@@ -707,7 +723,8 @@ pub fn decide(center: Center, situation: Situation, report: Report) -> Answer {
 
   if too_late_warning(center, situation.calendar, report) is some(answer) { return answer }
 
-  until_due = seconds_until_due(center, situation.calendar, report)
+  keeps_priority = situation.continued_place(report) is not none
+  until_due = seconds_until_due(center, situation.calendar, report, keeps_priority)
   if until_due > 0 { return situation.put_off(center, report, until_due, :early) }
 
   rate = situation.offer(center, report) else return situation.put_off(
@@ -751,7 +768,8 @@ pub fn repeat(center: Center, situation: Situation, report: Report, first: Answe
       | :warn_of_limit(seconds, reason, _) => match reason {
         :busy => situation.put_off(center, report, seconds, :busy)
         :early => {
-          until_due = seconds_until_due(center, situation.calendar, report)
+          // That answer ended any place that the job had.
+          until_due = seconds_until_due(center, situation.calendar, report, keeps_priority: false)
           if until_due <= 0 { return none }
           situation.put_off(center, report, min(seconds, until_due), :early)
         }
