@@ -692,6 +692,18 @@ test "a waiter hasn't saved in the drain unless it sends less time, even after a
   })
 }
 
+test "sixty jobs whose writes take a second all get a final save" {
+  set_time_limit(120s)
+  jobs = List.filled_by(60, i => Job {
+    name: "job-{i}",
+    nodes: 10,
+    unsaved: 1000s + 10s * i,
+    megabytes: 1000,
+  })
+
+  expect_all_to_save(jobs, each(Deadline.all), end: 191, drain: 180)
+}
+
 test "a job that isn't closing computes until its next pause, and waits for at least 5 s" {
   with_server(() => expect_replies(Clock.now(), [
     (0, "ask x 1 10 90000 2000", "save x 1 1000 12"),
