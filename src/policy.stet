@@ -706,6 +706,16 @@ pub fn decide(center: Center, situation: Situation, report: Report) -> Answer {
     not result.is_early() or report.unsaved * center.full_rate(report.nodes) < report.megabytes
   }
 
+  // A closing job that finds no room is called back by the first second at which there should be
+  // some. Any other waits for at least 5 s.
+  claim if result is :wait(told, :busy) | :warn(told, :busy, _) | :warn_of_limit(told, :busy, _) {
+    if is_closing(center, situation.calendar, report) {
+      every seconds in 1..told { not situation.has_room_after(center, report, seconds) }
+    } else {
+      told >= 5
+    }
+  }
+
   // A closing job that finds no room doesn't compute past the time that it's called back.
   claim if is_closing(center, situation.calendar, report) and result is :wait(seconds, :busy) {
     seconds_until_return(report, seconds) == seconds

@@ -722,8 +722,8 @@ fn shortest_write(job: jobs.Job) -> Int {
 fn draw_jobs(edit rng: random.Rng, spread: Int) -> List<jobs.Job> {
   is_array = rng.below(2) == 0
   nodes = 1 + rng.below(12)
-  megabytes = draw(edit rng, [6000, 20_000])
-  List.filled_by(draw(edit rng, [2, 5, 10, 30]), i => jobs.Job {
+  megabytes = draw(edit rng, [300, 1000, 1100, 2000, 6000, 20_000])
+  List.filled_by(draw(edit rng, [2, 5, 10, 30, 60]), i => jobs.Job {
     name: "job-{i}",
     nodes: if is_array { nodes } else { 1 + rng.below(12) },
     unsaved: Duration.from_seconds(if is_array { 0 } else { rng.below(3000) }),
@@ -746,12 +746,12 @@ fn State.hear(edit self, center: Center, job: jobs.Job) -> Text {
   protocol.reply_line(request, reply)
 }
 
-test "every job that does as it's told saves in a drain of the advised length" (seed: u32) {
+test "every job that does as it's told saves in a drain of the advised length" {
   set_time_limit(120s)
-  var rng = random.new(seed), state = State {}
+  var rng = random.new(each(0..500)), state = State {}
   spread = draw(edit rng, [0, 1, 10, 300])
   var crowd = draw_jobs(edit rng, spread)
-  all_writes = crowd.sum(job => job.megabytes).ceil_div(1000)
+  all_writes = crowd.sum(job => max(job.megabytes, 1000)).ceil_div(1000)
   pause = draw(edit rng, [0, 7, all_writes / 2, all_writes, 3 * all_writes, 6 * all_writes])
   drain = 3 * all_writes + (if pause > all_writes / 2 { pause } else { 0 })
 
