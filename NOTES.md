@@ -32,7 +32,7 @@
 - For that comparison, the time since the question goes by the date, so it includes the time that the server was down. If the server's clock shows that the date has been set, it goes by that clock's whole seconds.
 - Neither a closing job nor a change of the config ever takes a permission back. If the bandwidth is cut, the saves under way may exceed the new figure, and nothing more is approved until they fit.
 - The failure rate pools all the periods, and counts one more failure than they list.
-- A wait is 1 to 900 s. A `busy` job is called back when it would fit beside the saves still running and the waiters ahead of it that are still to come, or sooner for its deadline.
+- A wait is 1 to 900 s. A `busy` job is called back when it would fit beside the saves still running and the waiters ahead of it that are still to come, or sooner for its deadline. That's after at least 5 s, unless it's closing or its deadline is too near for that.
 - A closing job that's told `busy` is always warned if it gives a `NEXT_PAUSE`, so it's expected back in just the seconds that it's told.
 - A job that's told `busy` gets a place in line, unless, once it's back, the saves under way leave it no chance before its deadline. It's *ready* from its first chance. It loses the place if it's over 30 s later than expected, or is forgotten. The line holds the 1,000 jobs with the most at risk, closing or not, and on a tie for the last place, the job that has it keeps it.
 - A waiter's priority grows while it's away. On a tie, the job that's asking goes first.

@@ -311,11 +311,13 @@ fn announce_shutdown_at(epoch: Moment, second: Int, other_fields: Str = "") {
   announce_shutdown(epoch + Duration.from_seconds(second) + 900ms - Clock.now(), other_fields)
 }
 
-// The storage is idle from 3 s on. "a" is expected back at 5 s, and "b" at 7 s.
-fn line_up_two_jobs(epoch: Moment) {
+// The storage is idle from 3 s on. "a" is expected back at 5 s, and "b" at 7 s, or at 2 s and 3 s
+// if they're closing.
+fn line_up_two_jobs(epoch: Moment, are_closing: Bool = false) {
+  (a_waits, b_waits) = if are_closing { (2, 1) } else { (5, 5) }
   expect send_at(epoch, 0, "ask x 1 10 90000 2000") == "save x 1 1000 12"
-  expect send_at(epoch, 0, "ask a 1 10 90000 20000") == "wait a 1 5 busy"
-  expect send_at(epoch, 2, "ask b 1 10 90000 20000") == "wait b 1 5 busy"
+  expect send_at(epoch, 0, "ask a 1 10 90000 20000") == "wait a 1 {a_waits} busy"
+  expect send_at(epoch, 2, "ask b 1 10 90000 20000") == "wait b 1 {b_waits} busy"
   expect send_at(epoch, 3, "done x 1") == "ok x 1"
 }
 
@@ -324,7 +326,7 @@ test "two paused jobs that keep sending the same unsaved time save in turn" {
   with_server(() => {
     epoch = Clock.now()
     if has_shutdown { announce_shutdown_at(epoch, 90) }
-    line_up_two_jobs(epoch)
+    line_up_two_jobs(epoch, are_closing: has_shutdown)
     expect send_at(epoch, 5, "ask a 2 10 90000 20000") == "save a 2 1000 35"
     expect send_at(epoch, 7, "ask b 2 10 90000 20000") == "wait b 2 18 busy"
     expect send_at(epoch, 25, "done a 2") == "ok a 2"
@@ -385,7 +387,7 @@ test "room is kept for a waiter that's overdue only while it could still finish"
     epoch = Clock.now()
     line_up_big_job(epoch)
     announce_shutdown_at(epoch, 245)
-    expect send_at(epoch, 45, "ask small 1 10 90045 45000") == "wait small 1 5 busy"
+    expect send_at(epoch, 45, "ask small 1 10 90045 45000") == "wait small 1 1 busy"
     expect send_at(epoch, 46, "ask small 2 10 90046 45000") == "save small 2 1000 66"
   })
 }
@@ -514,7 +516,7 @@ test "room is kept for a waiter only while it could finish before its limit, eve
   restarts = each(false, true)
   with_server(() => {
     epoch = Clock.now()
-    line_up(epoch, "ask big 1 10 900000 200000 40 @225", "warn big 1 5 busy 225 limit")
+    line_up(epoch, "ask big 1 10 900000 200000 40 @225", "warn big 1 2 busy 225 limit")
     if restarts {
       kill()
       start([])
@@ -530,8 +532,8 @@ test "room is kept for a waiter only while it could finish before its limit, eve
 test "a waiter isn't too late because of the asking job's limit" {
   with_server(() => {
     epoch = Clock.now()
-    line_up(epoch, "ask big 1 10 900000 200000 40 @1000", "warn big 1 5 busy 1000 limit")
-    expect_replies(epoch, [(5, "ask small 1 10 100 45000 0 @65", "wait small 1 5 busy")])
+    line_up(epoch, "ask big 1 10 900000 200000 40 @1000", "warn big 1 2 busy 1000 limit")
+    expect_replies(epoch, [(5, "ask small 1 10 100 45000 0 @65", "wait small 1 1 busy")])
   })
 }
 

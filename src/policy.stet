@@ -355,20 +355,26 @@ fn Situation.seconds_until_room(self, center: Center, report: Report, earliest: 
   if @would_fit(center, report, 0, seconds) { seconds } else { none }
 }
 
+// The storage may be idle while a job is away, and a closing job has no time to spare for that.
+fn Situation.shortest_wait(self, center: Center, report: Report) -> Int {
+  if @is_closing(center, report) { 1 } else { shortest_busy_wait }
+}
+
 // When it's worth asking again for a job that found no room: once it would fit beside the saves
 // that are still running, and the waiters ahead of it that haven't yet come back.
 fn Situation.seconds_until_turn(self, center: Center, report: Report) -> Int {
-  claim result >= shortest_busy_wait
+  spec shortest = @shortest_wait(center, report)
+  claim result >= shortest
   claim if not is_too_late(center, @time_left(report), report) {
     every seconds: Int {
-      (result <= seconds)
-        == (seconds >= shortest_busy_wait and @has_room_after(center, report, seconds))
+      (result <= seconds) == (seconds >= shortest and @has_room_after(center, report, seconds))
     }
   }
 
   rate = @slowest_rate(center, report)
   holds = @holds_of_saves() + @holds_of_waiters(center, report, rate)
-  max(seconds_until_within(holds, center.storage_mb_per_second - rate), shortest_busy_wait)
+  until_room = seconds_until_within(holds, center.storage_mb_per_second - rate)
+  max(until_room, @shortest_wait(center, report))
 }
 
 // A shutdown or a time limit is a failure that's sure to come. A job saves once in its drain, while

@@ -274,7 +274,7 @@ test "no room is kept for a waiter that a cut in the rates has made too late" {
   var state = state_with_waiter(urgent)
   center = center_closing_at(250)
   report = Report { ..routine, megabytes: 10_000 }
-  expect state.ask_at(100, "other", report, center) == :wait(5, :busy)
+  expect state.ask_at(100, "other", report, center) == :wait(1, :busy)
   cut = each(
     Center { ..center, storage_mb_per_second: 500 },
     Center { ..center, node_mb_per_second: 50 },
@@ -436,7 +436,7 @@ test "no permission is taken back for a closing job" {
 test "of two closing jobs, the one with more at risk goes first, whichever limit is sooner" {
   var state = state_with_waiter(closing)
   sooner = Report { ..closing, ends: start + 500 }
-  expect state.ask_at(100, "other", Report { ..sooner, unsaved: 10_099 }) == :wait(5, :busy)
+  expect state.ask_at(100, "other", Report { ..sooner, unsaved: 10_099 }) == :wait(1, :busy)
   expect state.ask_at(100, "other", Report { ..sooner, unsaved: 10_100 }) == :save(1000, 135)
 }
 
