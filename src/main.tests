@@ -845,6 +845,39 @@ test "more time is compared with the deadline by the date, even if that has been
   })
 }
 
+test "more time doesn't run past a limit if the date is set forward after a restart" {
+  restarts = each(false, true)
+  with_server(() => {
+    epoch = Clock.now()
+    expect_replies(epoch, [
+      (0, "ask a 1 10 900000 1000000 0 @2000", "save a 1 1000 1260"),
+      (1000, "ask c 1 1 0 1000", "wait c 1 900 early"),
+    ])
+    if restarts {
+      kill()
+      start([])
+    }
+
+    wait(10s)
+    move_clock(600s)
+    expect_replies(epoch, [(1615, "more a 1 1990", "warn a 1 900 too_late 385 limit")])
+  })
+}
+
+test "a save that fits isn't too late after the date is set back a little" {
+  with_server(() => {
+    epoch = Clock.now()
+    begin_save(epoch, "0 @60")
+    expect_replies(epoch, [(10, "ask c 1 1 0 1000", "wait c 1 900 early")])
+    move_clock(-50s)
+    expect_replies(epoch, [
+      (-30, "more a 1 100", "save a 1 1000 100"),
+      (-30, "done a 1", "ok a 1"),
+      (-30, "ask b 1 10 90000 60000 0 @60", "save b 1 1000 85"),
+    ])
+  })
+}
+
 test "after a restart, more time is still counted from its question, up to the same limit" {
   with_server(() => {
     epoch = Clock.now()
