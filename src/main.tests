@@ -878,6 +878,43 @@ test "a save that fits isn't too late after the date is set back a little" {
   })
 }
 
+type Restart = not_at_all | before_question | after_question | both
+
+// The server's clock misses this much, and up to a second more.
+fn restart_after(downtime: Duration) {
+  kill()
+  wait(downtime)
+  start([])
+}
+
+test "every deadline goes by the date as it's now set, whenever the server restarted" {
+  set_time_limit(120s)
+  (restart, downtime) = (each(Restart.all), each(0s, 50s))
+  step_before_question = each(0s, 600s, -50s)
+  step = each(0s, 4s, 50s, 600s, 24h * 3650) * each(1, -1)
+  with_server(() => {
+    // After a restart, the next question comes in the same second of the server's clock.
+    expect send("ask a 1 10 90000 20000") == "save a 1 1000 35"
+    if restart is :before_question | :both { restart_after(downtime) }
+    move_clock(step_before_question)
+    asked = Clock.monotonic()
+    expect send("ask a 2 10 900000 1000000") == "save a 2 1000 1260"
+    wait(20s)
+    if restart is :after_question | :both { restart_after(downtime) }
+    expect send("ask c 1 1 0 1000") == "wait c 1 900 early"
+    move_clock(step)
+    wait(5.4s)
+
+    announce_shutdown(1500.9s)
+    longest = (Clock.monotonic() - asked).seconds() + 1500
+    expect send("more a 2 {longest + 3}") == "warn a 2 900 too_late 1500"
+    expect send("more a 2 {longest - 1}") == "save a 2 1000 {longest - 1}"
+    expect send("done a 2") == "ok a 2"
+    expect send("ask b 1 10 90000 1501000") == "warn b 1 900 too_late 1500"
+    expect send("ask b 2 10 90000 1500000") == "save b 2 1000 1500"
+  })
+}
+
 test "after a restart, more time is still counted from its question, up to the same limit" {
   with_server(() => {
     epoch = Clock.now()
