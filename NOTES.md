@@ -1,9 +1,7 @@
 # Notes
 
 ## Open questions
-- What should `more` get when there's no room for it? The ticket always gives the time, but in the 30 s after a permission its bandwidth may have gone to another job, and the config may have cut the bandwidth. That would break rule 1, so rule 1 was kept, by the rule below on room. Holding the bandwidth for those 30 s would go against the ticket's first case.
-- May a permission that an older server gave be lengthened? Its question's `ENDS` wasn't saved, so that could break rule 11, and it isn't.
-- What if the date is set forward between a question and a restart? The server can't tell that from time that it was down, and takes it for that, so `more` may then run past a deadline (rule 11). Assuming the worst would refuse time that fits after any ordinary restart, even time that had been given (rule 12).
+- Rule 14 makes no exception for a date that's set *back* between a question and a restart. The server saves nothing when the date is set, so afterward it can only tell that from less time down. It may then refuse `more` that fits, by up to the step or the time that its clock missed, whichever is less. That never breaks rule 11, and is left as a limit, like a step forward. Is that enough?
 
 ## Rules that must always hold
 1. The saves that are approved at any moment never add up to more than the storage's bandwidth, even across a crash.
@@ -19,6 +17,7 @@
 11. I'm never given more time that runs past my deadline.
 12. Time that I'm given stays mine across a crash.
 13. While I keep my priority in line, I'm never taken to have saved in the drain.
+14. Setting the date while the server is up never makes it misjudge my deadline by more than a second or two.
 
 ## Other rules
 - A job's time limit *counts* while it leaves fewer whole seconds than the next shutdown, or there's none. The job's *deadline* is a limit that counts, or else the next shutdown.
@@ -27,9 +26,9 @@
 - A job's full rate is what its nodes can write, up to the whole bandwidth. It may be given as little as half of that, if it can still finish before its deadline.
 - A permission first lasts for the write, plus a quarter, plus 10 s, but ends by the job's deadline.
 - `more` lengthens it to at most three times that, counted from its question, until 30 s after the last second that it then has. The save is then expected to write until its new end.
-- There's *room* for more time if the save's rate and those of all the other booked saves fit in the bandwidth, whoever is waiting. Without room, a permission that still holds is repeated at the length that it has, and one that has run out is `stale`. The same goes for a permission that an older server gave.
+- There's *room* for more time if the save's rate and those of all the other booked saves fit in the bandwidth, whoever is waiting. Without room, a permission that still holds is repeated at the length that it has, and one that has run out is `stale`. So rule 1 outranks the wish for more time. The same goes for a permission that an older server gave, since its `ENDS` wasn't saved.
 - A `more` for no longer than the permission already has gets that length, even if its own `SECONDS` have passed. Only its own `SECONDS`, up to three times the first length, are compared with the deadline.
-- For that comparison, the time since the question goes by the date, so it includes the time that the server was down. If the server's clock shows that the date has been set, it goes by that clock's whole seconds.
+- For that comparison, the time since the question includes the time that the server was down, and no step of the date since it last started. A date that was set forward between the question and a restart is taken for time down, which is an exception to rules 11 and 14.
 - Neither a closing job nor a change of the config ever takes a permission back. If the bandwidth is cut, the saves under way may exceed the new figure, and nothing more is approved until they fit.
 - The failure rate pools all the periods, and counts one more failure than they list.
 - A wait is 1 to 900 s. A `busy` job is called back when it would fit beside the saves still running and the waiters ahead of it that are still to come, or sooner for its deadline. That's after at least 5 s, unless it's closing or its deadline is too near for that.

@@ -15,11 +15,12 @@ pub data Permission {
   seconds: Int,      // the length that now holds
 }
 
-// What the server knows of the time.
+// What the server knows of the time, as it answers one job.
 pub data Clocks {
   now: Time,
   date: Moment,
-  up_since: Moment,  // the date on which it last started
+  set_by: Duration = 0s,          // how far the date has been set since the server started
+  inherited: Permission? = none,  // the one that the job had then
 }
 
 // The date of an earlier time on the server's clock, as far as that clock can tell.
@@ -31,20 +32,27 @@ pub fn Permission.expires(self) -> Int { @asked_at + @seconds }
 // Whether its job may still ask for more time.
 pub fn Permission.is_open(self, now: Time) -> Bool { now <= @expires() + grace_seconds }
 
+// Whether it was given before the server last started. `asked_at` alone doesn't show that, since
+// the server's clock starts again in the second of its last request.
+pub fn Permission.is_inherited(self, clocks: Clocks) -> Bool {
+  clocks.inherited is some(it) and it.asked_at == @asked_at and it.asked_on == @asked_on
+}
+
 // When its question came, by the date as that's now set. The server's clock can't be set, but it
-// counts whole seconds, and may have missed any time from the question to a restart. So the date
-// that was saved is used, unless that clock contradicts it.
+// counts whole seconds, and may have missed any time from the question to a restart.
 pub fn Permission.began(self, clocks: Clocks) -> Moment {
   claim if @agrees_with(clocks) { result == @asked_on }
 
-  // With no restart since, it's within a second of the server's clock, however the date was set.
-  claim if clocks.up_since <= @asked_on and @asked_at <= clocks.now {
-    result.micros() > clocks.date.micros() - (clocks.now - @asked_at + 1) * 1_000_000
+  // However the date was set, it's under 2 s out.
+  claim every micros: Int {
+    if @may_have_begun_at(clocks, micros) { -2_000_000 < result.micros() - micros < 2_000_000 }
   }
 
-  drift = (clocks.date - @asked_on) - Duration.from_seconds(clocks.now - @asked_at)
-  missed = max(clocks.up_since - @asked_on, 0s)
-  if drift > -1s and drift - missed < 1s { @asked_on } else { clocks.date_at(@asked_at) }
+  by_clock = clocks.date_at(@asked_at)
+  estimate = if @is_inherited(clocks) { min(@asked_on + clocks.set_by, by_clock) } else { by_clock }
+
+  // The date that was saved is exact, unless it has been set since.
+  if -1s < estimate - @asked_on < 1s { @asked_on } else { estimate }
 }
 
 // The warning for a job that wants this to last `seconds`, if that would run past its deadline.
@@ -68,10 +76,20 @@ pub fn Permission.overrun_warning(self, center: Center, clocks: Clocks, seconds:
 // Whether the date has moved as the server's clock has since the question, give or take its part of
 // a second and the time up to a restart. It has unless the date was set.
 pub spec fn Permission.agrees_with(self, clocks: Clocks) -> Bool {
-  by_date = clocks.date.micros() - @asked_on.micros()
-  by_clock = (clocks.now - @asked_at) * 1_000_000
-  before_restart = max(clocks.up_since.micros() - @asked_on.micros(), 0)
-  -1_000_000 < by_date - by_clock < 1_000_000 + before_restart
+  drift = clocks.date.micros() - @asked_on.micros() - (clocks.now - @asked_at) * 1_000_000
+  step = if @is_inherited(clocks) { clocks.set_by.micros() } else { drift }
+  drift > -1_000_000 and -1_000_000 < step < 1_000_000
+}
+
+// Whether its question could have come at this date, as that's now set. It leaves out a date that
+// was set between the question and a restart.
+spec fn Permission.may_have_begun_at(self, clocks: Clocks, micros: Int) -> Bool {
+  missed = clocks.date.micros() - micros - (clocks.now - @asked_at) * 1_000_000
+  if @is_inherited(clocks) {
+    missed > -1_000_000 and micros == @asked_on.micros() + clocks.set_by.micros()
+  } else {
+    -1_000_000 < missed < 1_000_000
+  }
 }
 
 // Whether `seconds` from its question end by its limit, and by every shutdown that isn't over.

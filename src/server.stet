@@ -7,10 +7,11 @@ import server/rules
 import server/saved_state
 import ./calendar { Calendar }
 import ./center { Center, Config }
-import ./permission { Clocks }
+import ./permission { Clocks, Permission }
 import ./policy { Answer }
 import ./protocol { Command, Request }
 import ./state { Reply, State, database }
+import ./units { JobName }
 
 const max_datagram_size = 512
 
@@ -23,9 +24,22 @@ data Datagram { sender: net.Peer, bytes: List<u8> }
 
 // Carries the saved clock on from where it stopped. Time that the server was down doesn't count,
 // which can only hold bandwidth for longer than it was needed.
-type ServerClock { saved: Int, started: MonotonicTime, up_since: Moment }
+type ServerClock {
+  saved: Int,
+  started: MonotonicTime,
+  up_since: Moment,
+  inherited: Map<JobName, Permission>,  // those that were on disk when it started
+}
 
-fn ServerClock.now(self) -> Int { @saved + (Clock.monotonic() - @started).seconds() }
+fn ServerClock.read_for(self, job: JobName) -> Clocks {
+  (uptime, date) = (Clock.monotonic() - @started, Clock.now())
+  Clocks {
+    now: @saved + uptime.seconds(),
+    date,
+    set_by: date - @up_since - uptime,
+    inherited: @inherited.get(job),
+  }
+}
 
 fn carry_out(center: Center, clock: ServerClock, request: Request) -> Reply {
   // Every other reply is the result of a change that's on disk.
@@ -34,13 +48,12 @@ fn carry_out(center: Center, clock: ServerClock, request: Request) -> Reply {
 
   Request { job, serial, command } = request
   database.change(rules.no_caller(), (state, tx) => {
-    state.advance_to(clock.now())
+    // `tx.now` won't do for the date, since it stands still when that's set back a little.
+    clocks = clock.read_for(job)
+    state.advance_to(clocks.now)
     match command {
-      :ask(report) => state.ask(center, tx.now, job, serial, report)
-      :more(seconds) => {
-        clocks = Clocks { now: state.now, date: tx.now, up_since: clock.up_since }
-        state.lengthen(center, clocks, job, serial, seconds)
-      }
+      :ask(report) => state.ask(center, clocks.date, job, serial, report)
+      :more(seconds) => state.lengthen(center, clocks, job, serial, seconds)
       :done => {
         tx.allow_when_full()
         state.finish(job, serial)
@@ -96,7 +109,7 @@ fn overrun_warning(center: Center, clock: ServerClock, request: Request) -> Answ
   claim if result is some(warning) { warning.is_too_late() }
 
   :more(seconds) = request.command else return none
-  clocks = Clocks { now: clock.now(), date: Clock.now(), up_since: clock.up_since }
+  clocks = clock.read_for(request.job)
   database.state().overrun_warning(center, clocks, request.job, request.serial, seconds)
 }
 
@@ -138,6 +151,7 @@ pub fn serve(socket: net.Socket) -> Bool {
     saved: database.state().now,
     started: Clock.monotonic(),
     up_since: Clock.now(),
+    inherited: database.state().all_permissions(),
   }
 
   with DiskQueue = semaphore.Semaphore.new(max_requests_at_once) {

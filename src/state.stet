@@ -438,6 +438,10 @@ fn State.join_line(edit self, job: JobName, waiter: Waiter) {
   @waiters.insert(job, waiter)
 }
 
+pub fn State.all_permissions(self) -> Map<JobName, Permission> {
+  Map.of_pairs(@permissions.all().map(row => (row.key(), row.value())))
+}
+
 // A request for more time that isn't stale, and the length that it counts as.
 data Extension { permission: Permission, rate: Rate, wanted: Int }
 
