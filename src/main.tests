@@ -969,6 +969,18 @@ test "a request for more time that's stale isn't warned, and a warning books not
   })
 }
 
+test "a request for more time is stale as soon as a newer question has been warned" {
+  with_server(() => {
+    epoch = Clock.now()
+    begin_save(epoch, "0 @60")
+    set_disk_fault(:slow(1s))
+    expect_replies(epoch, [
+      (0, "ask a 2 10 90000 2000000 0 @60", "warn a 2 900 too_late 60 limit"),
+      (0, "more a 1 100", "stale a 1 2"),
+    ])
+  })
+}
+
 test "no more time is given before it's on disk" {
   (fault, reply) = each((scenarios.DiskFault.full, "error a 1 unavailable"), (:slow(10s), ""))
   with_server(() => {
