@@ -981,6 +981,57 @@ test "a request for more time is stale as soon as a newer question has been warn
   })
 }
 
+test "once a question has been warned, no reply goes by the one before, whatever the disk does" {
+  set_time_limit(120s)
+  (fault, crowd) = each<(scenarios.DiskFault, Int)>(
+    (:ok, 0),
+    (:full, 0),
+    (:slow(1s), 0),
+    (:slow(10m), 0),
+    (:slow(5s), 1100),  // The question finds no room in the queue for the disk.
+  )
+  recovers = each(false, true)
+  with_server(() => {
+    epoch = Clock.now()
+    expect_replies(epoch, [
+      (0, "ask a 1 5 90000 500000 0 @2000", "save a 1 500 1260"),
+      (0, "ask b 1 5 90000 500000 0 @2000", "save b 1 500 1260"),
+    ])
+    set_disk_fault(fault, optional: true)
+    udp_connect_to("crowd", 8090)
+    for i in 0..crowd { _ = write_bytes("crowd", "ask job-{i} 1 1 0 1000", 1ms) }
+    expect_replies(epoch, [
+      (2, "ask a 3 5 90000 2000000 0 @2000", "warn a 3 900 too_late 1998 limit"),
+      (2, "ask a 2 5 90000 2000000 0 @2000", "warn a 2 900 too_late 1998 limit"),
+    ])
+    if recovers { set_disk_fault(:ok) }
+    expect_replies(epoch, [
+      (30, "more a 1 3000", "stale a 1 3"),
+      (30, "more a 1 1500", "stale a 1 3"),
+      (30, "ask a 1 5 90000 500000 0 @2000", "stale a 1 3"),
+      (31, "more b 1 3000", "warn b 1 900 too_late 1969 limit"),
+    ])
+  })
+}
+
+test "a job that was warned while the disk was full goes on as usual with its next question" {
+  with_server(() => {
+    epoch = Clock.now()
+    begin_save(epoch, "0 @60")
+    set_disk_fault(:full)
+    expect_replies(epoch, [(1, "ask a 2 10 90000 2000000 0 @60", "warn a 2 900 too_late 59 limit")])
+    set_disk_fault(:ok)
+    expect_replies(epoch, [(2, "ask a 3 10 90000 20000 0 @60", "save a 3 1000 35")])
+
+    // A late copy of the question that was warned overtakes nothing.
+    set_disk_fault(:slow(10m))
+    expect_replies(epoch, [
+      (3, "ask a 2 10 90000 2000000 0 @60", "warn a 2 900 too_late 57 limit"),
+      (4, "more a 3 100", "warn a 3 900 too_late 56 limit"),
+    ])
+  })
+}
+
 test "no more time is given before it's on disk" {
   (fault, reply) = each((scenarios.DiskFault.full, "error a 1 unavailable"), (:slow(10s), ""))
   with_server(() => {
