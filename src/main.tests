@@ -988,7 +988,7 @@ test "once a question has been warned, no reply goes by the one before, whatever
     (:full, 0),
     (:slow(1s), 0),
     (:slow(10m), 0),
-    (:slow(5s), 1100),  // The question finds no room in the queue for the disk.
+    (:slow(10m), 1100),  // The question finds no room in the queue for the disk.
   )
   recovers = each(false, true)
   with_server(() => {
@@ -1001,15 +1001,15 @@ test "once a question has been warned, no reply goes by the one before, whatever
     udp_connect_to("crowd", 8090)
     for i in 0..crowd { _ = write_bytes("crowd", "ask job-{i} 1 1 0 1000", 1ms) }
     expect_replies(epoch, [
-      (2, "ask a 3 5 90000 2000000 0 @2000", "warn a 3 900 too_late 1998 limit"),
-      (2, "ask a 2 5 90000 2000000 0 @2000", "warn a 2 900 too_late 1998 limit"),
+      (30, "ask a 3 5 90000 2000000 0 @2000", "warn a 3 900 too_late 1970 limit"),
+      (30, "ask a 2 5 90000 2000000 0 @2000", "warn a 2 900 too_late 1970 limit"),
     ])
     if recovers { set_disk_fault(:ok) }
     expect_replies(epoch, [
-      (30, "more a 1 3000", "stale a 1 3"),
-      (30, "more a 1 1500", "stale a 1 3"),
-      (30, "ask a 1 5 90000 500000 0 @2000", "stale a 1 3"),
-      (31, "more b 1 3000", "warn b 1 900 too_late 1969 limit"),
+      (40, "more a 1 3000", "stale a 1 3"),
+      (40, "more a 1 1500", "stale a 1 3"),
+      (40, "ask a 1 5 90000 500000 0 @2000", "stale a 1 3"),
+      (50, "more b 1 3000", "warn b 1 900 too_late 1950 limit"),
     ])
   })
 }

@@ -1,5 +1,5 @@
 // Receives datagrams, and answers each request once what it changed is on disk. Only a warning that
-// it's too late is sent sooner.
+// it's too late is sent sooner, and a `stale` that follows from one.
 import net
 import semaphore
 import tasks
@@ -11,7 +11,8 @@ import ./permission { Clocks, Permission }
 import ./policy { Answer }
 import ./protocol { Command, Request }
 import ./state { Reply, State, database }
-import ./units { JobName }
+import ./units { JobName, Serial }
+import ./warned { Warned, WarnedQuestions }
 
 const max_datagram_size = 512
 
@@ -113,6 +114,28 @@ fn overrun_warning(center: Center, clock: ServerClock, request: Request) -> Answ
   database.state().overrun_warning(center, clocks, request.job, request.serial, seconds)
 }
 
+// The serial of a newer question that was warned, while the disk still has an older one.
+fn overtaken_by(request: Request) -> Serial? {
+  warned = try Warned.latest(request.job)
+  if request.command is :done or request.serial >= warned { return none }
+  if database.state().has_older_question(request.job, warned) { warned } else { none }
+}
+
+// The reply that needs nothing saved, and so doesn't wait for the disk, if there is one.
+fn early_reply(center: Center, clock: ServerClock, request: Request) -> Reply? {
+  claim if result is some(reply) and reply is not :stale(_) {
+    reply is :answer(answer) and answer.is_too_late()
+  }
+
+  if warning_for(center, Clock.now(), request.command) is some(warning) {
+    Warned.add(request.job, request.serial)
+    return :answer(warning)
+  }
+
+  if overtaken_by(request) is some(latest) { return :stale(latest) }
+  :answer(try overrun_warning(center, clock, request))
+}
+
 // If it's lost, the job asks again.
 fn send(socket: net.Socket, to: net.Peer, line: Str) { _ = Udp.reply(socket, to, line) }
 
@@ -124,15 +147,21 @@ fn respond(socket: net.Socket, clock: ServerClock, datagram: Datagram) {
   }
 
   center = Config.center()
-  too_late =
-    warning_for(center, Clock.now(), request.command) else overrun_warning(center, clock, request)
-  if too_late is some(warning) {
-    // This needs nothing saved, so it doesn't wait for the disk. The request is carried out
-    // afterward, since a question ends the job's last save and gives up its place in line.
-    send(socket, datagram.sender, protocol.reply_line(request, :answer(warning)))
+  if early_reply(center, clock, request) is some(reply) {
+    send(socket, datagram.sender, protocol.reply_line(request, reply))
+
+    // If the newer question wasn't saved, carrying this out could lengthen the permission.
+    if reply is :stale(_) { return }
+
+    // A question that's too late still ends the job's last save, and gives up its place in line.
     _ = reply_to(center, clock, request)
   } else if reply_to(center, clock, request) is some(reply) {
     send(socket, datagram.sender, protocol.reply_line(request, reply))
+  }
+
+  // If a warned question couldn't be saved, it's remembered until a copy or a newer one is.
+  if not database.state().has_older_question(request.job, request.serial) {
+    Warned.forget_up_to(request.job, request.serial)
   }
 }
 
@@ -154,7 +183,7 @@ pub fn serve(socket: net.Socket) -> Bool {
     inherited: database.state().all_permissions(),
   }
 
-  with DiskQueue = semaphore.Semaphore.new(max_requests_at_once) {
+  with DiskQueue = semaphore.Semaphore.new(max_requests_at_once), Warned = WarnedQuestions {} {
     tasks.workers<Datagram>(
       max_tasks: 2 * max_requests_at_once,  // so that some are always free to send warnings
       limits: tasks.request_limits,

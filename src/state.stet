@@ -438,6 +438,11 @@ fn State.join_line(edit self, job: JobName, waiter: Waiter) {
   @waiters.insert(job, waiter)
 }
 
+// Whether a job is known, and its latest question has a lower serial than this.
+pub fn State.has_older_question(self, job: JobName, serial: Serial) -> Bool {
+  @questions.get(job) is some(latest) and latest.serial < serial
+}
+
 pub fn State.all_permissions(self) -> Map<JobName, Permission> {
   Map.of_pairs(@permissions.all().map(row => (row.key(), row.value())))
 }
