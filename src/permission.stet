@@ -44,8 +44,8 @@ pub fn Permission.began(self, clocks: Clocks) -> Moment {
   claim if @agrees_with(clocks) { result == @asked_on }
 
   // However the date was set, it's under 2 s out.
-  claim every micros: Int {
-    if @may_have_begun_at(clocks, micros) { -2_000_000 < result.micros() - micros < 2_000_000 }
+  claim every date: Moment {
+    if @may_have_begun_on(clocks, date) { -2_000_000 < result.micros() - date.micros() < 2_000_000 }
   }
 
   by_clock = clocks.date_at(@asked_at)
@@ -81,12 +81,12 @@ pub spec fn Permission.agrees_with(self, clocks: Clocks) -> Bool {
   drift > -1_000_000 and -1_000_000 < step < 1_000_000
 }
 
-// Whether its question could have come at this date, as that's now set. It leaves out a date that
+// Whether its question could have come on this date, as that's now set. It leaves out a date that
 // was set between the question and a restart.
-spec fn Permission.may_have_begun_at(self, clocks: Clocks, micros: Int) -> Bool {
-  missed = clocks.date.micros() - micros - (clocks.now - @asked_at) * 1_000_000
+spec fn Permission.may_have_begun_on(self, clocks: Clocks, date: Moment) -> Bool {
+  missed = clocks.date.micros() - date.micros() - (clocks.now - @asked_at) * 1_000_000
   if @is_inherited(clocks) {
-    missed > -1_000_000 and micros == @asked_on.micros() + clocks.set_by.micros()
+    missed > -1_000_000 and date.micros() == @asked_on.micros() + clocks.set_by.micros()
   } else {
     -1_000_000 < missed < 1_000_000
   }
