@@ -92,5 +92,22 @@ fn main() {
   check(socket, "ask job-99998 2 1 8000000 1000000", "wait job-99998 2 900 busy")
   ends = Clock.now().seconds() + 14_000
   check(socket, "ask job-99998 3 1 8000000 1000000 0 {ends}", "save job-99998 3 100 12510")
+
+  // A request for more time is stale as soon as a newer question is too late, before any sync.
+  for serial in 4..200 by 2 {
+    newer = serial + 1
+    check(
+      socket,
+      "ask job-99998 {serial} 1 8000000 1000000 0 {ends}",
+      "save job-99998 {serial} 100 12510",
+    )
+    check(
+      socket,
+      "ask job-99998 {newer} 1 8000000 1000000 0 1000000000",
+      "warn job-99998 {newer} 900 too_late 0 limit",
+    )
+    check(socket, "more job-99998 {serial} 20000", "stale job-99998 {serial} {newer}")
+  }
+
   if exec.stop(restarted, :term, 10s) is not :exited(0) { panic("the server didn't stop cleanly") }
 }
