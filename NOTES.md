@@ -1,7 +1,7 @@
 # Notes
 
 ## Open questions
-- Rule 14 makes no exception for a date that's set *back* between a question and a restart. The server saves nothing when the date is set, so afterward it can only tell that from less time down. It may then refuse `more` that fits, by up to the step or the time that its clock missed, whichever is less. That never breaks rule 11, and is left as a limit, like a step forward. Is that enough?
+- Rule 14 makes no exception for a date that's set *back* between a question and a restart. The server saves nothing when the date is set, so afterward it can't tell that from having been down for less time. It may then refuse `more` that fits, by up to the step or the time that its clock missed, whichever is less. That never breaks rule 11, and is left as a limit, like a step forward. Is that enough?
 
 ## Rules that must always hold
 1. The saves that are approved at any moment never add up to more than the storage's bandwidth, even across a crash.
@@ -44,7 +44,7 @@
 - During a shutdown, every question is answered `too_late`, with 0 seconds left.
 - A retransmission gets its first answer, unless the save can no longer finish (`too_late`). It's `stale` if that answer is a permission that has ended or is now too slow for the deadline, or an `early` or a `too_late` that's no longer true. A repeated wait or warning is brought up to date: it keeps its reason, is never longer, and gives the time left now. The serial alone makes it a retransmission, and its deadline goes by the `ENDS` in that copy.
 - A job that's too late is warned at once, whatever its serial, and even when the server is full or its writes fail or hang. So is a `more` that would run past its deadline, unless it's `stale`.
-- Once a question has been warned, a `more` or a copy for a known job's older serial is `stale`, at once and whatever the disk does. If that question couldn't be saved, any booking is still held until it runs out, or the job's `done` or next question is saved, and a restart forgets the warning.
+- Once a question has been told `too_late`, a `more` or a copy for a known job's older serial is `stale`, at once and whatever the disk does. If that question couldn't be saved, any booking is still held until it runs out, or the job's `done` or next question is saved, and a restart forgets the warning.
 - Up to 1,024 requests wait for the disk. Any more get no reply, unless they're too late, or `stale` by the rule above.
 - The time from the last request before a restart until the server is up again doesn't count toward a booking, or the 30 s after it. So a restart may lengthen one, and on a quiet server, a dead job's booking that ran out hours before is held again in full.
 - Nor does the line count that time. It adds to a waiter's priority only if the job includes it in `UNSAVED`. A waiter is expected back that much later, also in judging whether it will be too late.

@@ -1,5 +1,7 @@
 # Reviews
 
+Each describes the commit that it names. Bugs 1 to 5 have since been fixed.
+
 ## 2027-01-08, at fac2c73
 
 I tried the built server with malformed and oversized datagrams, the extremes of each field and of the config, racing questions and copies, 30,000 saves at once, kills, a second server on the same data, a journal cut short, data removed while in use, and a config that was edited, renamed over or swapped by a link. None of that showed a bug. I also played whole centers through a drain, and set the date with `main` on the tests' simulated clock.
