@@ -1,23 +1,16 @@
 # Notes
 
-## Open questions
-- Rule 14 makes no exception for a date that's set *back* between a question and a restart. The server saves nothing when the date is set, so afterward it can't tell that from having been down for less time. It may then refuse `more` that fits, by up to the step or the time that its clock missed, whichever is less. That never breaks rule 11, and is left as a limit, like a step forward. Is that enough?
-
 ## Rules that must always hold
 1. The saves that are approved at any moment never add up to more than the storage's bandwidth, even across a crash.
 2. Sending a request again never books a second save.
 3. Having more unsaved work never puts my job further back.
-4. If my save can no longer finish before a shutdown, I'm told so, and I'm never told to start one that can't.
-5. If my save is due, and there's room and time for it, and nobody who goes before me is waiting, I may save. A closing job goes before any that isn't, and otherwise the one with more at risk does.
+4. If my save can no longer finish before a shutdown, or before a time limit that I give, I'm told so. I'm never told to start one that can't.
+5. If my save is due, and there's room and time for it, I may save unless a waiter goes before me. A closing job goes before any that isn't, and otherwise the one with more at risk does. I'm never held up for any other waiter, or for one that will be too late when it's back.
 6. Jobs that wait never keep each other off idle storage for good. If they ask when they're told to, one of them saves, whether or not they count paused time.
-7. I'm never held up for a waiter that will be too late when it's back.
-8. If I give my time limit, I'm never told to start a save that can't finish before it, and I'm told when mine no longer can.
-9. When I'm closing, I'm never held up for a waiter that isn't.
-10. Asking for more time never shortens my permission or changes its rate.
-11. I'm never given more time that runs past my deadline.
-12. Time that I'm given stays mine across a crash.
-13. While I keep my priority in line, I'm never taken to have saved in the drain.
-14. Setting the date while the server is up never makes it misjudge my deadline by more than a second or two.
+7. While I keep my priority in line, I'm never taken to have saved in the drain.
+8. Asking for more time never shortens my permission or changes its rate, and time that I'm given stays mine across a crash.
+9. I'm never given more time that runs past my deadline. The exception is a date that's set forward between my question and a restart, which README.md gives as a limit.
+10. Setting the date while the server is up never makes it misjudge my deadline by more than a second or two. The exception is a date that's set either way between my question and a restart, which README.md gives as a limit.
 
 ## Other rules
 - A job's time limit *counts* while it leaves fewer whole seconds than the next shutdown, or there's none. The job's *deadline* is a limit that counts, or else the next shutdown.
@@ -28,7 +21,7 @@
 - `more` lengthens it to at most three times that, counted from its question, until 30 s after the last second that it then has. The save is then expected to write until its new end.
 - There's *room* for more time if the save's rate and those of all the other booked saves fit in the bandwidth, whoever is waiting. Without room, a permission that still holds is repeated at the length that it has, and one that has run out is `stale`. So rule 1 outranks the wish for more time. The same goes for a permission that an older server gave, since its `ENDS` wasn't saved.
 - A `more` for no longer than the permission already has gets that length, even if its own `SECONDS` have passed. Only its own `SECONDS`, up to three times the first length, are compared with the deadline.
-- For that comparison, the time since the question includes the time that the server was down, and no step of the date since it last started. A date that was set forward between the question and a restart is taken for time down, which is an exception to rules 11 and 14.
+- For that comparison, the time since the question includes the time that the server was down, and no step of the date since it last started.
 - Neither a closing job nor a change of the config ever takes a permission back. If the bandwidth is cut, the saves under way may exceed the new figure, and nothing more is approved until they fit.
 - The failure rate pools all the periods, and counts one more failure than they list.
 - A wait is 1 to 900 s. A `busy` job is called back when it would fit beside the saves still running and the waiters ahead of it that are still to come, or sooner for its deadline. That's after at least 5 s, unless it's closing or its deadline is too near for that.
