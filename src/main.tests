@@ -1,4 +1,5 @@
 // These tests run the real main on a simulated network, disk and clock.
+import json { Json }
 import random
 import tasks
 import server/scenarios {
@@ -11,20 +12,26 @@ import ./witness { Question, Sender, Witness, shutdown_seconds }
 
 with scenarios
 
-// Ten nodes can fill the storage, and a job of that size fails once a day.
-const center_json = """
-  \{
-    "storage_mb_per_second": 1000,
-    "node_mb_per_second": 100,
-    "failure_history": [\{"nodes": 100, "days": 10, "failures": 99}]
-  }
-  """
+// The config file. These types are the tests' own, so that they hold the server to its field names.
+data Period { nodes: Int, days: Int, failures: Int }
+data Shutdown { from: Moment, until: Moment }
+
+// By default ten nodes can fill the storage, and a job of that size fails once a day. A field
+// that's none is left out.
+data ConfigFile is Json {
+  storage_mb_per_second: Int = 1000,
+  node_mb_per_second: Int = 100,
+  failure_history: List<Period> = [Period { nodes: 100, days: 10, failures: 99 }],
+  shutdowns: List<Shutdown>? = none,
+  drain_seconds: Int? = none,
+  limit_drain_seconds: Int? = none,
+}
 
 fn with_server(scenario: fn()) {
   scenarios.run(
     main,
     settings: ["--listen", "127.0.0.1:8090", "--config", "center.json"],
-    files: [("center.json", center_json)],
+    files: [("center.json", json.encode(ConfigFile {}))],
     () => {
       udp_connect_to("client", 8090)
       scenario()
@@ -163,21 +170,12 @@ test "the server's clock carries on after a restart" {
   })
 }
 
-// Edits the config file to have these fields too. Each ends in a comma.
-fn configure(fields: Str, base: Str = center_json) {
-  config = base.replace(`"failure_history"`, "{fields} \"failure_history\"")
-  reload_config([("center.json", config)])
-}
+fn configure(config: ConfigFile) { reload_config([("center.json", json.encode(config))]) }
 
-// The config's field for an hour's shutdown.
-fn shutdown_field(from: Moment) -> Text {
-  `"shutdowns": [{"from": "FROM", "until": "UNTIL"}],`
-    .replace("FROM", "{from}")
-    .replace("UNTIL", "{from + 1h}")
-}
-
-fn announce_shutdown(after: Duration, other_fields: Str = "") {
-  configure(shutdown_field(Clock.now() + after) + other_fields)
+// Edits the config file to be `config`, with a shutdown of an hour.
+fn announce_shutdown(after: Duration, config: ConfigFile = ConfigFile {}) {
+  from = Clock.now() + after
+  configure(ConfigFile { ..config, shutdowns: [Shutdown { from, until: from + 1h }] })
 }
 
 test "a shutdown that's announced while the server runs brings final saves and warnings" {
@@ -193,7 +191,7 @@ test "a shutdown that's announced while the server runs brings final saves and w
 test "a bad edit of the config file changes nothing" {
   with_server(() => {
     since = checkpoint()
-    reload_config([("center.json", center_json.replace("1000", "0"))])
+    configure(ConfigFile { storage_mb_per_second: 0 })
     expect since.was_logged("storage_mb_per_second")
     expect send("ask a 1 10 90000 100000") == "save a 1 1000 135"
   })
@@ -202,7 +200,7 @@ test "a bad edit of the config file changes nothing" {
 test "when the bandwidth is cut, nothing more is approved until the saves fit in it" {
   with_server(() => {
     expect send("ask a 1 6 90000 60000") == "save a 1 600 135"
-    reload_config([("center.json", center_json.replace("1000", "500"))])
+    configure(ConfigFile { storage_mb_per_second: 500 })
     expect send("ask b 1 1 90000 10000") == "wait b 1 100 busy"
     expect send("done a 1") == "ok a 1"
     expect send("ask c 1 10 90000 50000") == "save c 1 500 135"
@@ -307,8 +305,8 @@ fn send_at(epoch: Moment, second: Int, request: Str) -> Text {
 }
 
 // It begins just after that second's requests would come, so that the seconds left are whole.
-fn announce_shutdown_at(epoch: Moment, second: Int, other_fields: Str = "") {
-  announce_shutdown(epoch + Duration.from_seconds(second) + 900ms - Clock.now(), other_fields)
+fn announce_shutdown_at(epoch: Moment, second: Int, config: ConfigFile = ConfigFile {}) {
+  announce_shutdown(epoch + Duration.from_seconds(second) + 900ms - Clock.now(), config)
 }
 
 // The storage is idle from 3 s on. "a" is expected back at 5 s, and "b" at 7 s, or at 2 s and 3 s
@@ -399,7 +397,7 @@ test "room is kept for a waiter again once the shutdown is called off" {
     announce_shutdown_at(epoch, 65)
     expect send_at(epoch, 5, "ask small 1 10 90005 45000") == "save small 1 1000 60"
     expect send_at(epoch, 5, "done small 1") == "ok small 1"
-    reload_config([("center.json", center_json)])
+    configure(ConfigFile {})
     expect send_at(epoch, 10, "ask small 2 10 90010 45000") == "wait small 2 31 busy"
   })
 }
@@ -426,7 +424,7 @@ fn expect_replies(epoch: Moment, exchanges: [(Int, Str, Str)]) {
 test "a job saves once in its limit's drain, and again at its last safe pause" {
   with_server(() => {
     epoch = Clock.now()
-    configure(`"limit_drain_seconds": 60,`)
+    configure(ConfigFile { limit_drain_seconds: 60 })
     expect_replies(epoch, [
       (0, "ask a 1 10 100 20000 0 @200", "wait a 1 105 early"),
       (105, "ask a 2 10 205 20000 0 @200", "save a 2 1000 35"),
@@ -454,7 +452,7 @@ test "each question is answered by its own limit, which is checked" {
 test "a limit that's no sooner than the shutdown brings no final save, and isn't warned of" {
   with_server(() => {
     epoch = Clock.now()
-    announce_shutdown_at(epoch, 1000, `"drain_seconds": 0,`)
+    announce_shutdown_at(epoch, 1000, ConfigFile { drain_seconds: 0 })
     expect_replies(epoch, [
       (0, "ask a 1 10 1000 20000 0 @1000", "wait a 1 860 early"),
       (0, "ask a 2 10 1000 20000 0 @999", "save a 2 1000 35"),
@@ -467,7 +465,7 @@ test "a limit that's no sooner than the shutdown brings no final save, and isn't
 test "a shutdown's drain still brings a final save if the job's limit is sooner" {
   with_server(() => {
     epoch = Clock.now()
-    announce_shutdown_at(epoch, 1000, `"limit_drain_seconds": 0,`)
+    announce_shutdown_at(epoch, 1000, ConfigFile { limit_drain_seconds: 0 })
     expect_replies(epoch, [(0, "ask a 1 10 1000 20000 0 @500", "save a 1 1000 35")])
   })
 }
@@ -549,7 +547,7 @@ test "a waiter may become closing while it's away" {
   (second, reply) = each((4, "save big 1 1000 260"), (5, "wait big 1 26 busy"))
   with_server(() => {
     epoch = Clock.now()
-    configure(`"limit_drain_seconds": 60,`)
+    configure(ConfigFile { limit_drain_seconds: 60 })
     line_up(epoch, "ask small 1 10 2000 20000 30 @100", "wait small 1 5 busy")
     expect_replies(epoch, [(second, "ask big 1 10 900000 200000", reply)])
   })
@@ -558,7 +556,7 @@ test "a waiter may become closing while it's away" {
 test "a job with no limit is closing in a shutdown's drain, which begins sooner for a long write" {
   with_server(() => {
     epoch = Clock.now()
-    announce_shutdown_at(epoch, 300, `"drain_seconds": 60,`)
+    announce_shutdown_at(epoch, 300, ConfigFile { drain_seconds: 60 })
     line_up(epoch, "ask a 1 10 900000 20000", "wait a 1 5 busy")
     expect_replies(epoch, [(0, "ask b 1 10 1000 200000", "save b 1 1000 260")])
   })
@@ -612,14 +610,12 @@ fn expect_all_to_save(jobs: [Job], deadline: Deadline, end: Int, drain: Int) {
   with_server(() => {
     epoch = Clock.now()
     ends = if deadline is :shared_limit { some(limit_at(epoch, end)) } else { none }
-    fields = match deadline {
-      :shutdown =>
-        shutdown_field(epoch + Duration.from_seconds(end) + 900ms) + "\"drain_seconds\": {drain},"
-      :shared_limit => "\"limit_drain_seconds\": {drain},"
+    config = ConfigFile { failure_history: [Period { nodes: 100_000, days: 1000, failures: 9 }] }
+    match deadline {
+      :shutdown => announce_shutdown_at(epoch, end, ConfigFile { ..config, drain_seconds: drain })
+      :shared_limit => configure(ConfigFile { ..config, limit_drain_seconds: drain })
     }
 
-    history = `100000, "days": 1000, "failures": 9`
-    configure(fields, base: center_json.replace(`100, "days": 10, "failures": 99`, history))
     have_saved = tasks.map(jobs, job => saves_in_time(Job { ..job, ends }, epoch, end))
     expect have_saved.count(it => it) == jobs.size
   })
@@ -1097,7 +1093,7 @@ test "when the bandwidth is cut, no save is lengthened until they all fit in it"
   with_server(() => {
     expect send("ask a 1 5 90000 50000") == "save a 1 500 135"
     expect send("ask b 1 5 90000 50000") == "save b 1 500 135"
-    reload_config([("center.json", center_json.replace("1000", "500"))])
+    configure(ConfigFile { storage_mb_per_second: 500 })
     expect send("more a 1 200") == "save a 1 500 135"
     expect send("done b 1") == "ok b 1"
     expect send("more a 1 200") == "save a 1 500 200"
@@ -1144,28 +1140,23 @@ fn draw_event(edit rng: random.Rng) -> Event {
   }
 }
 
-// `epoch` is the date that the witness counts from.
-fn write_config(witness: Witness, epoch: Moment) {
-  shutdowns = if witness.shutdown is some(seconds) {
+// The config that the witness expects. `epoch` is the date that it counts from.
+fn config_of(witness: Witness, epoch: Moment) -> ConfigFile {
+  var shutdowns = List<Shutdown>()
+  if witness.shutdown is some(second) {
     // It begins just after that second's request would come, so that the seconds left are whole.
-    from = epoch + Duration.from_seconds(seconds) + 900ms
-    until = epoch + Duration.from_seconds(seconds + shutdown_seconds)
-    "\{\"from\": \"{from}\", \"until\": \"{until}\"}"
-  } else {
-    ""
+    from = epoch + Duration.from_seconds(second) + 900ms
+    until = epoch + Duration.from_seconds(second + shutdown_seconds)
+    shutdowns.push(Shutdown { from, until })
   }
 
-  config = """
-    \{
-      "storage_mb_per_second": {witness.bandwidth},
-      "node_mb_per_second": {witness.node_rate},
-      "failure_history": [\{"nodes": 100, "days": 10, "failures": 99}],
-      "shutdowns": [{shutdowns}],
-      "drain_seconds": {witness.drain},
-      "limit_drain_seconds": {witness.limit_drain}
-    }
-    """
-  reload_config([("center.json", config)])
+  ConfigFile {
+    storage_mb_per_second: witness.bandwidth,
+    node_mb_per_second: witness.node_rate,
+    shutdowns,
+    drain_seconds: witness.drain,
+    limit_drain_seconds: witness.limit_drain,
+  }
 }
 
 fn play(events: [Event]) {
@@ -1217,15 +1208,15 @@ fn play(events: [Event]) {
       }
       :set_rates(bandwidth, node_rate) => {
         (witness.bandwidth, witness.node_rate) = (bandwidth, node_rate)
-        write_config(witness, epoch)
+        configure(config_of(witness, epoch))
       }
       :set_drains(shutdown, limit) => {
         (witness.drain, witness.limit_drain) = (shutdown, limit)
-        write_config(witness, epoch)
+        configure(config_of(witness, epoch))
       }
       :plan_shutdown(after) => {
         witness.shutdown = after.map(seconds => witness.date + seconds)
-        write_config(witness, epoch)
+        configure(config_of(witness, epoch))
       }
     }
   }
