@@ -125,11 +125,24 @@ test "a question that races with its own copy books one save" {
   })
 }
 
+type Stop = kill | power_loss | sigterm
+
+// The server's clock misses the downtime, and up to a second more.
+fn restart(stop: Stop = :kill, downtime: Duration = 0s) {
+  match stop {
+    :kill => kill()
+    :power_loss => power_loss()
+    :sigterm => send_sigterm()
+  }
+
+  wait(downtime)
+  start([])
+}
+
 test "an approved save is remembered after a power failure" {
   with_server(() => {
     expect send("ask a 1 10 90000 2000000") == "save a 1 1000 2510"
-    power_loss()
-    start([])
+    restart(:power_loss)
     expect send("ask b 1 10 90000 60000") == "wait b 1 900 busy"
     expect send("ask a 1 10 90000 2000000") == "save a 1 1000 2510"
   })
@@ -161,8 +174,7 @@ test "the server's clock carries on after a restart" {
   with_server(() => {
     wait(500s)
     expect send("ask a 1 10 90000 100000") == "save a 1 1000 135"
-    power_loss()
-    start([])
+    restart(:power_loss)
     wait(130s)
     expect send("ask b 1 10 90000 100000") == "wait b 1 5 busy"
     wait(7s)
@@ -226,6 +238,12 @@ test "with a disk that hangs, a job that's too late is still warned" {
   })
 }
 
+// Sends questions from this many jobs, and doesn't wait for their replies.
+fn send_crowd(size: Int) {
+  udp_connect_to("crowd", 8090)
+  for i in 0..size { _ = write_bytes("crowd", "ask job-{i} 1 1 0 1000", 1ms) }
+}
+
 test "a job that's too late is warned at once, whatever the disk does and however many wait for it" {
   set_time_limit(120s)
   fault = each(scenarios.DiskFault.ok, :full, :error, :slow(5s), :slow(10m))
@@ -235,8 +253,7 @@ test "a job that's too late is warned at once, whatever the disk does and howeve
     announce_shutdown(300.9s)
     shutdown = Clock.now() + 300.9s
     set_disk_fault(fault, optional: true)
-    udp_connect_to("crowd", 8090)
-    for i in 0..crowd { _ = write_bytes("crowd", "ask job-{i} 1 1 0 1000", 1ms) }
+    send_crowd(crowd)
 
     // A copy of its old question, a new question, and a copy of that.
     for serial in [1, 2, 2] {
@@ -309,22 +326,30 @@ fn announce_shutdown_at(epoch: Moment, second: Int, config: ConfigFile = ConfigF
   announce_shutdown(epoch + Duration.from_seconds(second) + 900ms - Clock.now(), config)
 }
 
-// The storage is idle from 3 s on. "a" is expected back at 5 s, and "b" at 7 s, or at 2 s and 3 s
-// if they're closing.
-fn line_up_two_jobs(epoch: Moment, are_closing: Bool = false) {
-  (a_waits, b_waits) = if are_closing { (2, 1) } else { (5, 5) }
-  expect send_at(epoch, 0, "ask x 1 10 90000 2000") == "save x 1 1000 12"
-  expect send_at(epoch, 0, "ask a 1 10 90000 20000") == "wait a 1 {a_waits} busy"
-  expect send_at(epoch, 2, "ask b 1 10 90000 20000") == "wait b 1 {b_waits} busy"
-  expect send_at(epoch, 3, "done x 1") == "ok x 1"
+// Puts jobs in line behind a short save, which is done at `idle_from` and leaves the storage idle.
+fn line_up(epoch: Moment, waiters: [Exchange], idle_from: Int = 0) {
+  expect_replies(epoch, [(0, "ask x 1 10 90000 2000", "save x 1 1000 12")])
+  expect_replies(epoch, waiters)
+  expect_replies(epoch, [(idle_from, "done x 1", "ok x 1")])
 }
+
+// "a" is expected back at 5 s, and "b" at 7 s.
+const two_waiters: [Exchange] = [
+  (0, "ask a 1 10 90000 20000", "wait a 1 5 busy"),
+  (2, "ask b 1 10 90000 20000", "wait b 1 5 busy"),
+]
 
 test "two paused jobs that keep sending the same unsaved time save in turn" {
   has_shutdown = each(false, true)
   with_server(() => {
     epoch = Clock.now()
     if has_shutdown { announce_shutdown_at(epoch, 90) }
-    line_up_two_jobs(epoch, are_closing: has_shutdown)
+    (a_waits, b_waits) = if has_shutdown { (2, 1) } else { (5, 5) }  // They're closing if it has.
+    waiters: List<Exchange> = [
+      (0, "ask a 1 10 90000 20000", "wait a 1 {a_waits} busy"),
+      (2, "ask b 1 10 90000 20000", "wait b 1 {b_waits} busy"),
+    ]
+    line_up(epoch, waiters, idle_from: 3)
     expect send_at(epoch, 5, "ask a 2 10 90000 20000") == "save a 2 1000 35"
     expect send_at(epoch, 7, "ask b 2 10 90000 20000") == "wait b 2 18 busy"
     expect send_at(epoch, 25, "done a 2") == "ok a 2"
@@ -336,7 +361,7 @@ test "a job starts afresh if it sends a lower unsaved time, or has given up its 
   gives_up = each(false, true)
   with_server(() => {
     epoch = Clock.now()
-    line_up_two_jobs(epoch)
+    line_up(epoch, two_waiters, idle_from: 3)
     if gives_up { expect send_at(epoch, 4, "done a 1") == "ok a 1" }
     unsaved = if gives_up { 90_000 } else { 89_999 }
     expect send_at(epoch, 5, "ask a 2 10 {unsaved} 20000") == "wait a 2 5 busy"
@@ -346,9 +371,8 @@ test "a job starts afresh if it sends a lower unsaved time, or has given up its 
 
 test "a paused job keeps its priority across a restart" {
   with_server(() => {
-    line_up_two_jobs(Clock.now())
-    kill()
-    start([])
+    line_up(Clock.now(), two_waiters, idle_from: 3)
+    restart()
     expect send("ask a 2 10 90000 20000") == "save a 2 1000 35"
   })
 }
@@ -362,19 +386,15 @@ test "whether a waiter's save is due goes by the unsaved time that it sends" {
   })
 }
 
-// The storage is idle. "big" is expected back at 40 s, and needs 200 s to write.
-fn line_up_big_job(epoch: Moment) {
-  expect send_at(epoch, 0, "ask x 1 10 90000 2000") == "save x 1 1000 12"
-  expect send_at(epoch, 0, "ask big 1 10 900000 200000 40") == "wait big 1 5 busy"
-  expect send_at(epoch, 0, "done x 1") == "ok x 1"
-}
+// It's expected back at 40 s, and needs 200 s to write.
+const big_waiter: Exchange = (0, "ask big 1 10 900000 200000 40", "wait big 1 5 busy")
 
 test "room is kept for a waiter only if a new shutdown leaves it time once it's back" {
   (shutdown, reply) =
     each((65, "save small 1 1000 60"), (239, "save small 1 1000 66"), (240, "wait small 1 36 busy"))
   with_server(() => {
     epoch = Clock.now()
-    line_up_big_job(epoch)
+    line_up(epoch, [big_waiter])
     announce_shutdown_at(epoch, shutdown)
     expect send_at(epoch, 5, "ask small 1 10 90005 45000") == reply
   })
@@ -383,7 +403,7 @@ test "room is kept for a waiter only if a new shutdown leaves it time once it's 
 test "room is kept for a waiter that's overdue only while it could still finish" {
   with_server(() => {
     epoch = Clock.now()
-    line_up_big_job(epoch)
+    line_up(epoch, [big_waiter])
     announce_shutdown_at(epoch, 245)
     expect send_at(epoch, 45, "ask small 1 10 90045 45000") == "wait small 1 1 busy"
     expect send_at(epoch, 46, "ask small 2 10 90046 45000") == "save small 2 1000 66"
@@ -393,7 +413,7 @@ test "room is kept for a waiter that's overdue only while it could still finish"
 test "room is kept for a waiter again once the shutdown is called off" {
   with_server(() => {
     epoch = Clock.now()
-    line_up_big_job(epoch)
+    line_up(epoch, [big_waiter])
     announce_shutdown_at(epoch, 65)
     expect send_at(epoch, 5, "ask small 1 10 90005 45000") == "save small 1 1000 60"
     expect send_at(epoch, 5, "done small 1") == "ok small 1"
@@ -408,8 +428,11 @@ test "room is kept for a waiter again once the shutdown is called off" {
 // a second, so that's the next whole one.
 fn limit_at(epoch: Moment, second: Int) -> Int { epoch.seconds() + second + 1 }
 
-// Sends each request at its second, and checks the reply. `@200` stands for a limit at 200 s.
-fn expect_replies(epoch: Moment, exchanges: [(Int, Str, Str)]) {
+// A second, the request that's sent then, and its reply. `@200` stands for a limit at 200 s.
+type Exchange = (Int, Str, Str)
+
+// Sends each request at its second, and checks the reply.
+fn expect_replies(epoch: Moment, exchanges: [Exchange]) {
   for (second, request, reply) in exchanges {
     words = request.words().map(word => if word.strip_prefix("@")?.to_int() is some(limit) {
       "{limit_at(epoch, limit)}"
@@ -501,25 +524,12 @@ test "a limit goes by the date, even if that's set forward" {
   })
 }
 
-// The storage is idle, and the job that sent `question` is in line.
-fn line_up(epoch: Moment, question: Str, reply: Str) {
-  expect_replies(epoch, [
-    (0, "ask x 1 10 90000 2000", "save x 1 1000 12"),
-    (0, question, reply),
-    (0, "done x 1", "ok x 1"),
-  ])
-}
-
 test "room is kept for a waiter only while it could finish before its limit, even after a restart" {
   restarts = each(false, true)
   with_server(() => {
     epoch = Clock.now()
-    line_up(epoch, "ask big 1 10 900000 200000 40 @225", "warn big 1 2 busy 225 limit")
-    if restarts {
-      kill()
-      start([])
-    }
-
+    line_up(epoch, [(0, "ask big 1 10 900000 200000 40 @225", "warn big 1 2 busy 225 limit")])
+    if restarts { restart() }
     expect_replies(epoch, [
       (25, "ask small 1 10 90025 45000", "wait small 1 5 busy"),
       (26, "ask small 2 10 90026 45000", "save small 2 1000 66"),
@@ -530,7 +540,7 @@ test "room is kept for a waiter only while it could finish before its limit, eve
 test "a waiter isn't too late because of the asking job's limit" {
   with_server(() => {
     epoch = Clock.now()
-    line_up(epoch, "ask big 1 10 900000 200000 40 @1000", "warn big 1 2 busy 1000 limit")
+    line_up(epoch, [(0, "ask big 1 10 900000 200000 40 @1000", "warn big 1 2 busy 1000 limit")])
     expect_replies(epoch, [(5, "ask small 1 10 100 45000 0 @65", "wait small 1 1 busy")])
   })
 }
@@ -538,7 +548,7 @@ test "a waiter isn't too late because of the asking job's limit" {
 test "a closing job goes before a waiter that isn't, whatever they have at risk" {
   with_server(() => {
     epoch = Clock.now()
-    line_up(epoch, "ask big 1 10 900000 200000 40", "wait big 1 5 busy")
+    line_up(epoch, [big_waiter])
     expect_replies(epoch, [(5, "ask small 1 10 100 45000 0 @65", "save small 1 1000 60")])
   })
 }
@@ -548,7 +558,7 @@ test "a waiter may become closing while it's away" {
   with_server(() => {
     epoch = Clock.now()
     configure(ConfigFile { limit_drain_seconds: 60 })
-    line_up(epoch, "ask small 1 10 2000 20000 30 @100", "wait small 1 5 busy")
+    line_up(epoch, [(0, "ask small 1 10 2000 20000 30 @100", "wait small 1 5 busy")])
     expect_replies(epoch, [(second, "ask big 1 10 900000 200000", reply)])
   })
 }
@@ -557,7 +567,7 @@ test "a job with no limit is closing in a shutdown's drain, which begins sooner 
   with_server(() => {
     epoch = Clock.now()
     announce_shutdown_at(epoch, 300, ConfigFile { drain_seconds: 60 })
-    line_up(epoch, "ask a 1 10 900000 20000", "wait a 1 5 busy")
+    line_up(epoch, [(0, "ask a 1 10 900000 20000", "wait a 1 5 busy")])
     expect_replies(epoch, [(0, "ask b 1 10 1000 200000", "save b 1 1000 260")])
   })
 }
@@ -566,13 +576,12 @@ test "a waiter that moves or drops its limit keeps the priority that it has buil
   ends = each("", " 0 @9000")
   with_server(() => {
     epoch = Clock.now()
-    expect_replies(epoch, [
-      (0, "ask x 1 10 90000 2000", "save x 1 1000 12"),
+    waiters: List<Exchange> = [
       (0, "ask a 1 10 90000 20000 0 @5000", "wait a 1 5 busy"),
       (2, "ask b 1 10 90000 20000", "wait b 1 5 busy"),
-      (3, "done x 1", "ok x 1"),
-      (5, "ask a 2 10 90000 20000{ends}", "save a 2 1000 35"),
-    ])
+    ]
+    line_up(epoch, waiters, idle_from: 3)
+    expect_replies(epoch, [(5, "ask a 2 10 90000 20000{ends}", "save a 2 1000 35")])
   })
 }
 
@@ -580,7 +589,7 @@ test "a job that keeps moving its limit doesn't keep itself and another off idle
   // "a" is 2 s short of closing whenever it asks, so it's closing whenever "b" does.
   with_server(() => {
     epoch = Clock.now()
-    line_up(epoch, "ask a 1 10 2000 20000 0 @1837", "wait a 1 5 busy")
+    line_up(epoch, [(0, "ask a 1 10 2000 20000 0 @1837", "wait a 1 5 busy")])
     expect_replies(epoch, [
       (2, "ask b 1 10 90000 20000", "wait b 1 5 busy"),
       (5, "ask a 2 10 2000 20000 0 @1842", "wait a 2 5 busy"),
@@ -673,8 +682,7 @@ test "a waiter hasn't saved in the drain unless it sends less time, even after a
     ])
     if restarts {
       wait(epoch + 59s - Clock.now())
-      kill()
-      start([])
+      restart()
     }
 
     expect_replies(epoch, [(60, "done a 1", "ok a 1")])
@@ -717,7 +725,7 @@ fn begin_save(epoch: Moment, limit: Str = "") {
 }
 
 // Checks the replies to the requests that follow that permission.
-fn expect_after_save(exchanges: [(Int, Str, Str)]) {
+fn expect_after_save(exchanges: [Exchange]) {
   with_server(() => {
     epoch = Clock.now()
     begin_save(epoch)
@@ -827,11 +835,7 @@ test "more time is compared with the deadline by the date, even if that has been
   with_server(() => {
     epoch = Clock.now()
     begin_save(epoch)
-    if restarts {
-      kill()
-      start([])
-    }
-
+    if restarts { restart() }
     move_clock(Duration.from_seconds(step))
     announce_shutdown_at(epoch, step + 60)
     expect_replies(epoch + 200ms, [
@@ -849,11 +853,7 @@ test "more time doesn't run past a limit if the date is set forward after a rest
       (0, "ask a 1 10 900000 1000000 0 @2000", "save a 1 1000 1260"),
       (1000, "ask c 1 1 0 1000", "wait c 1 900 early"),
     ])
-    if restarts {
-      kill()
-      start([])
-    }
-
+    if restarts { restart() }
     wait(10s)
     move_clock(600s)
     expect_replies(epoch, [(1615, "more a 1 1990", "warn a 1 900 too_late 385 limit")])
@@ -874,29 +874,22 @@ test "a save that fits isn't too late after the date is set back a little" {
   })
 }
 
-type Restart = not_at_all | before_question | after_question | both
-
-// The server's clock misses this much, and up to a second more.
-fn restart_after(downtime: Duration) {
-  kill()
-  wait(downtime)
-  start([])
-}
+type Restarts = not_at_all | before_question | after_question | both
 
 test "every deadline goes by the date as it's now set, whenever the server restarted" {
   set_time_limit(120s)
-  (restart, downtime) = (each(Restart.all), each(0s, 50s))
+  (restarts, downtime) = (each(Restarts.all), each(0s, 50s))
   step_before_question = each(0s, 600s, -50s)
   step = each(0s, 4s, 50s, 600s, 24h * 3650) * each(1, -1)
   with_server(() => {
     // After a restart, the next question comes in the same second of the server's clock.
     expect send("ask a 1 10 90000 20000") == "save a 1 1000 35"
-    if restart is :before_question | :both { restart_after(downtime) }
+    if restarts is :before_question | :both { restart(:kill, downtime) }
     move_clock(step_before_question)
     asked = Clock.monotonic()
     expect send("ask a 2 10 900000 1000000") == "save a 2 1000 1260"
     wait(20s)
-    if restart is :after_question | :both { restart_after(downtime) }
+    if restarts is :after_question | :both { restart(:kill, downtime) }
     expect send("ask c 1 1 0 1000") == "wait c 1 900 early"
     move_clock(step)
     wait(5.4s)
@@ -916,9 +909,7 @@ test "after a restart, more time is still counted from its question, up to the s
     epoch = Clock.now()
     begin_save(epoch, "0 @60")
     wait(15s)
-    kill()
-    wait(10s)
-    start([])
+    restart(downtime: 10s)
     expect_replies(epoch, [
       (30, "more a 1 61", "warn a 1 900 too_late 30 limit"),
       (30, "more a 1 60", "save a 1 1000 60"),
@@ -994,8 +985,7 @@ test "once a question has been warned, no reply goes by the one before, whatever
       (0, "ask b 1 5 90000 500000 0 @2000", "save b 1 500 1260"),
     ])
     set_disk_fault(fault, optional: true)
-    udp_connect_to("crowd", 8090)
-    for i in 0..crowd { _ = write_bytes("crowd", "ask job-{i} 1 1 0 1000", 1ms) }
+    send_crowd(crowd)
     expect_replies(epoch, [
       (30, "ask a 3 5 90000 2000000 0 @2000", "warn a 3 900 too_late 1970 limit"),
       (30, "ask a 2 5 90000 2000000 0 @2000", "warn a 2 900 too_late 1970 limit"),
@@ -1070,7 +1060,7 @@ test "a bad request for more time is told what's wrong" {
 }
 
 test "more time is given whoever is waiting, is logged, and is kept across a crash" {
-  loses_power = each(false, true)
+  stop = each(Stop.kill, :power_loss)
   with_server(() => {
     epoch = Clock.now()
     begin_save(epoch)
@@ -1080,8 +1070,7 @@ test "more time is given whoever is waiting, is logged, and is kept across a cra
       (10, "more a 1 50", "save a 1 1000 50"),
     ])
     expect since.was_logged("approved a 1: 1000 MB/s for 50 s")
-    if loses_power { power_loss() } else { kill() }
-    start([])
+    restart(stop)
 
     // The server's clock carries on from just 10 s, so this is at 20 s by that clock.
     question = "ask b 2 10 900020 20000 0 {limit_at(epoch, 100)}"
@@ -1101,8 +1090,6 @@ test "when the bandwidth is cut, no save is lengthened until they all fit in it"
 }
 
 // ## What the jobs see, through lost and repeated datagrams, restarts and changes of the config
-
-type Stop = kill | power_loss | sigterm
 
 type Event =
   | ask(Sender, unsaved: Int, next_pause: Int, until_limit: Int?, is_lost: Bool)
@@ -1195,15 +1182,8 @@ fn play(events: [Event]) {
       }
       :pass(seconds) => witness.pass(seconds)
       :restart(stop, downtime) => {
-        match stop {
-          :kill => kill()
-          :power_loss => power_loss()
-          :sigterm => send_sigterm()
-        }
-
-        wait(Duration.from_seconds(downtime))
+        restart(stop, Duration.from_seconds(downtime))
         witness.pass(downtime)
-        start([])
         witness.restart()
       }
       :set_rates(bandwidth, node_rate) => {
