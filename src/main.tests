@@ -7,6 +7,7 @@ import server/scenarios {
   udp_connect_to, wait, write_bytes,
 }
 
+import ./draws { draw }
 import ./jobs { Job }
 import ./witness { Question, Sender, Witness, shutdown_seconds }
 
@@ -1101,10 +1102,6 @@ type Event =
   | set_rates(bandwidth: Int, node_rate: Int)
   | plan_shutdown(after: Int?)
   | set_drains(shutdown: Int, limit: Int)
-
-fn draw<T: Copy>(edit rng: random.Rng, choices: [T]) -> T {
-  rng.choice(choices) else panic("there's a choice")
-}
 
 // Generated lists of events are mostly too short to fill the storage, so these come from a seed.
 fn draw_event(edit rng: random.Rng) -> Event {

@@ -1,6 +1,7 @@
 import random
 import ./units { Megabytes, Nodes, Rate, Seconds, UnixTime }
 import ./center { Period, Shutdown }
+import ./draws { draw }
 import ./jobs
 import ./protocol
 
@@ -712,8 +713,6 @@ test "in a crowded center, every job saves during the drain" {
 
 // ## Drains that are as long as README.md advises
 
-fn draw(edit rng: random.Rng, choices: [Int]) -> Int { choices[rng.below(choices.size)] }
-
 fn shortest_write(job: jobs.Job) -> Int {
   job.megabytes.ceil_div(small_center.full_rate(job.nodes))
 }
@@ -799,15 +798,21 @@ data PausedJob {
 
 // It has about as much at risk as the others, so that the order of the line is close.
 fn draw_paused_job(edit rng: random.Rng, name: JobName, since: Int) -> PausedJob {
-  nodes = [6, 10, 10, 12][rng.below(4)]
+  nodes = draw(edit rng, [6, 10, 10, 12])
   report = Report {
     nodes,
     unsaved: 90_000 / nodes + rng.below(8),
     megabytes: 1000 + rng.below(50_000),
-    next_pause: [0, 0, 7, 40][rng.below(4)],
+    next_pause: draw(edit rng, [0, 0, 7, 40]),
   }
 
-  PausedJob { name, report, counted_percent: [0, 0, 50, 100][rng.below(4)], since, asks_at: since }
+  PausedJob {
+    name,
+    report,
+    counted_percent: draw(edit rng, [0, 0, 50, 100]),
+    since,
+    asks_at: since,
+  }
 }
 
 // Returns whether it may save. If not, it will ask again when it's told to.
@@ -872,11 +877,11 @@ test "waiting jobs never keep each other off idle storage, however they count pa
 fn draw_center(edit rng: random.Rng) -> Center {
   Center {
     ..small_center,
-    storage_mb_per_second: [500, 1000, 1500][rng.below(3)],
-    node_mb_per_second: [30, 100][rng.below(2)],
+    storage_mb_per_second: draw(edit rng, [500, 1000, 1500]),
+    node_mb_per_second: draw(edit rng, [30, 100]),
     shutdowns: List.filled_by(rng.below(3), _ => {
       from = date_at(rng.below(400))
-      Shutdown { from, until: from + [10s, 8h][rng.below(2)] }
+      Shutdown { from, until: from + draw(edit rng, [10s, 8h]) }
     }),
   }
 }
@@ -886,7 +891,7 @@ fn draw_due_report(edit rng: random.Rng, unsaved: Seconds) -> Report {
     nodes: 2 + rng.below(12),
     unsaved,
     megabytes: 1000 + rng.below(80_000),
-    next_pause: [0, 0, 40, 150][rng.below(4)],
+    next_pause: draw(edit rng, [0, 0, 40, 150]),
   }
 }
 
