@@ -7,8 +7,18 @@ pub data Job {
   unsaved: Duration,  // when it next acts
   megabytes: Int,
   next_pause: Int = 0,
-  ends: Int? = none,                // a Unix time
-  counts_paused_time: Bool = true,  // If not, it sends the same figure while it's told `busy`.
+  ends: Int? = none,  // a Unix time
+
+  // How much of the time that it's told `busy` it adds to its unsaved time.
+  counted_percent: Int = 100,
+
+  // Whether its limit leaves that time out, and so is later in each question.
+  moves_limit: Bool = false,
+
+  // Whether it stays paused after a warning of `early`, as README.md advises. One that has just
+  // saved has little to lose, and may compute on instead.
+  heeds_early_warnings: Bool = true,
+
   acts_at: Duration = 0s,
   serial: Int = 1,
   is_writing: Bool = false,
@@ -25,7 +35,7 @@ pub fn Job.request(self) -> Text {
 fn number(word: Str) -> Int { word.to_int() else panic("not a number") }
 
 // Acts on the reply to that request, which took `delay` to come.
-pub fn Job.obey(edit self, reply: Str, delay: Duration) {
+pub fn Job.obey(edit self, reply: Str, delay: Duration = 0s) {
   words = reply.words().list()
   expect words[1] == @name and number(words[2]) == @serial
   @is_writing = words[0] == "save"
@@ -41,12 +51,15 @@ pub fn Job.obey(edit self, reply: Str, delay: Duration) {
       pause
     }
     ["wait", _, _, told, _] => number(told).round_up(pause)
+    ["warn", _, _, told, "early", ..] if not @heeds_early_warnings => number(told).round_up(pause)
     ["warn", _, _, told, ..] => number(told)
     else => panic("it can't act on `{reply}`")
   }
 
   away = delay + Duration.from_seconds(seconds)
-  if @counts_paused_time or not words.has("busy") { @unsaved += away }
+  is_busy = words.has("busy")
+  @unsaved += if is_busy { away * @counted_percent / 100 } else { away }
+  if is_busy and @moves_limit { @ends = @ends.map(ends => ends + seconds) }
   @acts_at += away
   @serial += 1
 }

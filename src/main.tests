@@ -609,7 +609,7 @@ fn saves_in_time(take job: Job, epoch: Moment, end: Int) -> Bool {
   udp_connect_to(job.name, 8090)
   while job.acts_at <= Duration.from_seconds(end) {
     wait(max(epoch + 500ms + job.acts_at - Clock.now(), 0s))
-    job.obey(send(job.request(), job.name), delay: 0s)
+    job.obey(send(job.request(), job.name))
   }
 
   job.saved_at is not none
@@ -664,7 +664,7 @@ test "ten paused jobs that keep sending the same unsaved time all get a final sa
     nodes: 10,
     unsaved: 25s,
     megabytes: 6000,
-    counts_paused_time: false,
+    counted_percent: 0,
     acts_at: 2s + 100ms * i,
   })
 

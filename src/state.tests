@@ -2,7 +2,7 @@ import random
 import ./units { Megabytes, Nodes, Rate, Seconds, UnixTime }
 import ./center { Period, Shutdown }
 import ./draws { draw }
-import ./jobs
+import ./jobs { Job }
 import ./protocol
 
 // Ten nodes can fill the storage, and a job of that size fails once a day.
@@ -645,94 +645,8 @@ test "the permissions that jobs hold fit the bandwidth, and each is given once" 
 
 // ## A whole center, whose jobs do as they're told
 
-type Job {
-  name: JobName,
-  nodes: Nodes,
-  megabytes: Megabytes,
-  pause: Seconds,
-  saved_at: Int,
-  acts_at: Int,
-  is_saving: Bool = false,
-}
-
-fn Job.act(edit self, edit state: State, center: Center) {
-  now = @acts_at
-  if @is_saving {
-    state.finish(@name, state.questions.get(@name)?.serial else panic("it has asked"))
-    @is_saving = false
-    @saved_at = now
-    @acts_at = now + @pause
-    return
-  }
-
-  report = Report {
-    nodes: @nodes,
-    unsaved: now - @saved_at,
-    megabytes: @megabytes,
-    next_pause: @pause,
-  }
-
-  answer = state.ask_at(now, @name, report, center)
-  @is_saving = answer is :save(_, _)
-  @acts_at += match answer {
-    :save(rate, _) => @megabytes.ceil_div(rate)
-    :warn(seconds, :busy, _) | :warn_of_limit(seconds, :busy, _) => seconds
-    :wait(seconds, _) | :warn(seconds, _, _) | :warn_of_limit(seconds, _, _) =>
-      seconds.round_up(@pause)
-  }
-}
-
-test "in a crowded center, every job saves during the drain" {
-  var rng = random.new(each(1, 2, 3, 4, 5))
-  shutdown = 4 * 3600
-  center = center_closing_at(shutdown)
-
-  // One save from each takes about half of the drain's 30 minutes.
-  var state = State {}, jobs = List<Job>()
-  for i in 0..40 {
-    nodes = 1 + rng.below(14)
-    jobs.push(Job {
-      name: "job-{i}",
-      nodes,
-      megabytes: nodes * (1000 + rng.below(4000)),
-      pause: 10 + rng.below(120),
-      saved_at: -rng.below(5000),
-      acts_at: rng.below(100),
-    })
-  }
-
-  while jobs.find_min_by(job => job.acts_at) is some(next) and jobs[next].acts_at <= shutdown {
-    jobs[next].act(edit state, center)
-  }
-
-  for job in jobs {
-    expect not job.is_saving
-    expect shutdown - job.saved_at <= center.drain_seconds + 100
-  }
-}
-
-// ## Drains that are as long as README.md advises
-
-fn shortest_write(job: jobs.Job) -> Int {
-  job.megabytes.ceil_div(small_center.full_rate(job.nodes))
-}
-
-// Either a job array, whose jobs are all alike, or a mix. They first ask within `spread` seconds.
-fn draw_jobs(edit rng: random.Rng, spread: Int) -> List<jobs.Job> {
-  is_array = rng.below(2) == 0
-  nodes = 1 + rng.below(12)
-  megabytes = draw(edit rng, [300, 1000, 1100, 2000, 6000, 20_000])
-  List.filled_by(draw(edit rng, [2, 5, 10, 30, 60]), i => jobs.Job {
-    name: "job-{i}",
-    nodes: if is_array { nodes } else { 1 + rng.below(12) },
-    unsaved: Duration.from_seconds(if is_array { 0 } else { rng.below(3000) }),
-    megabytes: if is_array { megabytes } else { megabytes + rng.below(3 * megabytes) },
-    acts_at: Duration.from_ms(rng.below(1000 * spread + 1)),
-  })
-}
-
 // Carries out a job's next request, and returns the reply.
-fn State.hear(edit self, center: Center, job: jobs.Job) -> Text {
+fn State.hear(edit self, center: Center, job: Job) -> Text {
   request = protocol.parse(job.request())
   @advance_to(job.acts_at.seconds())
   reply = if request.command is :ask(report) {
@@ -745,9 +659,69 @@ fn State.hear(edit self, center: Center, job: jobs.Job) -> Text {
   protocol.reply_line(request, reply)
 }
 
+// Plays the jobs until `end`. Each reply takes `delay()` to reach its job.
+fn play(center: Center, edit crowd: List<Job>, end: Int, delay: fn() -> Duration) {
+  var state = State {}
+  while crowd.find_min_by(job => job.acts_at) is some(next)
+      and crowd[next].acts_at <= Duration.from_seconds(end) {
+    reply = state.hear(center, crowd[next])
+    crowd[next].obey(reply, delay())
+  }
+}
+
+test "in a crowded center, every job saves during the drain" {
+  var rng = random.new(each(1, 2, 3, 4, 5))
+  heeds_early_warnings = each(true, false)
+  shutdown = 4 * 3600
+  center = center_closing_at(shutdown)
+
+  // One save from each takes about half of the drain's 30 minutes.
+  var crowd = List<Job>()
+  for i in 0..40 {
+    nodes = 1 + rng.below(14)
+    megabytes = nodes * (1000 + rng.below(4000))
+    next_pause = 10 + rng.below(120)
+    unsaved_at_start = Duration.from_seconds(rng.below(5000))
+    acts_at = Duration.from_seconds(rng.below(100))
+    crowd.push(Job {
+      name: "job-{i}",
+      nodes,
+      unsaved: unsaved_at_start + acts_at,
+      megabytes,
+      next_pause,
+      heeds_early_warnings,
+      acts_at,
+    })
+  }
+
+  play(center, edit crowd, end: shutdown, delay: () => 0s)
+  for job in crowd {
+    expect not job.is_writing
+    expect job.saved_at is some(time) and shutdown - time.seconds() <= center.drain_seconds + 100
+  }
+}
+
+// ## Drains that are as long as README.md advises
+
+fn shortest_write(job: Job) -> Int { job.megabytes.ceil_div(small_center.full_rate(job.nodes)) }
+
+// Either a job array, whose jobs are all alike, or a mix. They first ask within `spread` seconds.
+fn draw_jobs(edit rng: random.Rng, spread: Int) -> List<Job> {
+  is_array = rng.below(2) == 0
+  nodes = 1 + rng.below(12)
+  megabytes = draw(edit rng, [300, 1000, 1100, 2000, 6000, 20_000])
+  List.filled_by(draw(edit rng, [2, 5, 10, 30, 60]), i => Job {
+    name: "job-{i}",
+    nodes: if is_array { nodes } else { 1 + rng.below(12) },
+    unsaved: Duration.from_seconds(if is_array { 0 } else { rng.below(3000) }),
+    megabytes: if is_array { megabytes } else { megabytes + rng.below(3 * megabytes) },
+    acts_at: Duration.from_ms(rng.below(1000 * spread + 1)),
+  })
+}
+
 test "every job that does as it's told saves in a drain of the advised length" {
   set_time_limit(120s)
-  var rng = random.new(each(0..500)), state = State {}
+  var rng = random.new(each(0..500))
   spread = draw(edit rng, [0, 1, 10, 300])
   var crowd = draw_jobs(edit rng, spread)
   all_writes = crowd.sum(job => max(job.megabytes, 1000)).ceil_div(1000)
@@ -763,7 +737,7 @@ test "every job that does as it's told saves in a drain of the advised length" {
   for edit job in crowd {
     job.unsaved += Duration.from_seconds(shortest_write(job))
     job.next_pause = if has_one_pause { pause } else { rng.below(pause + 1) }
-    job.counts_paused_time = rng.below(100) < percent_that_count
+    job.counted_percent = if rng.below(100) < percent_that_count { 100 } else { 0 }
     if has_limit { job.ends = start + end }
   }
 
@@ -776,62 +750,35 @@ test "every job that does as it's told saves in a drain of the advised length" {
   }
 
   longest_delay = draw(edit rng, [0, 5, 200])
-  while crowd.find_min_by(job => job.acts_at) is some(next)
-      and crowd[next].acts_at <= Duration.from_seconds(end) {
-    reply = state.hear(center, crowd[next])
-    crowd[next].obey(reply, delay: Duration.from_ms(rng.below(longest_delay + 1)))
-  }
-
+  play(center, edit crowd, end, delay: () => Duration.from_ms(rng.below(longest_delay + 1)))
   expect crowd.count(job => job.saved_at is not none) == crowd.size
 }
 
 // ## Jobs that stay paused until they may save
 
-data PausedJob {
-  name: JobName,
-  report: Report,
-  counted_percent: Int,
-  since: Int,
-  asks_at: Int,
-  until_limit: Int? = none,  // Its limit doesn't count paused time, so it moves with each question.
-}
-
 // It has about as much at risk as the others, so that the order of the line is close.
-fn draw_paused_job(edit rng: random.Rng, name: JobName, since: Int) -> PausedJob {
+fn draw_paused_job(edit rng: random.Rng, name: Str, acts_at: Duration) -> Job {
   nodes = draw(edit rng, [6, 10, 10, 12])
-  report = Report {
+  Job {
+    name,
     nodes,
-    unsaved: 90_000 / nodes + rng.below(8),
+    unsaved: Duration.from_seconds(90_000 / nodes + rng.below(8)),
     megabytes: 1000 + rng.below(50_000),
     next_pause: draw(edit rng, [0, 0, 7, 40]),
-  }
-
-  PausedJob {
-    name,
-    report,
     counted_percent: draw(edit rng, [0, 0, 50, 100]),
-    since,
-    asks_at: since,
+    moves_limit: true,
+    acts_at,
   }
 }
 
-// Returns whether it may save. If not, it will ask again when it's told to.
-fn PausedJob.ask(edit self, edit state: State) -> Bool {
-  unsaved = @report.unsaved + (@asks_at - @since) * @counted_percent / 100
-  ends = @until_limit.map(seconds => UnixTime(start + @asks_at + seconds))
-  answer = state.ask_at(@asks_at, @name, Report { ..@report, unsaved, ends })
-  if answer is :warn_of_limit(seconds, :busy, _) {
-    @asks_at += seconds
-    return false
-  }
-
-  :wait(seconds, :busy) = answer else {
-    expect answer is :save(_, _)
-    return true
-  }
-
-  @asks_at += seconds.round_up(max(@report.next_pause, 1))
-  false
+// Has a job whose save is due ask, and returns whether it may save.
+fn State.lets_save(edit self, edit job: Job) -> Bool {
+  reply = @hear(small_center, job)
+  expect reply.words().list()[..] is ["save", ..]
+    | ["wait", _, _, _, "busy"]
+    | ["warn", _, _, _, "busy", _, "limit"]
+  job.obey(reply)
+  job.is_writing
 }
 
 test "waiting jobs never keep each other off idle storage, however they count paused time" (
@@ -840,16 +787,17 @@ test "waiting jobs never keep each other off idle storage, however they count pa
   var rng = random.new(seed), state = State {}
   expect state.ask_at(0, "first", Report { ..urgent, megabytes: 2000 }) is :save(1000, _)
   count = 2 + rng.below(4)
-  var jobs = List.filled_by(count, i => draw_paused_job(edit rng, "job-{i}", since: i))
+  var crowd = List.filled_by(count, i => draw_paused_job(edit rng, "job-{i}", acts_at: 1s * i))
   has_limits = each(false, true)
-  for edit job in jobs {
+  for edit job in crowd {
     if has_limits and rng.below(3) > 0 {
       // It's closing, or soon will be.
-      write = job.report.megabytes.ceil_div(small_center.full_rate(job.report.nodes))
-      job.until_limit = 1800 + write + write / 4 + 10 + rng.below(12) - 2
+      write = shortest_write(job)
+      until_limit = 1800 + write + write / 4 + 10 + rng.below(12) - 2
+      job.ends = start + job.acts_at.seconds() + until_limit
     }
 
-    expect not job.ask(edit state)
+    expect not state.lets_save(edit job)
   }
 
   state.finish("first", 1)
@@ -857,16 +805,16 @@ test "waiting jobs never keep each other off idle storage, however they count pa
   // In a round, every job asks. One can only pass with no save if a larger job takes the lead,
   // or a job with a limit does so by becoming closing, or backs out of that for the first time.
   var idle_rounds = 0, refused = Set<JobName>()
-  while jobs.find_min_by(job => job.asks_at) is some(next) {
-    if jobs[next].ask(edit state) {
-      name = jobs.remove(next).name
-      state.finish(name, state.questions.get(name)?.serial else panic("it has asked"))
+  while crowd.find_min_by(job => job.acts_at) is some(next) {
+    if state.lets_save(edit crowd[next]) {
+      saving = crowd.remove(next)
+      state.finish(saving.name, saving.serial)
       (idle_rounds, refused) = (0, Set())
     } else {
-      refused.add(jobs[next].name)
-      if refused.size == jobs.size { (idle_rounds, refused) = (idle_rounds + 1, Set()) }
-      sizes = Set.of(jobs.map(job => job.report.nodes)).size
-      expect idle_rounds < sizes + 2 * jobs.count(job => job.until_limit is not none)
+      refused.add(crowd[next].name)
+      if refused.size == crowd.size { (idle_rounds, refused) = (idle_rounds + 1, Set()) }
+      sizes = Set.of(crowd.map(job => job.nodes)).size
+      expect idle_rounds < sizes + 2 * crowd.count(job => job.ends is not none)
     }
   }
 }
