@@ -1,12 +1,12 @@
-// These tests run the real main on a simulated network, disk and clock.
+// A scene runs the real main on a simulated network, disk and clock. This has the helpers that
+// scenes share, and scenes/ has a file for each subject.
 import json { Json }
 import random
 import tasks
 import server/scenarios {
-  checkpoint, kill, move_clock, power_loss, reload_config, send_sigterm, set_disk_fault, start,
-  udp_connect_to, wait, write_bytes,
+  checkpoint, kill, power_loss, reload_config, send_sigterm, start, udp_connect_to, wait,
+  write_bytes,
 }
-
 import ./draws { draw }
 import ./jobs { Job }
 import ./witness { Question, Sender, Witness, shutdown_seconds }
@@ -14,12 +14,12 @@ import ./witness { Question, Sender, Witness, shutdown_seconds }
 with scenarios
 
 // The config file. These types are the tests' own, so that they hold the server to its field names.
-data Period { nodes: Int, days: Int, failures: Int }
-data Shutdown { from: Moment, until: Moment }
+pub data Period { nodes: Int, days: Int, failures: Int }
+pub data Shutdown { from: Moment, until: Moment }
 
 // By default ten nodes can fill the storage, and a job of that size fails once a day. A field
 // that's none is left out.
-data ConfigFile is Json {
+pub data ConfigFile is Json {
   storage_mb_per_second: Int = 1000,
   node_mb_per_second: Int = 100,
   failure_history: List<Period> = [Period { nodes: 100, days: 10, failures: 99 }],
@@ -28,7 +28,7 @@ data ConfigFile is Json {
   limit_drain_seconds: Int? = none,
 }
 
-fn with_server(scenario: fn()) {
+pub fn with_server(scenario: fn()) {
   scenarios.run(
     main,
     settings: ["--listen", "127.0.0.1:8090", "--config", "center.json"],
@@ -40,10 +40,95 @@ fn with_server(scenario: fn()) {
   )
 }
 
+// ## Sending requests
+
 // Returns the reply, which is empty if there wasn't one.
-fn send(request: Str, client: Str = "client") -> Text {
+pub fn send(request: Str, client: Str = "client") -> Text {
   write_bytes(client, request, 2s).bytes().utf8_lossy().trim_end()
 }
+
+// Sends the requests at the same time, each from its own socket.
+pub fn send_together(requests: [Str]) -> List<Text> {
+  for i in 0..requests.size { udp_connect_to("client-{i}", 8090) }
+  tasks.map_index(requests.size, i => send(requests[i], "client-{i}"))
+}
+
+// Sends a request halfway through that second after `epoch`, when the server started.
+pub fn send_at(epoch: Moment, second: Int, request: Str) -> Text {
+  wait(max(epoch + Duration.from_seconds(second) + 500ms - Clock.now(), 0s))
+  send(request)
+}
+
+// The ENDS that a request at 0 s finds `second` whole seconds away. Requests come halfway through
+// a second, so that's the next whole one.
+pub fn limit_at(epoch: Moment, second: Int) -> Int { epoch.seconds() + second + 1 }
+
+// A second, the request that's sent then, and its reply. `@200` stands for a limit at 200 s.
+pub type Exchange = (Int, Str, Str)
+
+// Sends each request at its second, and checks the reply.
+pub fn expect_replies(epoch: Moment, exchanges: [Exchange]) {
+  for (second, request, reply) in exchanges {
+    words = request.words().map(word => if word.strip_prefix("@")?.to_int() is some(limit) {
+      "{limit_at(epoch, limit)}"
+    } else {
+      "{word}"
+    })
+
+    expect send_at(epoch, second, words.join(" ")) == reply
+  }
+}
+
+// ## Changing the config, and restarting
+
+pub fn configure(config: ConfigFile) { reload_config([("center.json", json.encode(config))]) }
+
+// Edits the config file to be `config`, with a shutdown of an hour.
+pub fn announce_shutdown(after: Duration, config: ConfigFile = ConfigFile {}) {
+  from = Clock.now() + after
+  configure(ConfigFile { ..config, shutdowns: [Shutdown { from, until: from + 1h }] })
+}
+
+// It begins just after that second's requests would come, so that the seconds left are whole.
+pub fn announce_shutdown_at(epoch: Moment, second: Int, config: ConfigFile = ConfigFile {}) {
+  announce_shutdown(epoch + Duration.from_seconds(second) + 900ms - Clock.now(), config)
+}
+
+pub type Stop = kill | power_loss | sigterm
+
+// The server's clock misses the downtime, and up to a second more.
+pub fn restart(stop: Stop = :kill, downtime: Duration = 0s) {
+  match stop {
+    :kill => kill()
+    :power_loss => power_loss()
+    :sigterm => send_sigterm()
+  }
+
+  wait(downtime)
+  start([])
+}
+
+// ## Common beginnings
+
+// "a" has the whole bandwidth until 35 s. `limit` goes at the end of its question.
+pub fn begin_save(epoch: Moment, limit: Str = "") {
+  expect_replies(epoch, [(0, "ask a 1 10 90000 20000 {limit}", "save a 1 1000 35")])
+}
+
+// Puts jobs in line behind a short save, which is done at `idle_from` and leaves the storage idle.
+pub fn line_up(epoch: Moment, waiters: [Exchange], idle_from: Int = 0) {
+  expect_replies(epoch, [(0, "ask x 1 10 90000 2000", "save x 1 1000 12")])
+  expect_replies(epoch, waiters)
+  expect_replies(epoch, [(idle_from, "done x 1", "ok x 1")])
+}
+
+// "a" is expected back at 5 s, and "b" at 7 s.
+pub const two_waiters: [Exchange] = [
+  (0, "ask a 1 10 90000 20000", "wait a 1 5 busy"),
+  (2, "ask b 1 10 90000 20000", "wait b 1 5 busy"),
+]
+
+// ## Tests
 
 test "a job is told to wait until its unsaved work is worth a save" {
   with_server(() => {
@@ -97,12 +182,6 @@ test "a job's next question ends its save, and a late `done` doesn't end the nex
   })
 }
 
-// Sends the requests at the same time, each from its own socket.
-fn send_together(requests: [Str]) -> List<Text> {
-  for i in 0..requests.size { udp_connect_to("client-{i}", 8090) }
-  tasks.map_index(requests.size, i => send(requests[i], "client-{i}"))
-}
-
 test "of three jobs that ask at once for half of the bandwidth, two get it" {
   with_server(() => {
     replies = simulate(only: [], () => send_together([
@@ -126,48 +205,12 @@ test "a question that races with its own copy books one save" {
   })
 }
 
-type Stop = kill | power_loss | sigterm
-
-// The server's clock misses the downtime, and up to a second more.
-fn restart(stop: Stop = :kill, downtime: Duration = 0s) {
-  match stop {
-    :kill => kill()
-    :power_loss => power_loss()
-    :sigterm => send_sigterm()
-  }
-
-  wait(downtime)
-  start([])
-}
-
 test "an approved save is remembered after a power failure" {
   with_server(() => {
     expect send("ask a 1 10 90000 2000000") == "save a 1 1000 2510"
     restart(:power_loss)
     expect send("ask b 1 10 90000 60000") == "wait b 1 900 busy"
     expect send("ask a 1 10 90000 2000000") == "save a 1 1000 2510"
-  })
-}
-
-test "neither a question nor its copy is approved before the booking is on disk" {
-  with_server(() => {
-    set_disk_fault(:slow(10s))
-    for _ in 0..2 { expect send("ask a 1 10 90000 100000") == "" }
-    power_loss()
-    set_disk_fault(:ok)
-    start([])
-    expect send("ask b 1 10 90000 100000") == "save b 1 1000 135"
-  })
-}
-
-test "setting the date forward or back doesn't change when a permission ends" {
-  with_server(() => {
-    expect send("ask a 1 10 90000 100000") == "save a 1 1000 135"
-    move_clock(each(5h, -5h))
-    wait(130s)
-    expect send("ask b 1 10 90000 100000") == "wait b 1 5 busy"
-    wait(7s)
-    expect send("ask b 2 10 90000 100000") == "save b 2 1000 135"
   })
 }
 
@@ -181,14 +224,6 @@ test "the server's clock carries on after a restart" {
     wait(7s)
     expect send("ask b 2 10 90000 100000") == "save b 2 1000 135"
   })
-}
-
-fn configure(config: ConfigFile) { reload_config([("center.json", json.encode(config))]) }
-
-// Edits the config file to be `config`, with a shutdown of an hour.
-fn announce_shutdown(after: Duration, config: ConfigFile = ConfigFile {}) {
-  from = Clock.now() + after
-  configure(ConfigFile { ..config, shutdowns: [Shutdown { from, until: from + 1h }] })
 }
 
 test "a shutdown that's announced while the server runs brings final saves and warnings" {
@@ -217,66 +252,6 @@ test "when the bandwidth is cut, nothing more is approved until the saves fit in
     expect send("ask b 1 1 90000 10000") == "wait b 1 100 busy"
     expect send("done a 1") == "ok a 1"
     expect send("ask c 1 10 90000 50000") == "save c 1 500 135"
-  })
-}
-
-test "with a full disk, no save is approved, but a job that's too late is still warned" {
-  with_server(() => {
-    announce_shutdown(300.9s)
-    set_disk_fault(:full)
-    expect send("ask large 1 10 90000 400000") == "warn large 1 900 too_late 300"
-    expect send("ask a 1 10 90000 100000") == "error a 1 unavailable"
-    set_disk_fault(:ok)
-    expect send("ask a 1 10 90000 100000") == "save a 1 1000 135"
-  })
-}
-
-test "with a disk that hangs, a job that's too late is still warned" {
-  with_server(() => {
-    announce_shutdown(300.9s)
-    set_disk_fault(:slow(10m))
-    expect send("ask large 1 10 90000 400000") == "warn large 1 900 too_late 300"
-  })
-}
-
-// Sends questions from this many jobs, and doesn't wait for their replies.
-fn send_crowd(size: Int) {
-  udp_connect_to("crowd", 8090)
-  for i in 0..size { _ = write_bytes("crowd", "ask job-{i} 1 1 0 1000", 1ms) }
-}
-
-test "a job that's too late is warned at once, whatever the disk does and however many wait for it" {
-  set_time_limit(120s)
-  fault = each(scenarios.DiskFault.ok, :full, :error, :slow(5s), :slow(10m))
-  crowd = each(1, 1500)
-  with_server(() => {
-    expect send("ask large 1 10 0 400000") == "wait large 1 900 early"
-    announce_shutdown(300.9s)
-    shutdown = Clock.now() + 300.9s
-    set_disk_fault(fault, optional: true)
-    send_crowd(crowd)
-
-    // A copy of its old question, a new question, and a copy of that.
-    for serial in [1, 2, 2] {
-      left = (shutdown - Clock.now()).seconds()
-      expect send("ask large {serial} 10 0 400000") == "warn large {serial} 900 too_late {left}"
-    }
-  })
-}
-
-// This runs many times, with a crash, a power loss or a disk fault at each write in turn.
-test "whatever fails, only one of two jobs gets the whole bandwidth, and it keeps it" {
-  with_server(() => {
-    requests = ["ask a 1 10 90000 2000000", "ask b 1 10 90000 2000000"]
-    first_replies = simulate(() => send_together(requests))
-
-    // In the other order, so that a booking that was lost would go to the other job.
-    replies = [send(requests[1]), send(requests[0])].reversed()
-    expect replies.count(reply => reply.starts_with("save")) == 1
-    expect replies.count(reply => reply.ends_with("900 busy")) == 1
-    for i, reply in first_replies {
-      if reply.starts_with("save") { expect replies[i] == reply }
-    }
   })
 }
 
@@ -313,32 +288,6 @@ test "SIGTERM stops the server at once" {
     expect since.exit_codes() == [0] and checkpoint().at - since.at < 1000
   })
 }
-
-// ## Jobs that wait while the storage is idle
-
-// Sends a request halfway through that second after `epoch`, when the server started.
-fn send_at(epoch: Moment, second: Int, request: Str) -> Text {
-  wait(max(epoch + Duration.from_seconds(second) + 500ms - Clock.now(), 0s))
-  send(request)
-}
-
-// It begins just after that second's requests would come, so that the seconds left are whole.
-fn announce_shutdown_at(epoch: Moment, second: Int, config: ConfigFile = ConfigFile {}) {
-  announce_shutdown(epoch + Duration.from_seconds(second) + 900ms - Clock.now(), config)
-}
-
-// Puts jobs in line behind a short save, which is done at `idle_from` and leaves the storage idle.
-fn line_up(epoch: Moment, waiters: [Exchange], idle_from: Int = 0) {
-  expect_replies(epoch, [(0, "ask x 1 10 90000 2000", "save x 1 1000 12")])
-  expect_replies(epoch, waiters)
-  expect_replies(epoch, [(idle_from, "done x 1", "ok x 1")])
-}
-
-// "a" is expected back at 5 s, and "b" at 7 s.
-const two_waiters: [Exchange] = [
-  (0, "ask a 1 10 90000 20000", "wait a 1 5 busy"),
-  (2, "ask b 1 10 90000 20000", "wait b 1 5 busy"),
-]
 
 test "two paused jobs that keep sending the same unsaved time save in turn" {
   has_shutdown = each(false, true)
@@ -423,28 +372,6 @@ test "room is kept for a waiter again once the shutdown is called off" {
   })
 }
 
-// ## Jobs that give their time limits
-
-// The ENDS that a request at 0 s finds `second` whole seconds away. Requests come halfway through
-// a second, so that's the next whole one.
-fn limit_at(epoch: Moment, second: Int) -> Int { epoch.seconds() + second + 1 }
-
-// A second, the request that's sent then, and its reply. `@200` stands for a limit at 200 s.
-type Exchange = (Int, Str, Str)
-
-// Sends each request at its second, and checks the reply.
-fn expect_replies(epoch: Moment, exchanges: [Exchange]) {
-  for (second, request, reply) in exchanges {
-    words = request.words().map(word => if word.strip_prefix("@")?.to_int() is some(limit) {
-      "{limit_at(epoch, limit)}"
-    } else {
-      "{word}"
-    })
-
-    expect send_at(epoch, second, words.join(" ")) == reply
-  }
-}
-
 test "a job saves once in its limit's drain, and again at its last safe pause" {
   with_server(() => {
     epoch = Clock.now()
@@ -502,27 +429,6 @@ test "a limit takes a shutdown's place in a job's rate, its warnings and its ret
     (1, "ask a 2 10 2000 30000 0 @50", "stale a 2 2"),
     (21, "ask a 2 10 2000 30000 0 @50", "warn a 2 900 too_late 29 limit"),
   ]))
-}
-
-test "a job that's too late for its limit is warned at once, whatever the disk does" {
-  fault = each(scenarios.DiskFault.full, :error, :slow(10m))
-  with_server(() => {
-    set_disk_fault(fault, optional: true)
-    expect_replies(Clock.now(), [
-      (0, "ask a 1 10 100 20000 0 @19", "warn a 1 900 too_late 19 limit"),
-    ])
-  })
-}
-
-test "a limit goes by the date, even if that's set forward" {
-  with_server(() => {
-    epoch = Clock.now()
-    expect_replies(epoch, [(0, "ask a 1 10 2000 20000 0 @3610", "save a 1 1000 35")])
-    move_clock(1h)
-    expect_replies(epoch, [
-      (3601, "ask a 1 10 2000 20000 0 @3610", "warn a 1 900 too_late 9 limit"),
-    ])
-  })
 }
 
 test "room is kept for a waiter only while it could finish before its limit, even after a restart" {
@@ -599,8 +505,6 @@ test "a job that keeps moving its limit doesn't keep itself and another off idle
     ])
   })
 }
-
-// ## Whole drains, whose jobs do as they're told
 
 type Deadline = shutdown | shared_limit
 
@@ -718,13 +622,6 @@ test "a job that isn't closing computes until its next pause, and waits for at l
   ]))
 }
 
-// ## Saves that ask for more time
-
-// "a" has the whole bandwidth until 35 s. `limit` goes at the end of its question.
-fn begin_save(epoch: Moment, limit: Str = "") {
-  expect_replies(epoch, [(0, "ask a 1 10 90000 20000 {limit}", "save a 1 1000 35")])
-}
-
 // Checks the replies to the requests that follow that permission.
 fn expect_after_save(exchanges: [Exchange]) {
   with_server(() => {
@@ -802,19 +699,6 @@ test "of a late request for more time and another job's question, only one gets 
   })
 }
 
-test "whatever fails, more time that was given is kept, and nobody else gets its bandwidth" {
-  with_server(() => {
-    expect send("ask a 1 10 90000 2000000") == "save a 1 1000 2510"
-    wait(2515s)
-    requests = ["more a 1 7000", "ask b 1 10 90000 2000000"]
-    first_replies = simulate(() => send_together(requests))
-    replies = [send("more a 1 1"), send("ask b 2 10 90000 2000000")]
-    expect replies.count(reply => reply.starts_with("save")) == 1
-    if first_replies[0] == "save a 1 1000 7000" { expect replies[0] == first_replies[0] }
-    if first_replies[1].starts_with("save") { expect replies[0] == "stale a 1 1" }
-  })
-}
-
 test "more time never runs past the question's limit, or a shutdown that was announced since" {
   has_limit = each(true, false)
   with_server(() => {
@@ -828,80 +712,6 @@ test "more time never runs past the question's limit, or a shutdown that was ann
       (30, "more a 1 61", warning),
       (30, "more a 1 1", "save a 1 1000 60"),
     ])
-  })
-}
-
-test "more time is compared with the deadline by the date, even if that has been set since" {
-  (step, restarts) = (each(3600, -3600), each(false, true))
-  with_server(() => {
-    epoch = Clock.now()
-    begin_save(epoch)
-    if restarts { restart() }
-    move_clock(Duration.from_seconds(step))
-    announce_shutdown_at(epoch, step + 60)
-    expect_replies(epoch + 200ms, [
-      (step + 30, "more a 1 61", "warn a 1 900 too_late 30"),
-      (step + 30, "more a 1 60", "save a 1 1000 60"),
-    ])
-  })
-}
-
-test "more time doesn't run past a limit if the date is set forward after a restart" {
-  restarts = each(false, true)
-  with_server(() => {
-    epoch = Clock.now()
-    expect_replies(epoch, [
-      (0, "ask a 1 10 900000 1000000 0 @2000", "save a 1 1000 1260"),
-      (1000, "ask c 1 1 0 1000", "wait c 1 900 early"),
-    ])
-    if restarts { restart() }
-    wait(10s)
-    move_clock(600s)
-    expect_replies(epoch, [(1615, "more a 1 1990", "warn a 1 900 too_late 385 limit")])
-  })
-}
-
-test "a save that fits isn't too late after the date is set back a little" {
-  with_server(() => {
-    epoch = Clock.now()
-    begin_save(epoch, "0 @60")
-    expect_replies(epoch, [(10, "ask c 1 1 0 1000", "wait c 1 900 early")])
-    move_clock(-50s)
-    expect_replies(epoch, [
-      (-30, "more a 1 100", "save a 1 1000 100"),
-      (-30, "done a 1", "ok a 1"),
-      (-30, "ask b 1 10 90000 60000 0 @60", "save b 1 1000 85"),
-    ])
-  })
-}
-
-type Restarts = not_at_all | before_question | after_question | both
-
-test "every deadline goes by the date as it's now set, whenever the server restarted" {
-  set_time_limit(120s)
-  (restarts, downtime) = (each(Restarts.all), each(0s, 50s))
-  step_before_question = each(0s, 600s, -50s)
-  step = each(0s, 4s, 50s, 600s, 24h * 3650) * each(1, -1)
-  with_server(() => {
-    // After a restart, the next question comes in the same second of the server's clock.
-    expect send("ask a 1 10 90000 20000") == "save a 1 1000 35"
-    if restarts is :before_question | :both { restart(:kill, downtime) }
-    move_clock(step_before_question)
-    asked = Clock.monotonic()
-    expect send("ask a 2 10 900000 1000000") == "save a 2 1000 1260"
-    wait(20s)
-    if restarts is :after_question | :both { restart(:kill, downtime) }
-    expect send("ask c 1 1 0 1000") == "wait c 1 900 early"
-    move_clock(step)
-    wait(5.4s)
-
-    announce_shutdown(1500.9s)
-    longest = (Clock.monotonic() - asked).seconds() + 1500
-    expect send("more a 2 {longest + 3}") == "warn a 2 900 too_late 1500"
-    expect send("more a 2 {longest - 1}") == "save a 2 1000 {longest - 1}"
-    expect send("done a 2") == "ok a 2"
-    expect send("ask b 1 10 90000 1501000") == "warn b 1 900 too_late 1500"
-    expect send("ask b 2 10 90000 1500000") == "save b 2 1000 1500"
   })
 }
 
@@ -930,19 +740,6 @@ test "more time doesn't run past a deadline by even part of a second" {
   })
 }
 
-test "a job that wants time past its deadline is warned at once, whatever the disk does" {
-  fault = each(scenarios.DiskFault.full, :error, :slow(10m))
-  with_server(() => {
-    epoch = Clock.now()
-    begin_save(epoch, "0 @60")
-    set_disk_fault(fault, optional: true)
-    expect_replies(epoch, [
-      (30, "more a 1 61", "warn a 1 900 too_late 30 limit"),
-      (50, "more a 1 61", "warn a 1 900 too_late 10 limit"),
-    ])
-  })
-}
-
 test "a request for more time that's stale isn't warned, and a warning books nothing" {
   with_server(() => {
     epoch = Clock.now()
@@ -954,77 +751,6 @@ test "a request for more time that's stale isn't warned, and a warning books not
       (65, "more a 1 100", "warn a 1 900 too_late 0 limit"),
       (66, "more a 1 100", "stale a 1 1"),
     ])
-  })
-}
-
-test "a request for more time is stale as soon as a newer question has been warned" {
-  with_server(() => {
-    epoch = Clock.now()
-    begin_save(epoch, "0 @60")
-    set_disk_fault(:slow(1s))
-    expect_replies(epoch, [
-      (0, "ask a 2 10 90000 2000000 0 @60", "warn a 2 900 too_late 60 limit"),
-      (0, "more a 1 100", "stale a 1 2"),
-    ])
-  })
-}
-
-test "once a question has been warned, no reply goes by the one before, whatever the disk does" {
-  set_time_limit(120s)
-  (fault, crowd) = each<(scenarios.DiskFault, Int)>(
-    (:ok, 0),
-    (:full, 0),
-    (:slow(1s), 0),
-    (:slow(10m), 0),
-    (:slow(10m), 1100),  // The question finds no room in the queue for the disk.
-  )
-  recovers = each(false, true)
-  with_server(() => {
-    epoch = Clock.now()
-    expect_replies(epoch, [
-      (0, "ask a 1 5 90000 500000 0 @2000", "save a 1 500 1260"),
-      (0, "ask b 1 5 90000 500000 0 @2000", "save b 1 500 1260"),
-    ])
-    set_disk_fault(fault, optional: true)
-    send_crowd(crowd)
-    expect_replies(epoch, [
-      (30, "ask a 3 5 90000 2000000 0 @2000", "warn a 3 900 too_late 1970 limit"),
-      (30, "ask a 2 5 90000 2000000 0 @2000", "warn a 2 900 too_late 1970 limit"),
-    ])
-    if recovers { set_disk_fault(:ok) }
-    expect_replies(epoch, [
-      (40, "more a 1 3000", "stale a 1 3"),
-      (40, "more a 1 1500", "stale a 1 3"),
-      (40, "ask a 1 5 90000 500000 0 @2000", "stale a 1 3"),
-      (50, "more b 1 3000", "warn b 1 900 too_late 1950 limit"),
-    ])
-  })
-}
-
-test "a job that was warned while the disk was full goes on as usual with its next question" {
-  with_server(() => {
-    epoch = Clock.now()
-    begin_save(epoch, "0 @60")
-    set_disk_fault(:full)
-    expect_replies(epoch, [(1, "ask a 2 10 90000 2000000 0 @60", "warn a 2 900 too_late 59 limit")])
-    set_disk_fault(:ok)
-    expect_replies(epoch, [(2, "ask a 3 10 90000 20000 0 @60", "save a 3 1000 35")])
-
-    // A late copy of the question that was warned overtakes nothing.
-    set_disk_fault(:slow(10m))
-    expect_replies(epoch, [
-      (3, "ask a 2 10 90000 2000000 0 @60", "warn a 2 900 too_late 57 limit"),
-      (4, "more a 3 100", "warn a 3 900 too_late 56 limit"),
-    ])
-  })
-}
-
-test "no more time is given before it's on disk" {
-  (fault, reply) = each((scenarios.DiskFault.full, "error a 1 unavailable"), (:slow(10s), ""))
-  with_server(() => {
-    begin_save(Clock.now())
-    set_disk_fault(fault)
-    for _ in 0..2 { expect send("more a 1 80") == reply }
   })
 }
 
@@ -1089,8 +815,6 @@ test "when the bandwidth is cut, no save is lengthened until they all fit in it"
     expect send("more a 1 200") == "save a 1 500 200"
   })
 }
-
-// ## What the jobs see, through lost and repeated datagrams, restarts and changes of the config
 
 type Event =
   | ask(Sender, unsaved: Int, next_pause: Int, until_limit: Int?, is_lost: Bool)
