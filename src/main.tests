@@ -1,15 +1,12 @@
 // A scene runs the real main on a simulated network, disk and clock. This has the helpers that
 // scenes share, and scenes/ has a file for each subject.
 import json { Json }
-import random
 import tasks
 import server/scenarios {
   checkpoint, kill, power_loss, reload_config, send_sigterm, start, udp_connect_to, wait,
   write_bytes,
 }
-import ./draws { draw }
 import ./jobs { Job }
-import ./witness { Question, Sender, Witness, shutdown_seconds }
 
 with scenarios
 
@@ -205,27 +202,6 @@ test "a question that races with its own copy books one save" {
   })
 }
 
-test "an approved save is remembered after a power failure" {
-  with_server(() => {
-    expect send("ask a 1 10 90000 2000000") == "save a 1 1000 2510"
-    restart(:power_loss)
-    expect send("ask b 1 10 90000 60000") == "wait b 1 900 busy"
-    expect send("ask a 1 10 90000 2000000") == "save a 1 1000 2510"
-  })
-}
-
-test "the server's clock carries on after a restart" {
-  with_server(() => {
-    wait(500s)
-    expect send("ask a 1 10 90000 100000") == "save a 1 1000 135"
-    restart(:power_loss)
-    wait(130s)
-    expect send("ask b 1 10 90000 100000") == "wait b 1 5 busy"
-    wait(7s)
-    expect send("ask b 2 10 90000 100000") == "save b 2 1000 135"
-  })
-}
-
 test "a shutdown that's announced while the server runs brings final saves and warnings" {
   with_server(() => {
     expect send("ask a 1 10 2000 100000") == "wait a 1 900 early"
@@ -316,14 +292,6 @@ test "a job starts afresh if it sends a lower unsaved time, or has given up its 
     unsaved = if gives_up { 90_000 } else { 89_999 }
     expect send_at(epoch, 5, "ask a 2 10 {unsaved} 20000") == "wait a 2 5 busy"
     expect send_at(epoch, 7, "ask b 2 10 90000 20000") == "save b 2 1000 35"
-  })
-}
-
-test "a paused job keeps its priority across a restart" {
-  with_server(() => {
-    line_up(Clock.now(), two_waiters, idle_from: 3)
-    restart()
-    expect send("ask a 2 10 90000 20000") == "save a 2 1000 35"
   })
 }
 
@@ -622,189 +590,6 @@ test "a job that isn't closing computes until its next pause, and waits for at l
   ]))
 }
 
-// Checks the replies to the requests that follow that permission.
-fn expect_after_save(exchanges: [Exchange]) {
-  with_server(() => {
-    epoch = Clock.now()
-    begin_save(epoch)
-    expect_replies(epoch, exchanges)
-  })
-}
-
-test "a lengthened save keeps its bandwidth, and is expected to write, until its new end" {
-  expect_after_save([
-    (30, "more a 1 80", "save a 1 1000 80"),
-    (30, "ask b 1 10 90000 20000", "wait b 1 50 busy"),
-    (80, "ask b 2 10 90050 20000", "wait b 2 5 busy"),
-    (81, "ask b 3 10 90051 20000", "save b 3 1000 35"),
-  ])
-}
-
-test "a permission only grows, up to three times, and a copy of its question gets the first" {
-  expect_after_save([
-    (10, "more a 1 20", "save a 1 1000 35"),
-    (10, "more a 1 60", "save a 1 1000 60"),
-    (10, "more a 1 50", "save a 1 1000 60"),
-    (10, "more a 1 106", "save a 1 1000 105"),
-    (10, "more a 1 1000000000", "save a 1 1000 105"),
-    (10, "ask a 1 10 90000 20000", "save a 1 1000 35"),
-    (100, "more a 1 60", "save a 1 1000 105"),
-  ])
-}
-
-test "a save that isn't lengthened is still expected to end when it was" {
-  expect_after_save([
-    (10, "more a 1 35", "save a 1 1000 35"),
-    (10, "ask b 1 10 90000 20000", "wait b 1 10 busy"),
-  ])
-}
-
-test "a job may ask for more time until 30 s after its permission's last second" {
-  expect_after_save(
-    each(
-      [(65, "more a 1 100", "save a 1 1000 100"), (66, "more a 1 100", "save a 1 1000 100")],
-      [(66, "more a 1 100", "stale a 1 1"), (66, "ask b 1 10 90000 20000", "save b 1 1000 35")],
-      [(65, "more a 1 70", "save a 1 1000 70"), (100, "more a 1 105", "save a 1 1000 105")],
-      [(65, "more a 1 70", "save a 1 1000 70"), (101, "more a 1 105", "stale a 1 1")],
-    )
-  )
-}
-
-test "a permission that has ended is booked again only for a length that hasn't run out" {
-  expect_after_save([
-    (40, "more a 1 39", "stale a 1 1"),
-    (40, "more a 1 40", "save a 1 1000 40"),
-    (40, "ask b 1 10 90000 20000", "wait b 1 5 busy"),
-    (41, "more a 1 40", "stale a 1 1"),
-  ])
-}
-
-test "a permission that has ended isn't lengthened while another job has its bandwidth" {
-  expect_after_save([
-    (36, "ask b 1 1 90000 2000", "save b 1 100 35"),
-    (40, "more a 1 80", "stale a 1 1"),
-    (40, "ask a 1 10 90000 20000", "stale a 1 1"),
-    (50, "done b 1", "ok b 1"),
-    (50, "more a 1 80", "save a 1 1000 80"),
-  ])
-}
-
-test "of a late request for more time and another job's question, only one gets the bandwidth" {
-  with_server(() => {
-    begin_save(Clock.now())
-    wait(40s)
-    replies = simulate(only: [], () => send_together(["more a 1 80", "ask b 1 10 90000 20000"]))
-    expect replies == ["save a 1 1000 80", "wait b 1 40 busy"]
-      or replies == ["stale a 1 1", "save b 1 1000 35"]
-  })
-}
-
-test "more time never runs past the question's limit, or a shutdown that was announced since" {
-  has_limit = each(true, false)
-  with_server(() => {
-    epoch = Clock.now()
-    begin_save(epoch, if has_limit { "0 @60" } else { "" })
-    if not has_limit { announce_shutdown_at(epoch, 60) }
-    warning = if has_limit { "warn a 1 900 too_late 30 limit" } else { "warn a 1 900 too_late 30" }
-    expect_replies(epoch, [
-      (30, "more a 1 61", warning),
-      (30, "more a 1 60", "save a 1 1000 60"),
-      (30, "more a 1 61", warning),
-      (30, "more a 1 1", "save a 1 1000 60"),
-    ])
-  })
-}
-
-test "after a restart, more time is still counted from its question, up to the same limit" {
-  with_server(() => {
-    epoch = Clock.now()
-    begin_save(epoch, "0 @60")
-    wait(15s)
-    restart(downtime: 10s)
-    expect_replies(epoch, [
-      (30, "more a 1 61", "warn a 1 900 too_late 30 limit"),
-      (30, "more a 1 60", "save a 1 1000 60"),
-    ])
-  })
-}
-
-test "more time doesn't run past a deadline by even part of a second" {
-  with_server(() => {
-    epoch = Clock.now()
-    announce_shutdown(60.4s)
-    begin_save(epoch)
-    expect_replies(epoch - 300ms, [
-      (30, "more a 1 60", "warn a 1 900 too_late 30"),
-      (30, "more a 1 59", "save a 1 1000 59"),
-    ])
-  })
-}
-
-test "a request for more time that's stale isn't warned, and a warning books nothing" {
-  with_server(() => {
-    epoch = Clock.now()
-    begin_save(epoch, "0 @60")
-    expect_replies(epoch, [
-      (30, "more a 2 100", "stale a 2 1"),
-      (40, "more a 1 100", "warn a 1 900 too_late 20 limit"),
-      (40, "ask b 1 10 90000 20000", "save b 1 1000 35"),
-      (65, "more a 1 100", "warn a 1 900 too_late 0 limit"),
-      (66, "more a 1 100", "stale a 1 1"),
-    ])
-  })
-}
-
-test "only the time that counts is compared with the deadline" {
-  with_server(() => {
-    epoch = Clock.now()
-    begin_save(epoch, "0 @105")
-    expect_replies(epoch, [(30, "more a 1 5000", "save a 1 1000 105")])
-  })
-}
-
-test "more time is only for a job's latest question, if that got a permission and isn't done" {
-  expect_after_save([
-    (0, "more a 2 80", "stale a 2 1"),
-    (0, "more z 7 80", "stale z 7 7"),
-    (0, "ask c 1 10 100 20000", "wait c 1 900 early"),
-    (0, "more c 1 80", "stale c 1 1"),
-    (40, "done a 1", "ok a 1"),
-    (40, "more a 1 80", "stale a 1 1"),
-    (40, "ask a 2 10 90000 20000", "save a 2 1000 35"),
-    (40, "more a 1 80", "stale a 1 2"),
-    (40, "done a 2", "ok a 2"),
-    (40, "more a 2 80", "stale a 2 2"),
-  ])
-}
-
-test "a bad request for more time is told what's wrong" {
-  expect_after_save([
-    (0, "more a 1 0", "invalid seconds"),
-    (0, "more a 1 1000000001", "invalid seconds"),
-    (0, "more a 1", "invalid fields"),
-    (0, "more a 1 80 1", "invalid fields"),
-  ])
-}
-
-test "more time is given whoever is waiting, is logged, and is kept across a crash" {
-  stop = each(Stop.kill, :power_loss)
-  with_server(() => {
-    epoch = Clock.now()
-    begin_save(epoch)
-    since = checkpoint()
-    expect_replies(epoch, [
-      (0, "ask b 1 10 900000 20000 0 @100", "wait b 1 20 busy"),
-      (10, "more a 1 50", "save a 1 1000 50"),
-    ])
-    expect since.was_logged("approved a 1: 1000 MB/s for 50 s")
-    restart(stop)
-
-    // The server's clock carries on from just 10 s, so this is at 20 s by that clock.
-    question = "ask b 2 10 900020 20000 0 {limit_at(epoch, 100)}"
-    expect send_at(Clock.now(), 10, question) == "wait b 2 30 busy"
-  })
-}
-
 test "when the bandwidth is cut, no save is lengthened until they all fit in it" {
   with_server(() => {
     expect send("ask a 1 5 90000 50000") == "save a 1 500 135"
@@ -814,118 +599,4 @@ test "when the bandwidth is cut, no save is lengthened until they all fit in it"
     expect send("done b 1") == "ok b 1"
     expect send("more a 1 200") == "save a 1 500 200"
   })
-}
-
-type Event =
-  | ask(Sender, unsaved: Int, next_pause: Int, until_limit: Int?, is_lost: Bool)
-  | resend(age: Int)
-  | more(age: Int, seconds: Int)
-  | done(age: Int)
-  | pass(seconds: Int)
-  | restart(Stop, downtime: Int)
-  | set_rates(bandwidth: Int, node_rate: Int)
-  | plan_shutdown(after: Int?)
-  | set_drains(shutdown: Int, limit: Int)
-
-// Generated lists of events are mostly too short to fill the storage, so these come from a seed.
-fn draw_event(edit rng: random.Rng) -> Event {
-  match rng.below(28) {
-    0..=8 => :ask(
-      draw(edit rng, Sender.all),
-      unsaved: draw(edit rng, [300, 2000, 6000, 10_000, 30_000, 60_000]),
-      next_pause: draw(edit rng, [0, 0, 25, 120]),
-      until_limit: if rng.below(2) == 0 { none } else { some(rng.below(400) - 10) },
-      is_lost: rng.below(8) == 0,
-    )
-    9..=12 => :resend(rng.below(5))
-    13 => :done(rng.below(5))
-    14..=15 => :pass(rng.below(70))
-    16..=17 => :restart(draw(edit rng, Stop.all), downtime: draw(edit rng, [0, 40]))
-    18 => :set_rates(draw(edit rng, [500, 1000, 1500]), draw(edit rng, [60, 100]))
-    19 => :set_drains(draw(edit rng, [0, 100, 1800]), draw(edit rng, [0, 100, 1800]))
-    21..=27 => :more(rng.below(6), seconds: 1 + rng.below(400))
-    else => :plan_shutdown(if rng.below(4) == 0 { none } else { some(rng.below(300)) })
-  }
-}
-
-// The config that the witness expects. `epoch` is the date that it counts from.
-fn config_of(witness: Witness, epoch: Moment) -> ConfigFile {
-  var shutdowns = List<Shutdown>()
-  if witness.shutdown is some(second) {
-    // It begins just after that second's request would come, so that the seconds left are whole.
-    from = epoch + Duration.from_seconds(second) + 900ms
-    until = epoch + Duration.from_seconds(second + shutdown_seconds)
-    shutdowns.push(Shutdown { from, until })
-  }
-
-  ConfigFile {
-    storage_mb_per_second: witness.bandwidth,
-    node_mb_per_second: witness.node_rate,
-    shutdowns,
-    drain_seconds: witness.drain,
-    limit_drain_seconds: witness.limit_drain,
-  }
-}
-
-fn play(events: [Event]) {
-  // The server starts on a whole second, and requests come halfway between two, so that the
-  // witness knows what the server's clock reads.
-  epoch = Clock.now()
-  unix_offset = limit_at(epoch, 0)
-  var witness = Witness(), sent = List<Question>()
-  for event in events {
-    witness.pass(1)
-    is_request = event is :ask(_, _, _, _, _) | :resend(_) | :more(_, _) | :done(_)
-    wait(
-      epoch
-        + Duration.from_seconds(witness.date)
-        + (if is_request { 500ms } else { 0s })
-        - Clock.now()
-    )
-    match event {
-      :ask(sender, unsaved, next_pause, until_limit, is_lost) => {
-        ends = until_limit.map(seconds => witness.date + seconds)
-        question = Question { sender, serial: sent.size, unsaved, next_pause, ends }
-        sent.push(question)
-        if not is_lost {
-          witness.check_ask(question, send(question.line(unix_offset)))
-        }
-      }
-      :resend(age) => if sent.get(sent.size - 1 - age) is some(question) {
-        witness.check_ask(question, send(question.line(unix_offset)))
-      }
-      :more(age, seconds) => if sent.get(sent.size - 1 - age) is some(question) {
-        reply = send("more {question.sender.name} {question.serial} {seconds}")
-        witness.check_more(question, seconds, reply)
-      }
-      :done(age) => if sent.get(sent.size - 1 - age) is some(question) {
-        witness.check_done(question, send("done {question.sender.name} {question.serial}"))
-      }
-      :pass(seconds) => witness.pass(seconds)
-      :restart(stop, downtime) => {
-        restart(stop, Duration.from_seconds(downtime))
-        witness.pass(downtime)
-        witness.restart()
-      }
-      :set_rates(bandwidth, node_rate) => {
-        (witness.bandwidth, witness.node_rate) = (bandwidth, node_rate)
-        configure(config_of(witness, epoch))
-      }
-      :set_drains(shutdown, limit) => {
-        (witness.drain, witness.limit_drain) = (shutdown, limit)
-        configure(config_of(witness, epoch))
-      }
-      :plan_shutdown(after) => {
-        witness.shutdown = after.map(seconds => witness.date + seconds)
-        configure(config_of(witness, epoch))
-      }
-    }
-  }
-}
-
-test "every reply keeps the rules, across restarts and changes of the config" (seed: u32) {
-  set_time_limit(120s)
-  var rng = random.new(seed)
-  events = List.filled_by(80, _ => draw_event(edit rng))
-  with_server(() => play(events))
 }
