@@ -3,8 +3,8 @@
 import json { Json }
 import tasks
 import server/scenarios {
-  checkpoint, kill, power_loss, reload_config, send_sigterm, start, udp_connect_to, wait,
-  write_bytes,
+  checkpoint, kill, power_loss, reload_config, run_command, send_sigterm, start, udp_connect_to,
+  wait, write_bytes, write_file,
 }
 
 with scenarios
@@ -156,5 +156,22 @@ test "SIGTERM stops the server at once" {
     since = checkpoint()
     send_sigterm()
     expect since.exit_codes() == [0] and checkpoint().at - since.at < 1000
+  })
+}
+
+test "a second server on the same data exits with 3, and the first carries on" {
+  with_server(() => {
+    begin_save(Clock.now())
+    expect run_command("--listen 127.0.0.1:8091 --config center.json").exit_code == 3
+    expect send("ask b 1 10 90000 20000").ends_with(" busy")
+  })
+}
+
+test "a server whose config has an unknown key exits with 2, and names the key" {
+  with_server(() => {
+    config = json.encode(ConfigFile { shutdowns: [] }).replace("shutdowns", "shutdown")
+    write_file("bad.json", config)
+    ended = run_command("--listen 127.0.0.1:8091 --config bad.json --data other")
+    expect ended.exit_code == 2 and ended.stderr.contains("shutdown")
   })
 }

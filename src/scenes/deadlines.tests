@@ -1,8 +1,8 @@
 // When a save is due, and what a shutdown or a job's own time limit changes.
 import server/scenarios { wait }
 import ../main {
-  ConfigFile, announce_shutdown, announce_shutdown_at, configure, expect_replies, restart, send,
-  with_server,
+  ConfigFile, Exchange, Shutdown, announce_shutdown, announce_shutdown_at, begin_save, configure,
+  expect_replies, restart, send, with_server,
 }
 
 with scenarios
@@ -111,5 +111,51 @@ test "a waiter hasn't saved in the drain unless it sends less time, even after a
         (110, "ask b 3 10 30 20000 {limit}", "wait b 3 900 early"),
       ])
     }
+  })
+}
+
+test "a waiter's final save stays due only while it keeps its place and its nodes" {
+  next: Exchange = each(
+    (90, "ask b 2 10 50 20000", "save b 2 1000 35"),
+    (91, "ask b 2 10 50 20000", "wait b 2 900 early"),
+    (60, "ask b 2 11 50 20000", "wait b 2 900 early"),
+    (60, "ask b 2 10 50 60000", "wait b 2 10 early"),
+  )
+  with_server(() => {
+    epoch = Clock.now()
+    announce_shutdown_at(epoch, 1835)
+    expect_replies(epoch, [
+      (0, "ask a 1 10 90000 60000", "save a 1 1000 85"),
+      (0, "ask b 1 10 50 20000", "wait b 1 60 busy"),
+      (60, "done a 1", "ok a 1"),
+      next,
+    ])
+  })
+}
+
+test "a new question that's too late ends its job's save, also across a restart" {
+  with_server(() => {
+    epoch = Clock.now()
+    begin_save(epoch)
+    expect_replies(epoch, [
+      (0, "ask a 2 10 90000 20000 0 @19", "warn a 2 900 too_late 19 limit"),
+      (1, "ask b 1 10 90000 20000", "save b 1 1000 35"),
+    ])
+    restart()
+    expect_replies(epoch, [(3, "more a 1 60", "stale a 1 2")])
+  })
+}
+
+test "during a shutdown every request is too late, and afterward that no longer holds" {
+  with_server(() => {
+    epoch = Clock.now()
+    configure(ConfigFile { shutdowns: [Shutdown { from: epoch + 40s, until: epoch + 50s }] })
+    begin_save(epoch)
+    expect_replies(epoch, [
+      (45, "more a 1 60", "warn a 1 900 too_late 0"),
+      (45, "ask b 1 1 0 1", "warn b 1 900 too_late 0"),
+      (51, "more a 1 60", "save a 1 1000 60"),
+      (51, "ask b 1 1 0 1", "stale b 1 1"),
+    ])
   })
 }

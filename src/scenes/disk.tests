@@ -1,6 +1,8 @@
 // A disk that is full, fails or hangs: what has to wait for it, and what doesn't.
 import server/scenarios { power_loss, set_disk_fault, start, udp_connect_to, wait, write_bytes }
-import ../main { announce_shutdown, begin_save, expect_replies, send, send_together, with_server }
+import ../main {
+  announce_shutdown, begin_save, expect_replies, restart, send, send_together, with_server,
+}
 
 with scenarios
 
@@ -185,5 +187,29 @@ test "a job that was warned while the disk was full goes on as usual with its ne
       (3, "ask a 2 10 90000 2000000 0 @60", "warn a 2 900 too_late 57 limit"),
       (4, "more a 3 100", "warn a 3 900 too_late 56 limit"),
     ])
+  })
+}
+
+test "a warned question that wasn't saved frees no bandwidth, and a restart forgets it" {
+  restarts = each(false, true)
+  with_server(() => {
+    epoch = Clock.now()
+    begin_save(epoch, "0 @60")
+    set_disk_fault(:full)
+    expect_replies(epoch, [(1, "ask a 2 10 90000 2000000 0 @60", "warn a 2 900 too_late 59 limit")])
+    set_disk_fault(:ok)
+    expect_replies(epoch, [
+      (2, "more a 1 50", "stale a 1 2"),
+      (2, "ask b 1 10 90000 20000", "wait b 1 18 busy"),
+    ])
+    if restarts {
+      restart()
+      expect_replies(epoch, [(3, "more a 1 50", "save a 1 1000 50")])
+    } else {
+      expect_replies(epoch, [
+        (3, "done a 1", "ok a 1"),
+        (3, "ask b 2 10 90000 20000", "save b 2 1000 35"),
+      ])
+    }
   })
 }

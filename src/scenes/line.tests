@@ -129,6 +129,15 @@ test "a waiter isn't too late because of the asking job's limit" {
 
 // ## Closing jobs
 
+test "a closing job is called back in under 5 s, and is warned if it gives a next pause" {
+  with_server(() => expect_replies(Clock.now(), [
+    (0, "ask x 1 10 90000 2000", "save x 1 1000 12"),
+    (0, "ask b 1 10 90000 20000 1 @1835", "warn b 1 2 busy 1835 limit"),
+    (0, "ask b 2 10 90000 20000 0 @1835", "wait b 2 2 busy"),
+    (0, "ask b 3 10 90000 20000 1 @1836", "wait b 3 5 busy"),
+  ]))
+}
+
 test "a closing job goes before a waiter that isn't, whatever they have at risk" {
   with_server(() => {
     epoch = Clock.now()

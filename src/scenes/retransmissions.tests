@@ -1,6 +1,6 @@
 // Requests that are sent again, or arrive late.
 import server/scenarios { wait }
-import ../main { send, send_together, with_server }
+import ../main { expect_replies, send, send_together, with_server }
 
 with scenarios
 
@@ -34,4 +34,14 @@ test "a question that races with its own copy books one save" {
     ]))
     expect replies == ["save a 1 500 135", "save a 1 500 135", "save b 1 500 135"]
   })
+}
+
+test "a copy is known by its serial alone, and ends nothing even if it's too late" {
+  with_server(() => expect_replies(Clock.now(), [
+    (0, "ask a 1 10 90000 20000", "save a 1 1000 35"),
+    (0, "ask a 1 1 0 1", "save a 1 1000 35"),
+    (0, "ask a 1 10 90000 20000 0 @19", "warn a 1 900 too_late 19 limit"),
+    (0, "ask b 1 10 90000 20000", "wait b 1 20 busy"),
+    (0, "more a 1 60", "save a 1 1000 60"),
+  ]))
 }
