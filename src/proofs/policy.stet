@@ -1,4 +1,4 @@
-// Lemmas for the claims in policy.stet.
+// Lemmas for the policy's claims.
 part of policy
 
 proof fn holds_no_more(
