@@ -1,5 +1,6 @@
 // Decides whether a job should save now. Nothing here changes the state or reads a clock.
-part policy_claims, proofs/policy
+// Begin at `decide`. policy_rank.stet says who goes first, and policy_room.stet when there's room.
+part policy_rank, policy_room, policy_claims, proofs/policy
 
 import ./calendar { Calendar }
 import ./center { Center }
@@ -46,407 +47,6 @@ pub data Situation {
   saves: List<Save>,
   waiters: List<Waiter>,
   own_place: Waiter?,  // the one that the asking job had until this question
-}
-
-fn Situation.time_left(self, report: Report) -> Size? { @calendar.until_deadline(report) }
-
-// A job's priority is its work at risk, in node-seconds.
-fn priority(nodes: Nodes, unsaved: Int) -> Int { nodes * unsaved }
-
-pub fn Waiter.priority_at(self, now: Time) -> Int { priority(@nodes, now - @saved_at) }
-
-// The asking job's place, if it keeps its priority. It does unless it sends less time or other
-// nodes.
-fn Situation.continued_place(self, report: Report) -> Waiter? {
-  place = try @own_place
-  earlier = try place.report
-  if report.nodes == place.nodes and report.unsaved >= earlier.unsaved { place } else { none }
-}
-
-// The unsaved time that the asking job's priority goes by. A job that stays paused may not count
-// that time, so the line goes on counting for it.
-fn Situation.counted_unsaved(self, report: Report) -> Int {
-  claim report.nodes * result == @at_risk(report)
-
-  place = @continued_place(report) else return report.unsaved
-  max(report.unsaved, @now - place.saved_at)
-}
-
-// When a job that's told to wait will ask again, which is at its first pause after that.
-fn seconds_until_return(report: Report, wait: Int) -> Int {
-  claim if report.next_pause == 0 {
-    result == wait
-  } else {
-    result % report.next_pause == 0 and wait <= result < wait + report.next_pause
-  }
-
-  if report.next_pause == 0 { wait } else { wait.round_up(report.next_pause) }
-}
-
-pub fn write_seconds(megabytes: Megabytes, rate: Rate) -> Int {
-  claim (result - 1) * rate < megabytes <= result * rate
-
-  megabytes.ceil_div(rate)
-}
-
-// A permission lasts longer than its write, to allow for lost replies and a slow start.
-fn with_slack(seconds: Int) -> Int { seconds + seconds / 4 + 10 }
-
-// How long a job's save takes at its full rate.
-fn shortest_write(center: Center, report: Report) -> Int {
-  claim not is_too_late(center, result, report) and is_too_late(center, result - 1, report)
-
-  write_seconds(report.megabytes, center.full_rate(report.nodes))
-}
-
-// A save keeps its job from computing, so none is approved at under half of its full rate. Nor is
-// one that's too slow to finish before its deadline.
-fn Situation.slowest_rate(self, center: Center, report: Report) -> Int {
-  claim if not is_too_late(center, @time_left(report), report) {
-    every rate: Int {
-      (rate >= result) == is_fast_enough(center, @time_left(report), report, rate)
-    }
-  }
-
-  half = center.full_rate(report.nodes).ceil_div(2)
-  if @time_left(report) is some(left) and left > 0 {
-    max(half, report.megabytes.ceil_div(left))
-  } else {
-    half
-  }
-}
-
-fn warning(calendar: Calendar, report: Report, seconds: Int, reason: Reason, left: Size) -> Answer {
-  if calendar.until_limit(report) is none {
-    :warn(seconds, reason, left)
-  } else {
-    :warn_of_limit(seconds, reason, left)
-  }
-}
-
-// The warning for a job that couldn't finish before its deadline, even if it began now.
-pub fn too_late_warning(center: Center, calendar: Calendar, report: Report) -> Answer? {
-  left = try calendar.until_deadline(report)
-  if shortest_write(center, report) <= left { return none }
-  warning(calendar, report, longest_wait, :too_late, left)
-}
-
-fn Situation.free_rate(self, center: Center) -> Int {
-  center.storage_mb_per_second - @saves.sum(save => save.rate)
-}
-
-// Whether a waiter could finish before its own deadline, if it began when it's expected back, or
-// now if it's overdue. One that's only back after the next shutdown can't be in the way of a save
-// before that.
-fn Situation.is_back_in_time(self, center: Center, waiter: Waiter) -> Bool {
-  claim result == not @is_too_late_once_back(center, waiter)
-
-  report = waiter.report else return true
-  left = @time_left(report) else return true
-  max(waiter.returns, @now) <= @now + left - shortest_write(center, report)
-}
-
-// Whether a job is in the drain before a shutdown or a limit, or at its last safe pause.
-fn is_near(center: Center, until_end: Size?, drain: Seconds, report: Report) -> Bool {
-  left = until_end else return false
-  left - with_slack(shortest_write(center, report)) <= max(drain, report.next_pause)
-}
-
-fn Situation.is_closing(self, center: Center, report: Report) -> Bool {
-  claim result == is_closing(center, @calendar, report)
-
-  is_near(center, @calendar.until_shutdown, center.drain_seconds, report)
-    or is_near(center, @calendar.until_limit(report), center.limit_drain_seconds, report)
-}
-
-fn Situation.is_place_closing(self, center: Center, place: Waiter) -> Bool {
-  place.report is some(report) and @is_closing(center, report)
-}
-
-// A job that keeps moving its limit can be closing whenever others ask, and never when it does, so
-// that nobody saves. On idle storage it can only back out once, and after that it takes its turn.
-fn Situation.ranks_as_closing(self, center: Center, report: Report) -> Bool {
-  @is_closing(center, report)
-    or (@own_place is some(place)
-      and place.has_backed_out
-      and @saves.is_empty()
-      and @is_place_closing(center, place))
-}
-
-fn Situation.has_backed_out(self, center: Center, report: Report) -> Bool {
-  place = @own_place else return false
-  place.has_backed_out or (@is_place_closing(center, place) and not @is_closing(center, report))
-}
-
-// What each waiter is compared with: the asking job's rank, and when its save would be written.
-data Bid { is_closing: Bool, priority: Int, finishes: Int }
-
-fn Situation.bid(self, center: Center, report: Report, rate: Int) -> Bid {
-  Bid {
-    is_closing: @ranks_as_closing(center, report),
-    priority: priority(report.nodes, @counted_unsaved(report)),
-    finishes: @now + report.megabytes.ceil_div(rate),
-  }
-}
-
-// Work that isn't saved before a deadline is sure to be lost, so a closing job goes before any that
-// isn't. Otherwise the one with more at risk does.
-fn Situation.outranks(self, center: Center, waiter: Waiter, bid: Bid) -> Bool {
-  if waiter.priority_at(@now) > bid.priority {
-    not bid.is_closing or @is_place_closing(center, waiter)
-  } else {
-    not bid.is_closing and @is_place_closing(center, waiter)
-  }
-}
-
-// A waiter that's in time holds up a job that it outranks, but only if that job's save would still
-// be running when the waiter is ready. Shorter saves use the storage meanwhile.
-fn Situation.is_ahead(self, center: Center, waiter: Waiter, bid: Bid) -> Bool {
-  waiter.ready < bid.finishes
-    and @outranks(center, waiter, bid)
-    and @is_back_in_time(center, waiter)
-}
-
-fn Situation.rate_held_for(self, center: Center, waiter: Waiter, bid: Bid) -> Int {
-  if @is_ahead(center, waiter, bid) { center.full_rate(waiter.nodes) } else { 0 }
-}
-
-fn Situation.rate_held_ahead(self, center: Center, report: Report, rate: Int) -> Int {
-  require rate > 0
-  claim result == @waiters.sum(waiter => @rate_owed(center, waiter, report, rate))
-
-  bid = @bid(center, report, rate)
-  @waiters.sum(waiter => @rate_held_for(center, waiter, bid))
-}
-
-// The rate that a job could have now, if there's one that's fast enough.
-fn Situation.offer(self, center: Center, report: Report) -> Rate? {
-  // Nobody jumps the queue: a save leaves room for every waiter that outranks it and will be
-  // back in time for its deadline, and ready before that save is written.
-  claim if result is some(rate) {
-    rate
-        + @saves.sum(save => save.rate)
-        + @waiters.sum(waiter => @rate_owed(center, waiter, report, rate))
-      <= center.storage_mb_per_second
-  }
-
-  claim if not is_too_late(center, @time_left(report), report)
-      and @waiters.all(waiter => not @goes_first(center, waiter, report)) {
-    room = room_for(center, @saves.sum(save => save.rate), report)
-    if is_fast_enough(center, @time_left(report), report, room) {
-      result is some(rate) and rate == room
-    }
-  }
-
-  free = @free_rate(center)
-  full_rate = center.full_rate(report.nodes)
-  if free - @rate_held_ahead(center, report, full_rate) >= full_rate { return full_rate }
-
-  // A slower save lasts longer, so it has to leave room for more of the waiters.
-  slowest = @slowest_rate(center, report)
-  rate = min(full_rate, free - @rate_held_ahead(center, report, slowest))
-  if rate < slowest { return none }
-  proof holds_what_is_owed(center, self, report, slowest, rate)
-  rate
-}
-
-// Bandwidth that a job can't have for some seconds yet.
-data Hold { rate: Rate, seconds: Int }
-
-// How long until the holds that remain add up to no more than `limit`.
-fn seconds_until_within(take holds: List<Hold>, limit: Int) -> Int {
-  claim result >= 0
-  claim if limit >= 0 {
-    every seconds: NotNegative {
-      (result <= seconds) == (held_after(old holds, seconds) <= limit)
-    }
-  }
-
-  holds.sort_by_int(hold => hold.seconds)
-  prove every seconds: NotNegative { held_after(holds, seconds) == held_after(old holds, seconds) }
-  var held = 0
-  for at, hold in reverse holds {
-    invariant held == holds[at..].sum(each => each.rate) and (limit < 0 or held <= limit)
-
-    held += hold.rate
-    if held > limit {
-      prove every seconds: NotNegative {
-        if seconds < hold.seconds {
-          held_after(holds, seconds) >= held
-        } else {
-          held_after(holds, seconds) <= held - hold.rate
-        }
-      } by {
-        later_holds_remain(holds, at, seconds)
-      }
-
-      return max(hold.seconds, 0)
-    }
-  }
-
-  0
-}
-
-fn Situation.holds_of_saves(self) -> List<Hold> {
-  claim every seconds: Int { held_after(result, seconds) == @rate_in_use_after(seconds) }
-
-  @saves.map(save => Hold { rate: save.rate, seconds: save.finishes - @now })
-}
-
-fn Situation.holds_of_waiters(self, center: Center, report: Report, rate: Int) -> List<Hold> {
-  require rate > 0
-  claim every seconds: NotNegative {
-    held_after(result, seconds) == @rate_awaited_after(center, report, rate, seconds)
-  }
-
-  bid = @bid(center, report, rate)
-  @waiters
-    .filter(waiter => @is_ahead(center, waiter, bid))
-    .map(waiter => Hold { rate: center.full_rate(waiter.nodes), seconds: waiter.ready - @now + 1 })
-}
-
-// Whether a job could begin after `seconds` beside saves that take up `held`. The later it begins,
-// the more room it needs to finish before its deadline.
-fn Situation.would_fit(self, center: Center, report: Report, held: Int, seconds: Int) -> Bool {
-  require held >= 0
-  claim result == @fits_beside(center, report, held, seconds)
-
-  full_rate = center.full_rate(report.nodes)
-  rate = min(full_rate, center.storage_mb_per_second - held)
-  if 2 * rate < full_rate { return false }
-  left = @time_left(report) else return true
-  write_seconds(report.megabytes, rate) <= left - seconds
-}
-
-// How long until the saves under way leave enough room for a job that's back after `earliest`.
-// It's none if they don't in time for its deadline.
-fn Situation.seconds_until_room(self, center: Center, report: Report, earliest: Int) -> Int? {
-  claim @is_first_chance(center, report, earliest, result)
-
-  var holds = @holds_of_saves()
-  holds.sort_by_int(hold => hold.seconds)
-  prove every time: Int { held_after(holds, time) == @rate_in_use_after(time) }
-  var seconds = earliest, held = holds.sum(hold => hold.rate)
-  for at, hold in holds {
-    invariant held == holds[at..].sum(each => each.rate) and seconds >= earliest
-    invariant every ended in holds[..at] { ended.seconds <= seconds }
-
-    // Between the ends of two saves the room stays the same, so only the first moment is tried.
-    invariant every time in earliest..seconds { not @could_begin_after(center, report, time) }
-
-    if hold.seconds > seconds {
-      prove every time in seconds..hold.seconds { @rate_in_use_after(time) == held } by {
-        only_later_holds_remain(holds, at, time)
-      }
-
-      if @would_fit(center, report, held, seconds) { return seconds }
-      seconds = hold.seconds
-    }
-
-    held -= hold.rate
-  }
-
-  if @would_fit(center, report, 0, seconds) { seconds } else { none }
-}
-
-// The storage may be idle while a job is away, and a closing job has no time to spare for that.
-fn Situation.shortest_wait(self, center: Center, report: Report) -> Int {
-  if @is_closing(center, report) { 1 } else { shortest_busy_wait }
-}
-
-// When it's worth asking again for a job that found no room: once it would fit beside the saves
-// that are still running, and the waiters ahead of it that haven't yet come back.
-fn Situation.seconds_until_turn(self, center: Center, report: Report) -> Int {
-  spec shortest = @shortest_wait(center, report)
-  claim result >= shortest
-  claim if not is_too_late(center, @time_left(report), report) {
-    every seconds: Int {
-      (result <= seconds) == (seconds >= shortest and @has_room_after(center, report, seconds))
-    }
-  }
-
-  rate = @slowest_rate(center, report)
-  holds = @holds_of_saves() + @holds_of_waiters(center, report, rate)
-  until_room = seconds_until_within(holds, center.storage_mb_per_second - rate)
-  max(until_room, @shortest_wait(center, report))
-}
-
-// A shutdown or a time limit is a failure that's sure to come. A job saves once in its drain, while
-// there's still time to queue, and again at its last safe pause if there's room.
-fn seconds_until_final_save(
-  center: Center,
-  left: Size,
-  drain: Seconds,
-  report: Report,
-  keeps_priority: Bool,
-) -> Int {
-  needed = shortest_write(center, report)
-  until_drain = left - with_slack(needed) - drain
-  until_last_pause = left - with_slack(needed) - report.next_pause
-
-  // A waiter may leave paused time out, so its unsaved time doesn't show when it last saved.
-  has_saved_in_drain = not keeps_priority and report.unsaved <= -until_drain
-  until_wanted = if has_saved_in_drain {
-    until_last_pause
-  } else {
-    min(until_drain, until_last_pause)
-  }
-
-  // Without this, a job that had just saved could be told to save again at once.
-  max(until_wanted, needed - report.unsaved)
-}
-
-// Zero or less if a save is due now.
-fn seconds_until_due(
-  center: Center,
-  calendar: Calendar,
-  report: Report,
-  keeps_priority: Bool,
-) -> Int {
-  claim (result <= 0) == is_due(center, calendar, report, keeps_priority)
-
-  var seconds = center.save_interval(report.nodes, shortest_write(center, report)) - report.unsaved
-  if calendar.until_shutdown is some(left) {
-    drain = center.drain_seconds
-    seconds = min(seconds, seconds_until_final_save(center, left, drain, report, keeps_priority))
-  }
-
-  if calendar.until_limit(report) is some(left) {
-    drain = center.limit_drain_seconds
-    seconds = min(seconds, seconds_until_final_save(center, left, drain, report, keeps_priority))
-  }
-
-  seconds
-}
-
-// Whether the saves under way may still be in a job's way, at the last moment that it could begin.
-fn Situation.may_be_shut_out(self, center: Center, report: Report, last_start: Int) -> Bool {
-  in_the_way = @saves.sum(save => if save.expires >= @now + last_start { save.rate } else { 0 })
-  in_the_way + center.full_rate(report.nodes) > center.storage_mb_per_second
-}
-
-// Tells a job to wait, but calls it back in time for its deadline, or else warns it.
-fn Situation.put_off(self, center: Center, report: Report, wanted: Int, reason: Reason) -> Answer {
-  require wanted > 0
-  claim if result is :wait(seconds, _) and @time_left(report) is some(left) {
-    shortest_write(center, report) <= left - seconds_until_return(report, seconds)
-  }
-
-  left = @time_left(report) else return :wait(min(wanted, longest_wait), reason)
-  needed = shortest_write(center, report)
-  last_start = left - needed
-  latest = max(left - with_slack(needed), last_start.clamp(1, shortest_busy_wait))
-  seconds = min(min(wanted, longest_wait), latest)
-
-  // Closing jobs that compute on would leave the storage idle, and may all be back together.
-  should_stay_paused = reason is :busy and report.next_pause > 0 and @is_closing(center, report)
-  if should_stay_paused
-      or seconds_until_return(report, seconds) > last_start
-      or @may_be_shut_out(center, report, last_start) {
-    warning(@calendar, report, seconds, reason, left)
-  } else {
-    :wait(seconds, reason)
-  }
 }
 
 pub fn decide(center: Center, situation: Situation, report: Report) -> Answer {
@@ -616,4 +216,186 @@ pub fn place_in_line(
     report,
     has_backed_out: situation.has_backed_out(center, report),
   }
+}
+
+// ## How long a save takes, and whether there is time
+
+pub fn write_seconds(megabytes: Megabytes, rate: Rate) -> Int {
+  claim (result - 1) * rate < megabytes <= result * rate
+
+  megabytes.ceil_div(rate)
+}
+
+// How long a job's save takes at its full rate.
+fn shortest_write(center: Center, report: Report) -> Int {
+  claim not is_too_late(center, result, report) and is_too_late(center, result - 1, report)
+
+  write_seconds(report.megabytes, center.full_rate(report.nodes))
+}
+
+// A permission lasts longer than its write, to allow for lost replies and a slow start.
+fn with_slack(seconds: Int) -> Int { seconds + seconds / 4 + 10 }
+
+fn Situation.time_left(self, report: Report) -> Size? { @calendar.until_deadline(report) }
+
+// The warning for a job that couldn't finish before its deadline, even if it began now.
+pub fn too_late_warning(center: Center, calendar: Calendar, report: Report) -> Answer? {
+  left = try calendar.until_deadline(report)
+  if shortest_write(center, report) <= left { return none }
+  warning(calendar, report, longest_wait, :too_late, left)
+}
+
+fn warning(calendar: Calendar, report: Report, seconds: Int, reason: Reason, left: Size) -> Answer {
+  if calendar.until_limit(report) is none {
+    :warn(seconds, reason, left)
+  } else {
+    :warn_of_limit(seconds, reason, left)
+  }
+}
+
+// ## When a save is due
+
+// Zero or less if a save is due now.
+fn seconds_until_due(
+  center: Center,
+  calendar: Calendar,
+  report: Report,
+  keeps_priority: Bool,
+) -> Int {
+  claim (result <= 0) == is_due(center, calendar, report, keeps_priority)
+
+  var seconds = center.save_interval(report.nodes, shortest_write(center, report)) - report.unsaved
+  if calendar.until_shutdown is some(left) {
+    drain = center.drain_seconds
+    seconds = min(seconds, seconds_until_final_save(center, left, drain, report, keeps_priority))
+  }
+
+  if calendar.until_limit(report) is some(left) {
+    drain = center.limit_drain_seconds
+    seconds = min(seconds, seconds_until_final_save(center, left, drain, report, keeps_priority))
+  }
+
+  seconds
+}
+
+// A shutdown or a time limit is a failure that's sure to come. A job saves once in its drain, while
+// there's still time to queue, and again at its last safe pause if there's room.
+fn seconds_until_final_save(
+  center: Center,
+  left: Size,
+  drain: Seconds,
+  report: Report,
+  keeps_priority: Bool,
+) -> Int {
+  needed = shortest_write(center, report)
+  until_drain = left - with_slack(needed) - drain
+  until_last_pause = left - with_slack(needed) - report.next_pause
+
+  // A waiter may leave paused time out, so its unsaved time doesn't show when it last saved.
+  has_saved_in_drain = not keeps_priority and report.unsaved <= -until_drain
+  until_wanted = if has_saved_in_drain {
+    until_last_pause
+  } else {
+    min(until_drain, until_last_pause)
+  }
+
+  // Without this, a job that had just saved could be told to save again at once.
+  max(until_wanted, needed - report.unsaved)
+}
+
+// ## The rate that it gets
+
+// The rate that a job could have now, if there's one that's fast enough.
+fn Situation.offer(self, center: Center, report: Report) -> Rate? {
+  // Nobody jumps the queue: a save leaves room for every waiter that outranks it and will be
+  // back in time for its deadline, and ready before that save is written.
+  claim if result is some(rate) {
+    rate
+        + @saves.sum(save => save.rate)
+        + @waiters.sum(waiter => @rate_owed(center, waiter, report, rate))
+      <= center.storage_mb_per_second
+  }
+
+  claim if not is_too_late(center, @time_left(report), report)
+      and @waiters.all(waiter => not @goes_first(center, waiter, report)) {
+    room = room_for(center, @saves.sum(save => save.rate), report)
+    if is_fast_enough(center, @time_left(report), report, room) {
+      result is some(rate) and rate == room
+    }
+  }
+
+  free = @free_rate(center)
+  full_rate = center.full_rate(report.nodes)
+  if free - @rate_held_ahead(center, report, full_rate) >= full_rate { return full_rate }
+
+  // A slower save lasts longer, so it has to leave room for more of the waiters.
+  slowest = @slowest_rate(center, report)
+  rate = min(full_rate, free - @rate_held_ahead(center, report, slowest))
+  if rate < slowest { return none }
+  proof holds_what_is_owed(center, self, report, slowest, rate)
+  rate
+}
+
+fn Situation.free_rate(self, center: Center) -> Int {
+  center.storage_mb_per_second - @saves.sum(save => save.rate)
+}
+
+// A save keeps its job from computing, so none is approved at under half of its full rate. Nor is
+// one that's too slow to finish before its deadline.
+fn Situation.slowest_rate(self, center: Center, report: Report) -> Int {
+  claim if not is_too_late(center, @time_left(report), report) {
+    every rate: Int {
+      (rate >= result) == is_fast_enough(center, @time_left(report), report, rate)
+    }
+  }
+
+  half = center.full_rate(report.nodes).ceil_div(2)
+  if @time_left(report) is some(left) and left > 0 {
+    max(half, report.megabytes.ceil_div(left))
+  } else {
+    half
+  }
+}
+
+// ## Telling a job to wait
+
+// Tells a job to wait, but calls it back in time for its deadline, or else warns it.
+fn Situation.put_off(self, center: Center, report: Report, wanted: Int, reason: Reason) -> Answer {
+  require wanted > 0
+  claim if result is :wait(seconds, _) and @time_left(report) is some(left) {
+    shortest_write(center, report) <= left - seconds_until_return(report, seconds)
+  }
+
+  left = @time_left(report) else return :wait(min(wanted, longest_wait), reason)
+  needed = shortest_write(center, report)
+  last_start = left - needed
+  latest = max(left - with_slack(needed), last_start.clamp(1, shortest_busy_wait))
+  seconds = min(min(wanted, longest_wait), latest)
+
+  // Closing jobs that compute on would leave the storage idle, and may all be back together.
+  should_stay_paused = reason is :busy and report.next_pause > 0 and @is_closing(center, report)
+  if should_stay_paused
+      or seconds_until_return(report, seconds) > last_start
+      or @may_be_shut_out(center, report, last_start) {
+    warning(@calendar, report, seconds, reason, left)
+  } else {
+    :wait(seconds, reason)
+  }
+}
+
+// When a job that's told to wait will ask again, which is at its first pause after that.
+fn seconds_until_return(report: Report, wait: Int) -> Int {
+  claim if report.next_pause == 0 {
+    result == wait
+  } else {
+    result % report.next_pause == 0 and wait <= result < wait + report.next_pause
+  }
+
+  if report.next_pause == 0 { wait } else { wait.round_up(report.next_pause) }
+}
+
+// Whether the saves under way may still be in a job's way, at the last moment that it could begin.
+fn Situation.may_be_shut_out(self, center: Center, report: Report, last_start: Int) -> Bool {
+  in_the_way = @saves.sum(save => if save.expires >= @now + last_start { save.rate } else { 0 })
+  in_the_way + center.full_rate(report.nodes) > center.storage_mb_per_second
 }
