@@ -2,6 +2,9 @@
 import ./center { Center }
 import ./units { Report, UnixTime }
 
+// What can cut a job's work off: the next shutdown, or its own time limit.
+pub type Cutoff = shutdown | limit
+
 // The date, and what the config has planned from then on. It's the same for every job.
 pub data Calendar { date: Moment, until_shutdown: Size? }
 
@@ -13,7 +16,7 @@ pub fn Calendar.new(center: Center, date: Moment) -> Calendar {
 
 // The whole seconds until a job's time limit, if that counts. It only does while it leaves fewer
 // than the next shutdown.
-pub fn Calendar.until_ends(self, limit: UnixTime?) -> Size? {
+pub fn Calendar.until_limit(self, limit: UnixTime?) -> Size? {
   claim if limit is some(ends) {
     left = max((ends * 1_000_000 - @date.micros()) / 1_000_000, 0)
     if @until_shutdown is some(sooner) and sooner <= left {
@@ -29,10 +32,11 @@ pub fn Calendar.until_ends(self, limit: UnixTime?) -> Size? {
   if @until_shutdown is some(sooner) and sooner <= left { none } else { left }
 }
 
-pub fn Calendar.until_limit(self, report: Report) -> Size? {
-  claim result == @until_ends(report.ends)
-
-  @until_ends(report.ends)
+pub fn Calendar.until(self, cutoff: Cutoff, limit: UnixTime?) -> Size? {
+  match cutoff {
+    :shutdown => @until_shutdown
+    :limit => @until_limit(limit)
+  }
 }
 
 // The whole seconds in which a job's save has to finish.
@@ -43,7 +47,7 @@ pub fn Calendar.until_deadline(self, report: Report) -> Size? {
     result is some(left) and left * 1_000_000 <= max(ends * 1_000_000 - @date.micros(), 0)
   }
 
-  claim result == @until_shutdown or result == @until_limit(report)
+  claim result == @until_shutdown or result == @until_limit(report.ends)
 
-  @until_limit(report) else @until_shutdown
+  @until_limit(report.ends) else @until_shutdown
 }

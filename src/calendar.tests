@@ -7,12 +7,12 @@ fn calendar_at(before_limit: Duration, until_shutdown: Size? = none) -> Calendar
 
 test "the seconds until a limit are rounded down, and are 0 once it has passed" {
   (before_limit, left) = each((20s, 20), (20s - 1us, 19), (0s, 0), (-1us, 0), (-5h, 0))
-  expect calendar_at(before_limit).until_limit(limited) == left
+  expect calendar_at(before_limit).until_limit(ends) == left
 }
 
 test "a limit counts only while it leaves fewer whole seconds than the next shutdown" {
-  expect calendar_at(20.5s, until_shutdown: 21).until_limit(limited) == 20
-  expect calendar_at(20.5s, until_shutdown: 20).until_limit(limited) is none
+  expect calendar_at(20.5s, until_shutdown: 21).until_limit(ends) == 20
+  expect calendar_at(20.5s, until_shutdown: 20).until_limit(ends) is none
   expect calendar_at(20.5s, until_shutdown: 19).until_deadline(limited) == 19
-  expect calendar_at(-5h, until_shutdown: 0).until_limit(limited) is none
+  expect calendar_at(-5h, until_shutdown: 0).until_limit(ends) is none
 }

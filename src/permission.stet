@@ -66,7 +66,7 @@ pub fn Permission.overrun_warning(self, center: Center, clocks: Clocks, seconds:
   if not overruns { return none }
 
   calendar = Calendar(center, clocks.date)
-  if calendar.until_ends(@ends) is some(left) {
+  if calendar.until_limit(@ends) is some(left) {
     return :warn_of_limit(longest_wait, :too_late, left)
   }
 
@@ -103,7 +103,7 @@ pub spec fn Permission.ends_in_time(self, center: Center, clocks: Clocks, second
 
 // Whether an answer is the `too_late` that gives the time until its deadline, and says which it is.
 pub spec fn Permission.is_warned_by(self, answer: Answer, calendar: Calendar) -> Bool {
-  if calendar.until_ends(@ends) is some(left) {
+  if calendar.until_limit(@ends) is some(left) {
     answer is :warn_of_limit(900, :too_late, told) and told == left
   } else {
     answer is :warn(900, :too_late, told) and calendar.until_shutdown == told

@@ -2,7 +2,7 @@
 // Begin at `decide`. policy_rank.stet says who goes first, and policy_room.stet when there's room.
 part policy_rank, policy_room, policy_claims, proofs/policy
 
-import ./calendar { Calendar }
+import ./calendar { Calendar, Cutoff }
 import ./center { Center }
 import ./units { Megabytes, Nodes, Rate, Report, Seconds, Time }
 
@@ -246,7 +246,7 @@ pub fn too_late_warning(center: Center, calendar: Calendar, report: Report) -> A
 }
 
 fn warning(calendar: Calendar, report: Report, seconds: Int, reason: Reason, left: Size) -> Answer {
-  if calendar.until_limit(report) is none {
+  if calendar.until_limit(report.ends) is none {
     :warn(seconds, reason, left)
   } else {
     :warn_of_limit(seconds, reason, left)
@@ -265,17 +265,20 @@ fn seconds_until_due(
   claim (result <= 0) == is_due(center, calendar, report, keeps_priority)
 
   var seconds = center.save_interval(report.nodes, shortest_write(center, report)) - report.unsaved
-  if calendar.until_shutdown is some(left) {
-    drain = center.drain_seconds
-    seconds = min(seconds, seconds_until_final_save(center, left, drain, report, keeps_priority))
-  }
-
-  if calendar.until_limit(report) is some(left) {
-    drain = center.limit_drain_seconds
+  for cutoff in Cutoff.all {
+    left = calendar.until(cutoff, report.ends) else continue
+    drain = drain_before(center, cutoff)
     seconds = min(seconds, seconds_until_final_save(center, left, drain, report, keeps_priority))
   }
 
   seconds
+}
+
+fn drain_before(center: Center, cutoff: Cutoff) -> Seconds {
+  match cutoff {
+    :shutdown => center.drain_seconds
+    :limit => center.limit_drain_seconds
+  }
 }
 
 // A shutdown or a time limit is a failure that's sure to come. A job saves once in its drain, while

@@ -52,8 +52,9 @@ pub spec fn can_be_trusted(
 pub spec fn names_deadline(calendar: Calendar, report: Report, answer: Answer) -> Bool {
   match answer {
     :save(_, _) | :wait(_, _) => true
-    :warn(_, _, told) => calendar.until_shutdown == told and calendar.until_limit(report) is none
-    :warn_of_limit(_, _, told) => calendar.until_limit(report) == told
+    :warn(_, _, told) =>
+      calendar.until_shutdown == told and calendar.until_limit(report.ends) is none
+    :warn_of_limit(_, _, told) => calendar.until_limit(report.ends) == told
   }
 }
 
@@ -71,7 +72,7 @@ pub spec fn is_due(
   keeps_priority: Bool,
 ) -> Bool {
   write = report.megabytes.ceil_div(center.full_rate(report.nodes))
-  until_limit = calendar.until_limit(report)
+  until_limit = calendar.until_limit(report.ends)
   report.unsaved >= center.save_interval(report.nodes, write)
     or is_final_save_due(
       center, calendar.until_shutdown, center.drain_seconds, report, keeps_priority,
@@ -128,7 +129,7 @@ pub spec fn is_closing(center: Center, calendar: Calendar, report: Report) -> Bo
   needed = write + write / 4 + 10
   (calendar.until_shutdown is some(left)
       and left - needed <= max(center.drain_seconds, report.next_pause))
-    or (calendar.until_limit(report) is some(left)
+    or (calendar.until_limit(report.ends) is some(left)
       and left - needed <= max(center.limit_drain_seconds, report.next_pause))
 }
 

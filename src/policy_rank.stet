@@ -27,17 +27,17 @@ fn Situation.counted_unsaved(self, report: Report) -> Int {
 
 // ## Closing jobs
 
-// Whether a job is in the drain before a shutdown or a limit, or at its last safe pause.
-fn is_near(center: Center, until_end: Size?, drain: Seconds, report: Report) -> Bool {
-  left = until_end else return false
-  left - with_slack(shortest_write(center, report)) <= max(drain, report.next_pause)
+// Whether a job is in the drain before a cutoff, or at its last safe pause.
+fn Situation.is_near(self, center: Center, cutoff: Cutoff, report: Report) -> Bool {
+  left = @calendar.until(cutoff, report.ends) else return false
+  spare = left - with_slack(shortest_write(center, report))
+  spare <= max(drain_before(center, cutoff), report.next_pause)
 }
 
 fn Situation.is_closing(self, center: Center, report: Report) -> Bool {
   claim result == is_closing(center, @calendar, report)
 
-  is_near(center, @calendar.until_shutdown, center.drain_seconds, report)
-    or is_near(center, @calendar.until_limit(report), center.limit_drain_seconds, report)
+  Cutoff.all.any(cutoff => @is_near(center, cutoff, report))
 }
 
 fn Situation.is_place_closing(self, center: Center, place: Waiter) -> Bool {
