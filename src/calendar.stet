@@ -5,6 +5,9 @@ import ./units { Report, UnixTime }
 // What can cut a job's work off: the next shutdown, or its own time limit.
 pub type Cutoff = shutdown | limit
 
+// The cutoff that a job's save has to finish before, and the whole seconds until it.
+pub data Deadline { cutoff: Cutoff, left: Size }
+
 // The date, and what the config has planned from then on. It's the same for every job.
 pub data Calendar { date: Moment, until_shutdown: Size? }
 
@@ -39,6 +42,12 @@ pub fn Calendar.until(self, cutoff: Cutoff, limit: UnixTime?) -> Size? {
   }
 }
 
+// It's a limit that counts, or else the next shutdown.
+pub fn Calendar.deadline(self, limit: UnixTime?) -> Deadline? {
+  if @until_limit(limit) is some(left) { return Deadline { cutoff: :limit, left } }
+  Deadline { cutoff: :shutdown, left: try @until_shutdown }
+}
+
 // The whole seconds in which a job's save has to finish.
 pub fn Calendar.until_deadline(self, report: Report) -> Size? {
   // Neither the shutdown nor the limit is overlooked, whichever counts.
@@ -49,5 +58,5 @@ pub fn Calendar.until_deadline(self, report: Report) -> Size? {
 
   claim result == @until_shutdown or result == @until_limit(report.ends)
 
-  @until_limit(report.ends) else @until_shutdown
+  @deadline(report.ends)?.left
 }

@@ -1,7 +1,7 @@
 // How long a save may go on, when its job asks for more time. Nothing here reads a clock.
+import ./answer { Answer, too_late }
 import ./calendar { Calendar }
 import ./center { Center }
-import ./policy { Answer, longest_wait }
 import ./units { Time, UnixTime }
 
 // A job often notices that it's slow only as its time runs out, so it may ask this much later.
@@ -64,13 +64,7 @@ pub fn Permission.overrun_warning(self, center: Center, clocks: Clocks, seconds:
   overruns = (@ends is some(ends) and Moment.from_seconds(ends) < end)
     or center.shutdowns.any(shutdown => clocks.date < shutdown.until and shutdown.from < end)
   if not overruns { return none }
-
-  calendar = Calendar(center, clocks.date)
-  if calendar.until_limit(@ends) is some(left) {
-    return :warn_of_limit(longest_wait, :too_late, left)
-  }
-
-  :warn(longest_wait, :too_late, calendar.until_shutdown else panic("it overruns a shutdown"))
+  too_late(Calendar(center, clocks.date).deadline(@ends) else panic("it overruns a cutoff"))
 }
 
 // Whether the date has moved as the server's clock has since the question, give or take its part of
@@ -103,9 +97,10 @@ pub spec fn Permission.ends_in_time(self, center: Center, clocks: Clocks, second
 
 // Whether an answer is the `too_late` that gives the time until its deadline, and says which it is.
 pub spec fn Permission.is_warned_by(self, answer: Answer, calendar: Calendar) -> Bool {
+  :warn(900, :too_late, told) = answer else return false
   if calendar.until_limit(@ends) is some(left) {
-    answer is :warn_of_limit(900, :too_late, told) and told == left
+    told.cutoff is :limit and told.left == left
   } else {
-    answer is :warn(900, :too_late, told) and calendar.until_shutdown == told
+    told.cutoff is :shutdown and calendar.until_shutdown == told.left
   }
 }

@@ -2,21 +2,12 @@
 // Begin at `decide`. policy_rank.stet says who goes first, and policy_room.stet when there's room.
 part policy_rank, policy_room, policy_claims, proofs/policy
 
+import ./answer { Answer, Reason, longest_wait, too_late }
 import ./calendar { Calendar, Cutoff }
 import ./center { Center }
 import ./units { Megabytes, Nodes, Rate, Report, Seconds, Time }
 
-pub const longest_wait = 900
 const shortest_busy_wait = 5
-
-pub type Reason = early | busy | too_late
-
-// A warning is a wait after which the job's save may not, or can't, finish before its deadline.
-pub type Answer =
-  | save(rate: Rate, seconds: Int)
-  | wait(seconds: Int, reason: Reason)
-  | warn(seconds: Int, reason: Reason, until_shutdown: Size)
-  | warn_of_limit(seconds: Int, reason: Reason, until_limit: Size)
 
 // An approved save. Its times are in seconds on the server's clock.
 pub data Save {
@@ -78,7 +69,7 @@ pub fn decide(center: Center, situation: Situation, report: Report) -> Answer {
 
   // A closing job that finds no room is called back by the first second at which there should be
   // some. Any other waits for at least 5 s.
-  claim if result is :wait(told, :busy) | :warn(told, :busy, _) | :warn_of_limit(told, :busy, _) {
+  claim if result is :wait(told, :busy) | :warn(told, :busy, _) {
     if is_closing(center, situation.calendar, report) {
       every seconds in 1..told { not situation.has_room_after(center, report, seconds) }
     } else {
@@ -143,18 +134,16 @@ pub fn repeat(center: Center, situation: Situation, report: Report, first: Answe
         and write_seconds(report.megabytes, rate) > seconds
       if is_too_slow { none } else { first }  // A new permission may be faster.
     }
-    :wait(seconds, reason)
-      | :warn(seconds, reason, _)
-      | :warn_of_limit(seconds, reason, _) => match reason {
-        :busy => situation.put_off(center, report, seconds, :busy)
-        :early => {
-          // That answer ended any place that the job had.
-          until_due = seconds_until_due(center, situation.calendar, report, keeps_priority: false)
-          if until_due <= 0 { return none }
-          situation.put_off(center, report, min(seconds, until_due), :early)
-        }
-        :too_late => none
+    :wait(seconds, reason) | :warn(seconds, reason, _) => match reason {
+      :busy => situation.put_off(center, report, seconds, :busy)
+      :early => {
+        // That answer ended any place that the job had.
+        until_due = seconds_until_due(center, situation.calendar, report, keeps_priority: false)
+        if until_due <= 0 { return none }
+        situation.put_off(center, report, min(seconds, until_due), :early)
       }
+      :too_late => none
+    }
   }
 }
 
@@ -203,7 +192,7 @@ pub fn place_in_line(
     :wait(seconds, :busy) => seconds_until_return(report, seconds)
 
     // A job that's warned stays paused if it has to.
-    :warn(seconds, :busy, _) | :warn_of_limit(seconds, :busy, _) => seconds
+    :warn(seconds, :busy, _) => seconds
     else => return none
   }
 
@@ -240,17 +229,8 @@ fn Situation.time_left(self, report: Report) -> Size? { @calendar.until_deadline
 
 // The warning for a job that couldn't finish before its deadline, even if it began now.
 pub fn too_late_warning(center: Center, calendar: Calendar, report: Report) -> Answer? {
-  left = try calendar.until_deadline(report)
-  if shortest_write(center, report) <= left { return none }
-  warning(calendar, report, longest_wait, :too_late, left)
-}
-
-fn warning(calendar: Calendar, report: Report, seconds: Int, reason: Reason, left: Size) -> Answer {
-  if calendar.until_limit(report.ends) is none {
-    :warn(seconds, reason, left)
-  } else {
-    :warn_of_limit(seconds, reason, left)
-  }
+  deadline = try calendar.deadline(report.ends)
+  if shortest_write(center, report) <= deadline.left { none } else { too_late(deadline) }
 }
 
 // ## When a save is due
@@ -369,7 +349,8 @@ fn Situation.put_off(self, center: Center, report: Report, wanted: Int, reason: 
     shortest_write(center, report) <= left - seconds_until_return(report, seconds)
   }
 
-  left = @time_left(report) else return :wait(min(wanted, longest_wait), reason)
+  deadline = @calendar.deadline(report.ends) else return :wait(min(wanted, longest_wait), reason)
+  left = deadline.left
   needed = shortest_write(center, report)
   last_start = left - needed
   latest = max(left - with_slack(needed), last_start.clamp(1, shortest_busy_wait))
@@ -380,7 +361,7 @@ fn Situation.put_off(self, center: Center, report: Report, wanted: Int, reason: 
   if should_stay_paused
       or seconds_until_return(report, seconds) > last_start
       or @may_be_shut_out(center, report, last_start) {
-    warning(@calendar, report, seconds, reason, left)
+    :warn(seconds, reason, deadline)
   } else {
     :wait(seconds, reason)
   }

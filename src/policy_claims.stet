@@ -5,10 +5,6 @@ part of policy
 
 // ## Deadlines
 
-pub spec fn Answer.is_too_late(self) -> Bool {
-  self is :warn(_, :too_late, _) | :warn_of_limit(_, :too_late, _)
-}
-
 pub spec fn is_too_late(center: Center, until_deadline: Int?, report: Report) -> Bool {
   until_deadline is some(left)
     and (report.megabytes > left * center.storage_mb_per_second
@@ -43,8 +39,8 @@ pub spec fn can_be_trusted(
       } else {
         true
       }
-    :warn(seconds, _, told) | :warn_of_limit(seconds, _, told) =>
-      1 <= seconds <= 900 and until_deadline is some(left) and told == left
+    :warn(seconds, _, told) =>
+      1 <= seconds <= 900 and until_deadline is some(left) and told.left == left
   }
 }
 
@@ -52,17 +48,15 @@ pub spec fn can_be_trusted(
 pub spec fn names_deadline(calendar: Calendar, report: Report, answer: Answer) -> Bool {
   match answer {
     :save(_, _) | :wait(_, _) => true
-    :warn(_, _, told) =>
-      calendar.until_shutdown == told and calendar.until_limit(report.ends) is none
-    :warn_of_limit(_, _, told) => calendar.until_limit(report.ends) == told
+    :warn(_, _, told) => match told.cutoff {
+      :shutdown =>
+        calendar.until_shutdown == told.left and calendar.until_limit(report.ends) is none
+      :limit => calendar.until_limit(report.ends) == told.left
+    }
   }
 }
 
 // ## When a save is due
-
-spec fn Answer.is_early(self) -> Bool {
-  self is :wait(_, :early) | :warn(_, :early, _) | :warn_of_limit(_, :early, _)
-}
 
 // A save is due at Young's interval, and before the next shutdown and a limit that counts.
 pub spec fn is_due(
@@ -252,7 +246,7 @@ spec fn Situation.is_first_chance(
 spec fn seconds_until_back(report: Report, answer: Answer) -> Int? {
   match answer {
     :wait(seconds, :busy) => seconds_until_return(report, seconds)
-    :warn(seconds, :busy, _) | :warn_of_limit(seconds, :busy, _) => seconds
+    :warn(seconds, :busy, _) => seconds
     else => none
   }
 }
@@ -269,19 +263,15 @@ pub spec fn is_out_of_date(
   match answer {
     :save(rate, _) =>
       calendar.until_deadline(report) is some(left) and report.megabytes > rate * left
-    :wait(_, reason) | :warn(_, reason, _) | :warn_of_limit(_, reason, _) => reason is :too_late
+    :wait(_, reason) | :warn(_, reason, _) => reason is :too_late
       or (reason is :early and is_due(center, calendar, report, keeps_priority: false))
   }
 }
 
 // A permission is repeated as it was. A wait keeps its reason, and is never longer.
 pub spec fn is_repeat_of(answer: Answer, first: Answer) -> Bool {
-  if first is :wait(longest, reason)
-      | :warn(longest, reason, _)
-      | :warn_of_limit(longest, reason, _) {
-    answer is :wait(seconds, why) | :warn(seconds, why, _) | :warn_of_limit(seconds, why, _)
-      and why == reason
-      and seconds <= longest
+  if first is :wait(longest, reason) | :warn(longest, reason, _) {
+    answer is :wait(seconds, why) | :warn(seconds, why, _) and why == reason and seconds <= longest
   } else {
     answer == first
   }
@@ -377,12 +367,8 @@ pub proof fn more_unsaved_work_keeps_its_place(
     }
   }
 
-  if decide(center, situation, less) returns (:wait(longer, :busy)
-      | :warn(longer, :busy, _)
-      | :warn_of_limit(longer, :busy, _)) {
-    if decide(center, situation, more) returns (:wait(shorter, :busy)
-        | :warn(shorter, :busy, _)
-        | :warn_of_limit(shorter, :busy, _)) {
+  if decide(center, situation, less) returns (:wait(longer, :busy) | :warn(longer, :busy, _)) {
+    if decide(center, situation, more) returns (:wait(shorter, :busy) | :warn(shorter, :busy, _)) {
       waits_no_longer(center, situation, less, more)
       returns_no_later(less, more, longer, shorter)
     }

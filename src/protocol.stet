@@ -48,9 +48,10 @@ pub fn reply_line(request: Request, reply: Reply) -> Text {
   match reply {
     :answer(:save(rate, seconds)) => "save {id} {rate} {seconds}\n"
     :answer(:wait(seconds, reason)) => "wait {id} {seconds} {reason.name}\n"
-    :answer(:warn(seconds, reason, left)) => "warn {id} {seconds} {reason.name} {left}\n"
-    :answer(:warn_of_limit(seconds, reason, left)) =>
-      "warn {id} {seconds} {reason.name} {left} limit\n"
+    :answer(:warn(seconds, reason, deadline)) => {
+      suffix = if deadline.cutoff is :limit { " limit" } else { "" }
+      "warn {id} {seconds} {reason.name} {deadline.left}{suffix}\n"
+    }
     :stale(latest) => "stale {id} {latest}\n"
     :ok => "ok {id}\n"
     :full => "error {id} full\n"

@@ -1,3 +1,5 @@
+import ./calendar { Deadline }
+
 test "a request's fields are read in order" {
   expect parse("ask lattice.7 12 64 3600 5000 20\n") == Request {
     job: "lattice.7",
@@ -28,9 +30,12 @@ test "each reply is written as README.md says" {
   for (reply, line) in [
     (Reply.answer(:save(500, 135)), "save a 7 500 135\n"),
     (:answer(:wait(80, :early)), "wait a 7 80 early\n"),
-    (:answer(:warn(5, :busy, 110)), "warn a 7 5 busy 110\n"),
-    (:answer(:warn(900, :too_late, 0)), "warn a 7 900 too_late 0\n"),
-    (:answer(:warn_of_limit(5, :busy, 49)), "warn a 7 5 busy 49 limit\n"),
+    (:answer(:warn(5, :busy, Deadline { cutoff: :shutdown, left: 110 })), "warn a 7 5 busy 110\n"),
+    (
+      :answer(:warn(900, :too_late, Deadline { cutoff: :shutdown, left: 0 })),
+      "warn a 7 900 too_late 0\n",
+    ),
+    (:answer(:warn(5, :busy, Deadline { cutoff: :limit, left: 49 })), "warn a 7 5 busy 49 limit\n"),
     (:stale(9), "stale a 7 9\n"),
     (:ok, "ok a 7\n"),
     (:full, "error a 7 full\n"),

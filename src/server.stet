@@ -5,10 +5,11 @@ import semaphore
 import tasks
 import server/rules
 import server/saved_state
+import ./answer { Answer }
 import ./calendar { Calendar }
 import ./center { Center, Config }
 import ./permission { Clocks, Permission }
-import ./policy { Answer }
+import ./policy
 import ./protocol { Command, Request }
 import ./state { Reply, State, database }
 import ./units { JobName, Serial }

@@ -3,10 +3,11 @@ part state_claims
 
 import server/saved_state
 import server/store
+import ./answer { Answer, SavedAnswer }
 import ./calendar { Calendar }
 import ./center { Center }
 import ./permission { Clocks, Permission }
-import ./policy { Answer, Save, Situation, Waiter }
+import ./policy { Save, Situation, Waiter }
 import ./units { JobName, Length, Rate, Report, Serial, Time }
 
 // How late a waiter may be before it loses its place, so that a dead job can't idle the storage.
@@ -25,7 +26,7 @@ const max_waiters = 1000
 const max_growth = 3
 
 // A job's latest question, which is kept so that a retransmission isn't decided again.
-data Question { serial: Serial, answer: Answer, last_heard: Int }
+data Question { serial: Serial, answer: SavedAnswer, last_heard: Int }
 data QuestionIndexes { last_heard: store.Index<Int> }
 
 QuestionIndexes is store.Indexes<JobName, Question> {
@@ -251,7 +252,7 @@ pub fn State.ask(
   claim if result is :full { identical(self, old self) }
   claim if is_new and result is not :full {
     result is :answer(answer)
-      and @questions.row(job) == Question { serial, answer, last_heard: @now }
+      and @questions.row(job) == Question { serial, answer: answer.to_saved(), last_heard: @now }
       and if answer is :save(rate, seconds) {
         @saves.row(job) is some(save)
           and save.rate == rate
@@ -288,10 +289,10 @@ pub fn State.ask(
       result == :stale(latest.serial)
     } else if policy.is_too_late(center, left, report) {
       result is :answer(answer) and answer.is_too_late()
-    } else if policy.is_out_of_date(center, today, report, latest.answer) {
+    } else if policy.is_out_of_date(center, today, report, latest.answer.restore()) {
       result == :stale(latest.serial)
     } else {
-      result is :answer(answer) and policy.is_repeat_of(answer, latest.answer)
+      result is :answer(answer) and policy.is_repeat_of(answer, latest.answer.restore())
     }
   }
 
@@ -350,14 +351,14 @@ pub fn State.ask(
     has_ended = latest.answer is :save(_, _) and not @saves.has(job)
     if serial < latest.serial or has_ended { return :stale(latest.serial) }
     situation = @situation(calendar, own_place: none)
-    answer =
-      policy.repeat(center, situation, report, latest.answer) else return :stale(latest.serial)
+    first = latest.answer.restore()
+    answer = policy.repeat(center, situation, report, first) else return :stale(latest.serial)
     return :answer(answer)
   }
 
   if @questions.size() >= max_jobs and not @questions.has(job) { return :full }
   answer = @decide(center, calendar, job, report)
-  @questions.put(job, Question { serial, answer, last_heard: @now })
+  @questions.put(job, Question { serial, answer: answer.to_saved(), last_heard: @now })
   :answer(answer)
 }
 

@@ -1,5 +1,6 @@
 import random
 import ./units { Megabytes, Nodes, Rate, Seconds, UnixTime }
+import ./calendar { Deadline }
 import ./center { Period, Shutdown }
 import ./draws { draw }
 import ./jobs { Job }
@@ -21,6 +22,8 @@ fn center_closing_at(time: Int) -> Center {
   from = date_at(time)
   Center { ..small_center, shutdowns: [Shutdown { from, until: from + 8h }] }
 }
+
+fn shutdown_in(left: Size) -> Deadline { Deadline { cutoff: :shutdown, left } }
 
 // Asks a new question, with the server's clock and the date both at `now`.
 fn State.ask_at(
@@ -187,8 +190,8 @@ test "a save is approved until its last possible second, and then the job is war
   center = center_closing_at(1000)
   expect state.ask_at(880, "a", routine, center) == :save(1000, 120)
   expect state.ask_at(900, "a", routine, center) == :save(1000, 100)
-  expect state.ask_at(901, "a", routine, center) == :warn(900, :too_late, 99)
-  expect state.ask_at(5000, "a", routine, center) == :warn(900, :too_late, 0)
+  expect state.ask_at(901, "a", routine, center) == :warn(900, :too_late, shutdown_in(99))
+  expect state.ask_at(5000, "a", routine, center) == :warn(900, :too_late, shutdown_in(0))
   expect state.ask_at(1000 + 8 * 3600, "a", routine, center) == :save(1000, 135)
 }
 
@@ -205,13 +208,13 @@ test "a job is warned if its next pause would be too late" {
   center = center_closing_at(1000)
   _ = state.ask_at(0, "a", routine, center)
   expect state.ask_at(0, "b", Report { ..routine, next_pause: 901 }, center)
-    == :warn(100, :busy, 1000)
+    == :warn(100, :busy, shutdown_in(1000))
 
   just_saved = Report { ..routine, unsaved: 0 }
   expect state.ask_at(0, "c", Report { ..just_saved, next_pause: 900 }, center)
     == :wait(100, :early)
   expect state.ask_at(0, "c", Report { ..just_saved, next_pause: 901 }, center)
-    == :warn(100, :early, 1000)
+    == :warn(100, :early, shutdown_in(1000))
 }
 
 test "a closing job that finds no room is warned if it would compute on, and so is a copy" {
@@ -220,8 +223,8 @@ test "a closing job that finds no room is warned if it would compute on, and so 
   _ = state.ask_at(0, "a", routine, center)
   report = Report { ..routine, next_pause: 864 }  // It's closing from 1 s on.
   expect state.ask_at(0, "b", report, center) == :wait(100, :busy)
-  expect state.ask_again_at(1, "b", report, center) == :answer(:warn(100, :busy, 999))
-  expect state.ask_at(1, "b", report, center) == :warn(99, :busy, 999)
+  expect state.ask_again_at(1, "b", report, center) == :answer(:warn(100, :busy, shutdown_in(999)))
+  expect state.ask_at(1, "b", report, center) == :warn(99, :busy, shutdown_in(999))
 }
 
 test "a job that other saves shut out is warned, and doesn't hold up one that can finish" {
@@ -229,7 +232,7 @@ test "a job that other saves shut out is warned, and doesn't hold up one that ca
   center = center_closing_at(110)
   small = Report { nodes: 1, unsaved: 50_000, megabytes: 10_000 }
   expect state.ask_at(0, "a", small, center) == :save(100, 110)
-  expect state.ask_at(0, "large", urgent, center) == :warn(5, :busy, 110)
+  expect state.ask_at(0, "large", urgent, center) == :warn(5, :busy, shutdown_in(110))
   expect state.ask_at(0, "b", small, center) == :save(100, 110)
 }
 
@@ -250,14 +253,14 @@ const heavy = Report { ..urgent, megabytes: 120_000 }
 test "a job whose room comes too late for its rate doesn't cost another its final save" {
   var state = state_freed_in_steps(190)
   center = center_closing_at(200)
-  expect state.ask_at(0, "heavy", heavy, center) == :warn(40, :busy, 200)
+  expect state.ask_at(0, "heavy", heavy, center) == :warn(40, :busy, shutdown_in(200))
   expect state.ask_at(0, "small", Report { ..steady, megabytes: 18_000 }, center) == :save(100, 200)
 }
 
 test "a job that needs more room the longer it waits is ready once it has enough" {
   var state = state_freed_in_steps(80)
   center = center_closing_at(200)
-  expect state.ask_at(0, "heavy", heavy, center) == :warn(40, :busy, 200)
+  expect state.ask_at(0, "heavy", heavy, center) == :warn(40, :busy, shutdown_in(200))
   small = Report { nodes: 1, unsaved: 9000, megabytes: 8000 }
   expect state.ask_at(0, "long", Report { ..small, megabytes: 8100 }, center) is :wait(_, :busy)
   expect state.ask_at(0, "short", small, center) == :save(100, 110)
@@ -294,7 +297,7 @@ test "a retransmission is warned of a shutdown that was announced meanwhile" {
   var state = State {}
   expect state.ask_at(0, "a", routine) == :save(1000, 135)
   expect state.ask(center_closing_at(99), date_at(0), "a", 1, routine)
-    == :answer(:warn(900, :too_late, 99))
+    == :answer(:warn(900, :too_late, shutdown_in(99)))
 }
 
 test "a job whose slow permission was lost isn't told that it's too late for a faster one" {
@@ -310,7 +313,8 @@ test "a job whose slow permission was lost isn't told that it's too late for a f
 
 test "a retransmission isn't told that it's too late for a shutdown that was called off" {
   var state = State {}
-  expect state.ask_at(0, "a", routine, center_closing_at(99)) == :warn(900, :too_late, 99)
+  expect state.ask_at(0, "a", routine, center_closing_at(99))
+    == :warn(900, :too_late, shutdown_in(99))
   expect state.ask_again_at(5, "a", routine, each(small_center, center_closing_at(5000)))
     == :stale(1)
 }
@@ -337,11 +341,11 @@ test "a repeated wait warns of the time that's left now" {
   center = center_closing_at(1000)
   report = Report { ..routine, next_pause: 880 }
   _ = state.ask_at(0, "saving", routine, center)
-  expect state.ask_at(0, "a", report, center) == :warn(100, :busy, 1000)
-  expect state.ask_again_at(30, "a", report, center) == :answer(:warn(100, :busy, 970))
+  expect state.ask_at(0, "a", report, center) == :warn(100, :busy, shutdown_in(1000))
+  expect state.ask_again_at(30, "a", report, center) == :answer(:warn(100, :busy, shutdown_in(970)))
 
-  expect state.ask_at(30, "a", report, center) == :warn(70, :busy, 970)
-  expect state.ask_again_at(40, "a", report, center) == :answer(:warn(70, :busy, 960))
+  expect state.ask_at(30, "a", report, center) == :warn(70, :busy, shutdown_in(970))
+  expect state.ask_again_at(40, "a", report, center) == :answer(:warn(70, :busy, shutdown_in(960)))
   expect state.ask_again_at(50, "a", report, small_center) == :answer(:wait(70, :busy))
 }
 
@@ -362,7 +366,8 @@ test "a job with long pauses saves at its last one, but only once" {
   center = center_closing_at(5000)
   report = Report { ..steady, next_pause: 7200 }
   expect state.ask_at(0, "a", report, center) == :save(100, 135)
-  expect state.ask_at(100, "a", Report { ..report, unsaved: 0 }, center) == :warn(100, :early, 4900)
+  expect state.ask_at(100, "a", Report { ..report, unsaved: 0 }, center)
+    == :warn(100, :early, shutdown_in(4900))
 }
 
 test "a job is remembered for a day after it was last heard, and for as long as it's saving" {
@@ -403,7 +408,8 @@ test "a permission that an older server gave holds, but isn't lengthened past an
   var state = State {}
   state.questions.put("a", Question { serial: 1, answer: :save(1000, 35), last_heard: 0 })
   state.saves.put("a", Save { rate: 1000, finishes: 20, expires: 35 })
-  expect state.more_at(30, "a", 61, center_closing_at(60)) == :answer(:warn(900, :too_late, 30))
+  expect state.more_at(30, "a", 61, center_closing_at(60))
+    == :answer(:warn(900, :too_late, shutdown_in(30)))
   expect state.more_at(30, "a", 60, center_closing_at(60)) == :answer(:save(1000, 35))
   expect state.more_at(35, "a", 80) == :answer(:save(1000, 35))
   expect state.more_at(36, "a", 80) == :stale(1)
