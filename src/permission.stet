@@ -1,4 +1,5 @@
 // How long a save may go on, when its job asks for more time. Nothing here reads a clock.
+// `inherited` is always the permission that the job had when the server last started, if any.
 import ./answer { Answer, too_late }
 import ./calendar { Calendar }
 import ./center { Center }
@@ -15,12 +16,11 @@ pub data Permission {
   seconds: Int,      // the length that now holds
 }
 
-// What the server knows of the time, as it answers one job.
+// What the server knows of the time.
 pub data Clocks {
   now: Time,
   date: Moment,
-  set_by: Duration = 0s,          // how far the date has been set since the server started
-  inherited: Permission? = none,  // the one that the job had then
+  set_by: Duration = 0s,  // how far the date has been set since the server started
 }
 
 // The date of an earlier time on the server's clock, as far as that clock can tell.
@@ -34,33 +34,48 @@ pub fn Permission.is_open(self, now: Time) -> Bool { now <= @expires() + grace_s
 
 // Whether it was given before the server last started. `asked_at` alone doesn't show that, since
 // the server's clock starts again in the second of its last request.
-pub fn Permission.is_inherited(self, clocks: Clocks) -> Bool {
-  clocks.inherited is some(it) and it.asked_at == @asked_at and it.asked_on == @asked_on
+pub fn Permission.is_inherited(self, inherited: Permission?) -> Bool {
+  inherited is some(it) and it.asked_at == @asked_at and it.asked_on == @asked_on
 }
 
 // When its question came, by the date as that's now set. The server's clock can't be set, but it
 // counts whole seconds, and may have missed any time from the question to a restart.
-pub fn Permission.began(self, clocks: Clocks) -> Moment {
-  claim if @agrees_with(clocks) { result == @asked_on }
+pub fn Permission.began(self, clocks: Clocks, inherited: Permission?) -> Moment {
+  claim if @agrees_with(clocks, inherited) { result == @asked_on }
 
   // However the date was set, it's under 2 s out.
   claim every date: Moment {
-    if @may_have_begun_on(clocks, date) { -2_000_000 < result.micros() - date.micros() < 2_000_000 }
+    if @may_have_begun_on(clocks, inherited, date) {
+      -2_000_000 < result.micros() - date.micros() < 2_000_000
+    }
   }
 
   by_clock = clocks.date_at(@asked_at)
-  estimate = if @is_inherited(clocks) { min(@asked_on + clocks.set_by, by_clock) } else { by_clock }
+  estimate = if @is_inherited(inherited) {
+    min(@asked_on + clocks.set_by, by_clock)
+  } else {
+    by_clock
+  }
 
   // The date that was saved is exact, unless it has been set since.
   if -1s < estimate - @asked_on < 1s { @asked_on } else { estimate }
 }
 
 // The warning for a job that wants this to last `seconds`, if that would run past its deadline.
-pub fn Permission.overrun_warning(self, center: Center, clocks: Clocks, seconds: Int) -> Answer? {
-  claim if seconds >= 0 { (result is none) == @ends_in_time(center, clocks, seconds) }
+pub fn Permission.overrun_warning(
+  self,
+  center: Center,
+  clocks: Clocks,
+  inherited: Permission?,
+  seconds: Int,
+) -> Answer? {
+  claim if seconds >= 0 {
+    (result is none) == @ends_in_time(center, clocks, inherited, seconds)
+  }
+
   claim if result is some(warning) { @is_warned_by(warning, Calendar(center, clocks.date)) }
 
-  end = @began(clocks) + Duration.from_seconds(seconds)
+  end = @began(clocks, inherited) + Duration.from_seconds(seconds)
   overruns = (@ends is some(ends) and Moment.from_seconds(ends) < end)
     or center.shutdowns.any(shutdown => clocks.date < shutdown.until and shutdown.from < end)
   if not overruns { return none }
@@ -69,17 +84,22 @@ pub fn Permission.overrun_warning(self, center: Center, clocks: Clocks, seconds:
 
 // Whether the date has moved as the server's clock has since the question, give or take its part of
 // a second and the time up to a restart. It has unless the date was set.
-pub spec fn Permission.agrees_with(self, clocks: Clocks) -> Bool {
+pub spec fn Permission.agrees_with(self, clocks: Clocks, inherited: Permission?) -> Bool {
   drift = clocks.date.micros() - @asked_on.micros() - (clocks.now - @asked_at) * 1_000_000
-  step = if @is_inherited(clocks) { clocks.set_by.micros() } else { drift }
+  step = if @is_inherited(inherited) { clocks.set_by.micros() } else { drift }
   drift > -1_000_000 and -1_000_000 < step < 1_000_000
 }
 
 // Whether its question could have come on this date, as that's now set. It leaves out a date that
 // was set between the question and a restart.
-spec fn Permission.may_have_begun_on(self, clocks: Clocks, date: Moment) -> Bool {
+spec fn Permission.may_have_begun_on(
+  self,
+  clocks: Clocks,
+  inherited: Permission?,
+  date: Moment,
+) -> Bool {
   missed = clocks.date.micros() - date.micros() - (clocks.now - @asked_at) * 1_000_000
-  if @is_inherited(clocks) {
+  if @is_inherited(inherited) {
     missed > -1_000_000 and date.micros() == @asked_on.micros() + clocks.set_by.micros()
   } else {
     -1_000_000 < missed < 1_000_000
@@ -87,8 +107,14 @@ spec fn Permission.may_have_begun_on(self, clocks: Clocks, date: Moment) -> Bool
 }
 
 // Whether `seconds` from its question end by its limit, and by every shutdown that isn't over.
-pub spec fn Permission.ends_in_time(self, center: Center, clocks: Clocks, seconds: Int) -> Bool {
-  end = @began(clocks).micros() + seconds * 1_000_000
+pub spec fn Permission.ends_in_time(
+  self,
+  center: Center,
+  clocks: Clocks,
+  inherited: Permission?,
+  seconds: Int,
+) -> Bool {
+  end = @began(clocks, inherited).micros() + seconds * 1_000_000
   (if @ends is some(ends) { end <= ends * 1_000_000 } else { true })
     and every shutdown in center.shutdowns {
       if clocks.date < shutdown.until { end <= shutdown.from.micros() }

@@ -8,11 +8,11 @@ import server/saved_state
 import ./answer { Answer }
 import ./calendar { Calendar }
 import ./center { Center, Config }
-import ./permission { Clocks, Permission }
 import ./policy
 import ./protocol { Command, Request }
+import ./startup { Startup }
 import ./state { Reply, State, database }
-import ./units { JobName, Serial }
+import ./units { Serial }
 import ./warned { Warned, WarnedQuestions }
 
 const max_datagram_size = 512
@@ -24,26 +24,7 @@ shared port DiskQueue = semaphore.Semaphore
 
 data Datagram { sender: net.Peer, bytes: List<u8> }
 
-// Carries the saved clock on from where it stopped. Time that the server was down doesn't count,
-// which can only hold bandwidth for longer than it was needed.
-type ServerClock {
-  saved: Int,
-  started: MonotonicTime,
-  up_since: Moment,
-  inherited: Map<JobName, Permission>,  // those that were on disk when it started
-}
-
-fn ServerClock.read_for(self, job: JobName) -> Clocks {
-  (uptime, date) = (Clock.monotonic() - @started, Clock.now())
-  Clocks {
-    now: @saved + uptime.seconds(),
-    date,
-    set_by: date - @up_since - uptime,
-    inherited: @inherited.get(job),
-  }
-}
-
-fn carry_out(center: Center, clock: ServerClock, request: Request) -> Reply {
+fn carry_out(center: Center, startup: Startup, request: Request) -> Reply {
   // Every other reply is the result of a change that's on disk.
   claim result is :unavailable
     or any saved_state.Database<State>.change<Reply>(_, _, _) returned saved { saved == result }
@@ -51,11 +32,11 @@ fn carry_out(center: Center, clock: ServerClock, request: Request) -> Reply {
   Request { job, serial, command } = request
   database.change(rules.no_caller(), (state, tx) => {
     // `tx.now` won't do for the date, since it stands still when that's set back a little.
-    clocks = clock.read_for(job)
+    clocks = startup.read_clocks()
     state.advance_to(clocks.now)
     match command {
       :ask(report) => state.ask(center, clocks.date, job, serial, report)
-      :more(seconds) => state.lengthen(center, clocks, job, serial, seconds)
+      :more(seconds) => state.lengthen(center, clocks, startup.inherited(job), job, serial, seconds)
       :done => {
         tx.allow_when_full()
         state.finish(job, serial)
@@ -68,12 +49,12 @@ fn carry_out(center: Center, clock: ServerClock, request: Request) -> Reply {
 }
 
 // It's none if the request was dropped.
-fn reply_to(center: Center, clock: ServerClock, request: Request) -> Reply? {
+fn reply_to(center: Center, startup: Startup, request: Request) -> Reply? {
   claim if result is some(reply) and reply is :answer(:save(_, _)) {
     any carry_out(_, _, _) returned saved { saved == reply }
   }
 
-  reply = semaphore.with_permit(DiskQueue, 0s, () => carry_out(center, clock, request)) catch _ {
+  reply = semaphore.with_permit(DiskQueue, 0s, () => carry_out(center, startup, request)) catch _ {
     return none
   }
 
@@ -107,12 +88,12 @@ fn warning_for(center: Center, date: Moment, command: Command) -> Answer? {
 }
 
 // This goes by what's already on disk.
-fn overrun_warning(center: Center, clock: ServerClock, request: Request) -> Answer? {
+fn overrun_warning(center: Center, startup: Startup, request: Request) -> Answer? {
   claim if result is some(warning) { warning.is_too_late() }
 
   :more(seconds) = request.command else return none
-  clocks = clock.read_for(request.job)
-  database.state().overrun_warning(center, clocks, request.job, request.serial, seconds)
+  (clocks, inherited) = (startup.read_clocks(), startup.inherited(request.job))
+  database.state().overrun_warning(center, clocks, inherited, request.job, request.serial, seconds)
 }
 
 // The serial of a newer question that was warned, while the disk still has an older one.
@@ -123,7 +104,7 @@ fn overtaken_by(request: Request) -> Serial? {
 }
 
 // The reply that needs nothing saved, and so doesn't wait for the disk, if there is one.
-fn early_reply(center: Center, clock: ServerClock, request: Request) -> Reply? {
+fn early_reply(center: Center, startup: Startup, request: Request) -> Reply? {
   claim if result is some(reply) and reply is not :stale(_) {
     reply is :answer(answer) and answer.is_too_late()
   }
@@ -134,13 +115,13 @@ fn early_reply(center: Center, clock: ServerClock, request: Request) -> Reply? {
   }
 
   if overtaken_by(request) is some(latest) { return :stale(latest) }
-  :answer(try overrun_warning(center, clock, request))
+  :answer(try overrun_warning(center, startup, request))
 }
 
 // If it's lost, the job asks again.
 fn send(socket: net.Socket, to: net.Peer, line: Str) { _ = Udp.reply(socket, to, line) }
 
-fn respond(socket: net.Socket, clock: ServerClock, datagram: Datagram) {
+fn respond(socket: net.Socket, startup: Startup, datagram: Datagram) {
   request = protocol.parse(datagram.bytes) catch e {
     // Only requests get a reply, or two servers could be made to answer each other forever.
     if e is :invalid(field) { send(socket, datagram.sender, protocol.invalid_line(field)) }
@@ -148,15 +129,15 @@ fn respond(socket: net.Socket, clock: ServerClock, datagram: Datagram) {
   }
 
   center = Config.center()
-  if early_reply(center, clock, request) is some(reply) {
+  if early_reply(center, startup, request) is some(reply) {
     send(socket, datagram.sender, protocol.reply_line(request, reply))
 
     // If the newer question wasn't saved, carrying this out could lengthen the permission.
     if reply is :stale(_) { return }
 
     // A question that's too late still ends the job's last save, and gives up its place in line.
-    _ = reply_to(center, clock, request)
-  } else if reply_to(center, clock, request) is some(reply) {
+    _ = reply_to(center, startup, request)
+  } else if reply_to(center, startup, request) is some(reply) {
     send(socket, datagram.sender, protocol.reply_line(request, reply))
   }
 
@@ -177,19 +158,13 @@ fn next_datagram(socket: net.Socket) -> tasks.Next<Datagram> {
 
 // Returns true if it was canceled, and false if the socket failed.
 pub fn serve(socket: net.Socket) -> Bool {
-  clock = ServerClock {
-    saved: database.state().now,
-    started: Clock.monotonic(),
-    up_since: Clock.now(),
-    inherited: database.state().all_permissions(),
-  }
-
+  startup = Startup(database.state())
   with DiskQueue = semaphore.Semaphore.new(max_requests_at_once), Warned = WarnedQuestions {} {
     tasks.workers<Datagram>(
       max_tasks: 2 * max_requests_at_once,  // so that some are always free to send warnings
       limits: tasks.request_limits,
       () => next_datagram(socket),
-      datagram => respond(socket, clock, datagram),
+      datagram => respond(socket, startup, datagram),
     )
   }
 

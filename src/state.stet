@@ -480,12 +480,13 @@ pub fn State.overrun_warning(
   self,
   center: Center,
   clocks: Clocks,
+  inherited: Permission?,
   job: JobName,
   serial: Serial,
   seconds: Length,
 ) -> Answer? {
   Extension { permission, wanted, .. } = try @extension(clocks, job, serial, seconds)
-  permission.overrun_warning(center, clocks, wanted)
+  permission.overrun_warning(center, clocks, inherited, wanted)
 }
 
 // Gives a job's permission the length that it asks for, if that's longer and there's room.
@@ -493,6 +494,7 @@ pub fn State.lengthen(
   edit self,
   center: Center,
   clocks: Clocks,
+  inherited: Permission?,
   job: JobName,
   serial: Serial,
   seconds: Length,
@@ -535,7 +537,7 @@ pub fn State.lengthen(
   claim if counted is some(length)
       and (old @permissions).row(job) is some(permission)
       and length > permission.seconds
-      and permission.ends_in_time(center, clocks, length)
+      and permission.ends_in_time(center, clocks, inherited, length)
       and (old self).fits_again(center, job) {
     result is :answer(:save(_, _))
       and @permissions.row(job) == Permission { ..permission, seconds: length }
@@ -548,7 +550,7 @@ pub fn State.lengthen(
   // Unless the date has been set, it ends by the question's limit and before any shutdown.
   claim if not @has_same_bookings(old self) {
     @permissions.row(job) is some(permission)
-      and if permission.agrees_with(clocks) {
+      and if permission.agrees_with(clocks, inherited) {
         end = permission.asked_on.micros() + permission.seconds * 1_000_000
         (if permission.ends is some(ends) { end <= ends * 1_000_000 } else { true })
           and center.shutdowns.all(it => it.until <= clocks.date or end <= it.from.micros())
@@ -559,7 +561,7 @@ pub fn State.lengthen(
 
   // **Refusals,** of all but a save that an older server booked.
   claim if counted is some(length) and (old @permissions).row(job) is some(permission) {
-    if not permission.ends_in_time(center, clocks, length) {
+    if not permission.ends_in_time(center, clocks, inherited, length) {
       result is :answer(answer) and permission.is_warned_by(answer, Calendar(center, clocks.date))
     } else if @saves.row(job) is none {
       result == :stale(serial)
@@ -574,7 +576,9 @@ pub fn State.lengthen(
   @questions.put(job, Question { ..latest, last_heard: @now })
   Extension { permission, rate, wanted } =
     @extension(clocks, job, serial, seconds) else return :stale(latest.serial)
-  if permission.overrun_warning(center, clocks, wanted) is some(warning) { return :answer(warning) }
+  if permission.overrun_warning(center, clocks, inherited, wanted) is some(warning) {
+    return :answer(warning)
+  }
 
   // An older server didn't keep the question's limit, so any more time might run past it.
   is_limit_known = @permissions.has(job)

@@ -57,7 +57,7 @@ fn State.more_at(
 ) -> Reply {
   @advance_to(now)
   serial = @questions.get(job)?.serial else panic("it has asked")
-  @lengthen(center, Clocks { now, date: date_at(now) }, job, serial, seconds)
+  @lengthen(center, Clocks { now, date: date_at(now) }, inherited: none, job, serial, seconds)
 }
 
 // Each of these fills the storage for 100 s.
