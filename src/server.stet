@@ -1,18 +1,15 @@
-// Receives datagrams, and answers each request once what it changed is on disk. Only a warning that
-// it's too late is sent sooner, and a `stale` that follows from one.
+// Receives datagrams, and answers each request once what it changed is on disk. Only the replies
+// that early.stet finds are sent sooner.
 import net
 import semaphore
 import tasks
 import server/rules
 import server/saved_state
-import ./answer { Answer }
-import ./calendar { Calendar }
 import ./center { Center, Config }
-import ./policy
-import ./protocol { Command, Request }
+import ./early
+import ./protocol { Request }
 import ./startup { Startup }
 import ./state { Reply, State, database }
-import ./units { Serial }
 import ./warned { Warned, WarnedQuestions }
 
 const max_datagram_size = 512
@@ -48,8 +45,8 @@ fn carry_out(center: Center, startup: Startup, request: Request) -> Reply {
   }  // The store has logged why.
 }
 
-// It's none if the request was dropped.
-fn reply_to(center: Center, startup: Startup, request: Request) -> Reply? {
+// It's none if the request was dropped, because too many are waiting for the disk.
+fn try_to_carry_out(center: Center, startup: Startup, request: Request) -> Reply? {
   claim if result is some(reply) and reply is :answer(:save(_, _)) {
     any carry_out(_, _, _) returned saved { saved == reply }
   }
@@ -65,59 +62,6 @@ fn reply_to(center: Center, startup: Startup, request: Request) -> Reply? {
   reply
 }
 
-fn warning_for(center: Center, date: Moment, command: Command) -> Answer? {
-  spec calendar = Calendar(center, date)
-  claim if command is :ask(report)
-      and calendar.until_deadline(report) is some(left)
-      and policy.is_too_late(center, left, report) {
-    result is some(warning)
-      and warning.is_too_late()
-      and policy.names_deadline(calendar, report, warning)
-  } else {
-    result is none
-  }
-
-  // Whatever the shutdowns, a job is warned once its limit would cut its save off.
-  claim if command is :ask(report) and report.ends is some(ends) {
-    write = report.megabytes.ceil_div(center.full_rate(report.nodes))
-    if date.micros() + write * 1_000_000 > ends * 1_000_000 { result is not none }
-  }
-
-  :ask(report) = command else return none
-  policy.too_late_warning(center, Calendar(center, date), report)
-}
-
-// This goes by what's already on disk.
-fn overrun_warning(center: Center, startup: Startup, request: Request) -> Answer? {
-  claim if result is some(warning) { warning.is_too_late() }
-
-  :more(seconds) = request.command else return none
-  (clocks, inherited) = (startup.read_clocks(), startup.inherited(request.job))
-  database.state().overrun_warning(center, clocks, inherited, request.job, request.serial, seconds)
-}
-
-// The serial of a newer question that was warned, while the disk still has an older one.
-fn overtaken_by(request: Request) -> Serial? {
-  warned = try Warned.latest(request.job)
-  if request.command is :done or request.serial >= warned { return none }
-  if database.state().has_older_question(request.job, warned) { warned } else { none }
-}
-
-// The reply that needs nothing saved, and so doesn't wait for the disk, if there is one.
-fn early_reply(center: Center, startup: Startup, request: Request) -> Reply? {
-  claim if result is some(reply) and reply is not :stale(_) {
-    reply is :answer(answer) and answer.is_too_late()
-  }
-
-  if warning_for(center, Clock.now(), request.command) is some(warning) {
-    Warned.add(request.job, request.serial)
-    return :answer(warning)
-  }
-
-  if overtaken_by(request) is some(latest) { return :stale(latest) }
-  :answer(try overrun_warning(center, startup, request))
-}
-
 // If it's lost, the job asks again.
 fn send(socket: net.Socket, to: net.Peer, line: Str) { _ = Udp.reply(socket, to, line) }
 
@@ -129,22 +73,24 @@ fn respond(socket: net.Socket, startup: Startup, datagram: Datagram) {
   }
 
   center = Config.center()
-  if early_reply(center, startup, request) is some(reply) {
-    send(socket, datagram.sender, protocol.reply_line(request, reply))
+  match early.reply_for(center, startup, request) {
+    none => if try_to_carry_out(center, startup, request) is some(reply) {
+      send(socket, datagram.sender, protocol.reply_line(request, reply))
+    }
+    some(:warning(warning)) => {
+      warned.remember(request)
+      send(socket, datagram.sender, protocol.reply_line(request, :answer(warning)))
 
-    // If the newer question wasn't saved, carrying this out could lengthen the permission.
-    if reply is :stale(_) { return }
+      // A question that's too late still ends the job's last save, and gives up its place in line.
+      _ = try_to_carry_out(center, startup, request)
+    }
 
-    // A question that's too late still ends the job's last save, and gives up its place in line.
-    _ = reply_to(center, startup, request)
-  } else if reply_to(center, startup, request) is some(reply) {
-    send(socket, datagram.sender, protocol.reply_line(request, reply))
+    // This isn't carried out, which could lengthen a permission that the newer question has ended.
+    some(:stale(latest)) =>
+      send(socket, datagram.sender, protocol.reply_line(request, :stale(latest)))
   }
 
-  // If a warned question couldn't be saved, it's remembered until a copy or a newer one is.
-  if not database.state().has_older_question(request.job, request.serial) {
-    Warned.forget_up_to(request.job, request.serial)
-  }
+  warned.forget_if_saved(request)
 }
 
 fn next_datagram(socket: net.Socket) -> tasks.Next<Datagram> {

@@ -476,7 +476,7 @@ fn State.older_permission(self, clocks: Clocks, job: JobName, seconds: Int) -> P
 }
 
 // The warning that `lengthen` would give, if any, with no need to change anything first.
-pub fn State.overrun_warning(
+pub fn State.warning_for_more(
   self,
   center: Center,
   clocks: Clocks,
@@ -485,6 +485,8 @@ pub fn State.overrun_warning(
   serial: Serial,
   seconds: Length,
 ) -> Answer? {
+  claim if result is some(warning) { warning.is_too_late() }
+
   Extension { permission, wanted, .. } = try @extension(clocks, job, serial, seconds)
   permission.overrun_warning(center, clocks, inherited, wanted)
 }
