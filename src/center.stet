@@ -16,7 +16,7 @@ pub data Center is Json {
   node_mb_per_second: Rate,     // what one node can write
   failure_history: History,
   shutdowns: List<Shutdown> = [],       // in any order, and they may overlap
-  drain_seconds: Seconds = 1800,        // how long the storage needs to take a save from every job
+  drain_seconds: Seconds = 1800,        // how long before a shutdown the final saves begin
   limit_drain_seconds: Seconds = 1800,  // the same, before a job's own time limit
 }
 

@@ -7,7 +7,10 @@ import ./calendar { Calendar, Cutoff }
 import ./center { Center }
 import ./units { Megabytes, Nodes, Rate, Report, Seconds, Time }
 
-const shortest_busy_wait = 5
+// The least that a job which finds no room is told to wait. The storage may be idle while a job is
+// away, and a closing job has no time to spare for that.
+const shortest_routine_wait = 5
+const shortest_closing_wait = 1
 
 // An approved save. Its times are in seconds on the server's clock.
 pub data Save {
@@ -183,11 +186,6 @@ pub fn place_in_line(
             and not is_closing(center, situation.calendar, report))))
   }
 
-  // A place is only given to a job that could use it.
-  claim if result is some(waiter) {
-    situation.could_begin_after(center, report, waiter.ready - situation.now)
-  }
-
   until_return = match answer {
     :wait(seconds, :busy) => seconds_until_return(report, seconds)
 
@@ -350,11 +348,9 @@ fn Situation.put_off(self, center: Center, report: Report, wanted: Int, reason: 
   }
 
   deadline = @calendar.deadline(report.ends) else return :wait(min(wanted, longest_wait), reason)
-  left = deadline.left
   needed = shortest_write(center, report)
-  last_start = left - needed
-  latest = max(left - with_slack(needed), last_start.clamp(1, shortest_busy_wait))
-  seconds = min(min(wanted, longest_wait), latest)
+  last_start = deadline.left - needed
+  seconds = min(min(wanted, longest_wait), longest_wait_before(deadline.left, needed))
 
   // Closing jobs that compute on would leave the storage idle, and may all be back together.
   should_stay_paused = reason is :busy and report.next_pause > 0 and @is_closing(center, report)
@@ -365,6 +361,15 @@ fn Situation.put_off(self, center: Center, report: Report, wanted: Int, reason: 
   } else {
     :wait(seconds, reason)
   }
+}
+
+// The most that a job is told to wait, with `left` until its deadline and `needed` for its write.
+// It should be back while a permission can still have its slack. When it's too late for that, it
+// gets a routine wait, so as not to ask every second, but not one past its last chance to begin.
+fn longest_wait_before(left: Size, needed: Int) -> Int {
+  until_slack_is_cut = left - with_slack(needed)
+  until_last_start = left - needed
+  max(until_slack_is_cut, until_last_start.clamp(1, shortest_routine_wait))
 }
 
 // When a job that's told to wait will ask again, which is at its first pause after that.

@@ -41,9 +41,8 @@ fn Situation.seconds_until_turn(self, center: Center, report: Report) -> Int {
   max(until_room, @shortest_wait(center, report))
 }
 
-// The storage may be idle while a job is away, and a closing job has no time to spare for that.
 fn Situation.shortest_wait(self, center: Center, report: Report) -> Int {
-  if @is_closing(center, report) { 1 } else { shortest_busy_wait }
+  if @is_closing(center, report) { shortest_closing_wait } else { shortest_routine_wait }
 }
 
 // How long until the holds that remain add up to no more than `limit`.

@@ -76,14 +76,6 @@ test "whatever fails, more time that was given is kept, and nobody else gets its
 
 // ## A warning that it's too late doesn't wait
 
-test "with a disk that hangs, a job that's too late is still warned" {
-  with_server(() => {
-    announce_shutdown(300.9s)
-    set_disk_fault(:slow(10m))
-    expect send("ask large 1 10 90000 400000") == "warn large 1 900 too_late 300"
-  })
-}
-
 test "a job that's too late is warned at once, whatever the disk does and however many wait for it" {
   set_time_limit(120s)
   fault = each(scenarios.DiskFault.ok, :full, :error, :slow(5s), :slow(10m))

@@ -7,7 +7,7 @@ import ../main {
 
 with scenarios
 
-// Checks the replies to the requests that follow that permission.
+// Checks the replies to the requests that follow `begin_save`'s permission.
 fn expect_after_save(exchanges: [Exchange]) {
   with_server(() => {
     epoch = Clock.now()
