@@ -43,57 +43,18 @@ pub data Situation {
   own_place: Waiter?,  // the one that the asking job had until this question
 }
 
+// The answer to a new question. The claims' terms are in policy_claims.stet.
 pub fn decide(center: Center, situation: Situation, report: Report) -> Answer {
-  spec is_due_now = is_due(center, situation.calendar, report, situation.keeps_priority(report))
-  claim if result is :save(rate, _) {
-    rate + situation.saves.sum(save => save.rate) <= center.storage_mb_per_second
-      and situation.offer(center, report) == rate
-  }
-
-  claim if result is :save(rate, _) {
-    owed = situation.waiters.sum(waiter => situation.rate_owed(center, waiter, report, rate))
-    rate + situation.saves.sum(save => save.rate) + owed <= center.storage_mb_per_second
-  }
-
-  // **Deadlines.** A job is told that it's too late exactly when it is.
+  claim if result is :save(rate, _) { situation.offer(center, report) == rate }
+  claim if result is :save(rate, _) { situation.leaves_room_for_others(center, report, rate) }
   claim result.is_too_late() == is_too_late(center, situation.time_left(report), report)
   claim can_be_trusted(center, situation.time_left(report), report, result)
   claim names_deadline(situation.calendar, report, result)
-
-  // Otherwise it's told that it's early exactly when its save isn't due.
-  claim if not is_too_late(center, situation.time_left(report), report) {
-    result.is_early() == not is_due_now
-  }
-
-  // However long a closing job waits in line, it isn't sent away with work that's worth its write.
-  claim if situation.keeps_priority(report) and is_closing(center, situation.calendar, report) {
-    not result.is_early() or report.unsaved * center.full_rate(report.nodes) < report.megabytes
-  }
-
-  // A closing job that finds no room is called back by the first second at which there should be
-  // some. Any other waits for at least 5 s.
-  claim if result is :wait(told, :busy) | :warn(told, :busy, _) {
-    if is_closing(center, situation.calendar, report) {
-      every seconds in 1..told { not situation.has_room_after(center, report, seconds) }
-    } else {
-      told >= 5
-    }
-  }
-
-  // A closing job that finds no room doesn't compute past the time that it's called back.
-  claim if is_closing(center, situation.calendar, report) and result is :wait(seconds, :busy) {
-    seconds_until_return(report, seconds) == seconds
-  }
-
-  // A save that's due gets all the room that it can use, if that's fast enough and no waiter goes
-  // first.
-  claim if is_due_now
-      and situation.waiters.all(waiter => not situation.goes_first(center, waiter, report)) {
-    room = room_for(center, situation.saves.sum(save => save.rate), report)
-    if is_fast_enough(center, situation.time_left(report), report, room) {
-      result is :save(rate, _) and rate == room
-    }
-  }
+  claim situation.is_early_exactly_if_not_due(center, report, result)
+  claim situation.keeps_closing_waiter_due(center, report, result)
+  claim situation.calls_back_for_room(center, report, result)
+  claim situation.keeps_closing_job_paused(center, report, result)
+  claim situation.gives_all_room_in_turn(center, report, result)
 
   if too_late_warning(center, situation.calendar, report) is some(answer) { return answer }
 
@@ -101,12 +62,10 @@ pub fn decide(center: Center, situation: Situation, report: Report) -> Answer {
   until_due = seconds_until_due(center, situation.calendar, report, keeps_priority)
   if until_due > 0 { return situation.put_off(center, report, until_due, :early) }
 
-  rate = situation.offer(center, report) else return situation.put_off(
-    center,
-    report,
-    situation.seconds_until_turn(center, report),
-    :busy,
-  )
+  rate = situation.offer(center, report) else {
+    until_turn = situation.seconds_until_turn(center, report)
+    return situation.put_off(center, report, until_turn, :busy)
+  }
 
   seconds = with_slack(write_seconds(report.megabytes, rate))
   :save(rate, if situation.time_left(report) is some(left) { min(seconds, left) } else { seconds })
@@ -241,6 +200,7 @@ fn seconds_until_due(
   keeps_priority: Bool,
 ) -> Int {
   claim (result <= 0) == is_due(center, calendar, report, keeps_priority)
+  claim result == soonest_save(center, calendar, report, keeps_priority)
 
   var seconds = center.save_interval(report.nodes, shortest_write(center, report)) - report.unsaved
   for cutoff in Cutoff.all {

@@ -3,6 +3,82 @@
 // it, or one slip would change both.
 part of policy
 
+// ## What `decide` promises of its answer
+
+// A save at `rate` fits beside those under way, and also leaves what's owed to the waiters.
+pub spec fn Situation.leaves_room_for_others(
+  self,
+  center: Center,
+  report: Report,
+  rate: Int,
+) -> Bool {
+  booked = @saves.sum(save => save.rate)
+  owed = @waiters.sum(waiter => @rate_owed(center, waiter, report, rate))
+  rate + booked <= center.storage_mb_per_second
+    and rate + booked + owed <= center.storage_mb_per_second
+}
+
+// A job that isn't too late is told that it's early exactly when its save isn't due.
+pub spec fn Situation.is_early_exactly_if_not_due(
+  self,
+  center: Center,
+  report: Report,
+  answer: Answer,
+) -> Bool {
+  if is_too_late(center, @time_left(report), report) { return true }
+  answer.is_early() == not is_due(center, @calendar, report, @keeps_priority(report))
+}
+
+// However long a closing job waits in line, it isn't sent away with work that's worth its write.
+pub spec fn Situation.keeps_closing_waiter_due(
+  self,
+  center: Center,
+  report: Report,
+  answer: Answer,
+) -> Bool {
+  if not (@keeps_priority(report) and is_closing(center, @calendar, report)) { return true }
+  not answer.is_early() or report.unsaved * center.full_rate(report.nodes) < report.megabytes
+}
+
+// A closing job that finds no room is called back by the first second at which there should be
+// some. Any other waits for at least 5 s.
+pub spec fn Situation.calls_back_for_room(
+  self,
+  center: Center,
+  report: Report,
+  answer: Answer,
+) -> Bool {
+  :wait(told, :busy) | :warn(told, :busy, _) = answer else return true
+  if not is_closing(center, @calendar, report) { return told >= 5 }
+  every seconds in 1..told { not @has_room_after(center, report, seconds) }
+}
+
+// A closing job that finds no room doesn't compute past the time that it's called back.
+pub spec fn Situation.keeps_closing_job_paused(
+  self,
+  center: Center,
+  report: Report,
+  answer: Answer,
+) -> Bool {
+  :wait(seconds, :busy) = answer else return true
+  not is_closing(center, @calendar, report) or seconds_until_return(report, seconds) == seconds
+}
+
+// A save that's due gets all the room that it can use, if that's fast enough and no waiter goes
+// first.
+pub spec fn Situation.gives_all_room_in_turn(
+  self,
+  center: Center,
+  report: Report,
+  answer: Answer,
+) -> Bool {
+  room = room_for(center, @saves.sum(save => save.rate), report)
+  is_its_turn = is_due(center, @calendar, report, @keeps_priority(report))
+    and @waiters.all(waiter => not @goes_first(center, waiter, report))
+    and is_fast_enough(center, @time_left(report), report, room)
+  not is_its_turn or (answer is :save(rate, _) and rate == room)
+}
+
 // ## Deadlines
 
 pub spec fn is_too_late(center: Center, until_deadline: Int?, report: Report) -> Bool {

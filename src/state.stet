@@ -392,12 +392,27 @@ fn State.decide(
   prove situation.saves.sum(save => save.rate) == @booked_rate()
   prove @booked_rate() == (old self).booked_rate() - ((old @saves).row(job)?.rate else 0)
   answer = policy.decide(center, situation, report)
+  prove if answer is :save(rate, _) {
+    owed = @waiters.entries().sum(row => situation.rate_owed(center, row.1, report, rate))
+    rate + @booked_rate() + owed <= center.storage_mb_per_second
+  }
+
+  prove if (old self).is_turn_of(center, calendar, job, report) {
+    situation.waiters.all(waiter => not situation.goes_first(center, waiter, report))
+  }
+
+  prove if (old self).is_turn_of(center, calendar, job, report) {
+    answer is :save(rate, _) and rate == (old self).room_for(center, job, report)
+  }
+
   if answer is :save(rate, seconds) {
     finishes = @now + policy.write_seconds(report.megabytes, rate)
     @bandwidth = center.storage_mb_per_second
-    @saves.insert(job, Save { rate, finishes, expires: @now + seconds })
+    @book_save(job, Save { rate, finishes, expires: @now + seconds })
     permission = Permission { asked_at: @now, asked_on: calendar.date, ends: report.ends, seconds }
     @permissions.insert(job, permission)
+    prove @booked_rate() <= center.storage_mb_per_second
+    prove @leaves_room_for_line(center, situation, report, rate)
   }
 
   if policy.place_in_line(center, situation, report, answer) is some(waiter) {
@@ -405,6 +420,13 @@ fn State.decide(
   }
 
   answer
+}
+
+fn State.book_save(edit self, job: JobName, save: Save) {
+  proved require @saves.row(job) is none
+  claim @booked_rate() == (old self).booked_rate() + save.rate
+
+  @saves.insert(job, save)
 }
 
 fn State.join_line(edit self, job: JobName, waiter: Waiter) {

@@ -1,6 +1,29 @@
 // Lemmas for the policy's claims.
 part of policy
 
+// What the loop in `seconds_until_due` comes to, which a proof that compares two calls can't see.
+spec fn soonest_save(
+  center: Center,
+  calendar: Calendar,
+  report: Report,
+  keeps_priority: Bool,
+) -> Int {
+  routine = center.save_interval(report.nodes, shortest_write(center, report)) - report.unsaved
+  before_shutdown = if calendar.until_shutdown is some(left) {
+    seconds_until_final_save(center, left, center.drain_seconds, report, keeps_priority)
+  } else {
+    routine
+  }
+
+  before_limit = if calendar.until_limit(report.ends) is some(left) {
+    seconds_until_final_save(center, left, center.limit_drain_seconds, report, keeps_priority)
+  } else {
+    routine
+  }
+
+  min(routine, min(before_shutdown, before_limit))
+}
+
 proof fn holds_no_more(
   center: Center,
   situation: Situation,
