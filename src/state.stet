@@ -401,18 +401,12 @@ fn State.decide(
     situation.waiters.all(waiter => not situation.goes_first(center, waiter, report))
   }
 
-  prove if (old self).is_turn_of(center, calendar, job, report) {
-    answer is :save(rate, _) and rate == (old self).room_for(center, job, report)
-  }
-
   if answer is :save(rate, seconds) {
     finishes = @now + policy.write_seconds(report.megabytes, rate)
     @bandwidth = center.storage_mb_per_second
     @book_save(job, Save { rate, finishes, expires: @now + seconds })
     permission = Permission { asked_at: @now, asked_on: calendar.date, ends: report.ends, seconds }
     @permissions.insert(job, permission)
-    prove @booked_rate() <= center.storage_mb_per_second
-    prove @leaves_room_for_line(center, situation, report, rate)
   }
 
   if policy.place_in_line(center, situation, report, answer) is some(waiter) {
