@@ -1,5 +1,5 @@
-// Checks a server against the rules in NOTES.md, from nothing but the lines that jobs send and
-// receive. It shares no code with the server.
+// Checks a server against the rules in README.md and NOTES.md, from nothing but the lines that jobs
+// send and receive. It shares no code with the server.
 
 pub table Sender | nodes: Int | megabytes: Int {
   small          | 2          | 20_000
